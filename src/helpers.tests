@@ -1,0 +1,26 @@
+// What the scenes share.
+import json
+import server/scenarios { Reply, TestClient, anonymous, as_user }
+import ./main
+
+pub fn with_server(scene: fn()) { scenarios.run(main.main, scene) }
+
+fn login(name: Str) -> Text {
+  json.object().put("name", name).put("password", "{name} password").finish()
+}
+
+pub fn sign_up(name: Str) -> TestClient {
+  as_user(name).with_login(anonymous().post("/join", login(name)))
+}
+
+pub fn log_in(name: Str) -> TestClient {
+  as_user(name).with_login(anonymous().post("/login", login(name)))
+}
+
+pub fn text_body(text: Str) -> Text { json.object().put("text", text).finish() }
+
+pub fn publish(writer: TestClient, text: Str) -> Reply {
+  reply = writer.post("/posts", text_body(text))
+  expect reply.status() == 201
+  reply
+}

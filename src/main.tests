@@ -1,0 +1,44 @@
+// Tests of the whole server, on a simulated network, disk and clock.
+import tasks
+import server/access_test { Customer }
+import server/request_search
+import server/scenarios { Reply, TestClient }
+import ./helpers { log_in, publish, sign_up, text_body, with_server }
+
+fn post_with_key(writer: TestClient, i: Int) -> Reply {
+  writer.with_header("idempotency-key", "key-{i}").post("/posts", text_body("mela"))
+}
+
+test "whatever fails, an acknowledged post is kept and a retry doesn't save it twice"
+    with scenarios {
+  with_server(() => {
+    ann = sign_up("ann")
+    replies = simulate(() => tasks.map_index(3, i => post_with_key(ann, i)))
+
+    saved = ann.get("/posts")
+    for reply in replies {
+      if reply.end is :status(201) { expect saved.contains(reply.text_at("id")) }
+    }
+
+    retries = tasks.map_index(3, i => post_with_key(ann, i))
+    expect retries.all(reply => reply.status() == 201)
+    expect ann.get("/posts").int_at("posts.size") == 3
+  })
+}
+
+// The tests below find each route by themselves. If one can't make a request work, send that route
+// one here.
+fn set_up_customer(name: Str) -> Customer {
+  (owner, spare) = (sign_up(name), log_in(name))
+  _ = publish(owner, "mela")
+  Customer { people: [owner], leavers: [(spare, spare.new_request("POST", "/logout", ""))] }
+}
+
+test "each route keeps members apart" with scenarios {
+  set_time_limit(5m)
+  access_test.run(with_server, set_up_customer, [:shared("GET /posts/*")])
+}
+
+test "no sequence of requests breaks a rule" (seed: request_search.Seed) with scenarios {
+  request_search.run(with_server, seed, set_up_customer)
+}

@@ -1,0 +1,29 @@
+// These tests break each rule in `State.rules` on purpose. The routes never do, so nothing else
+// would notice if a rule were weakened or removed.
+
+// Returns whether the rules let `user_id` make this edit, starting from a State in which Ann has
+// one post.
+fn is_allowed(user_id: Str, make_edit: fn(edit State)) -> Bool {
+  var before = State {}
+  add_post(edit before, "ann", 0)
+  var after = copy before, tx = saved_state.fake_tx(user_id, Moment.epoch())
+  make_edit(edit after)
+  saved_state.run_rules(before, after, edit tx)
+  tx.broken_rule is none
+}
+
+fn add_post(edit state: State, writer: Str, number: Int) {
+  state.posts.put("{number}", Post { writer, text: "mela", posted_at: Moment.epoch() })
+}
+
+test "only its writer changes a post" {
+  expect is_allowed("ann", state => state.posts.remove("0"))
+  expect not is_allowed("bo", state => state.posts.remove("0"))
+  expect not is_allowed("bo", state => add_post(edit state, "bo", 0))
+  expect not is_allowed("bo", state => add_post(edit state, "ann", 1))
+}
+
+test "a member has at most 10,000 posts" {
+  expect is_allowed("ann", state => for i in 1..10_000 { add_post(edit state, "ann", i) })
+  expect not is_allowed("ann", state => for i in 1..10_001 { add_post(edit state, "ann", i) })
+}
