@@ -1,0 +1,104 @@
+// Splits text into words. A word keeps its place in the text as it was written, and has a spelling,
+// by which it's compared with others.
+import unicode
+
+// Longer words stay in a post, but nothing matches them.
+pub const max_word_chars = 64
+
+// Vowel signs, viramas, nuktas and accents are all marks.
+pub fn is_mark(c: Char) -> Bool {
+  unicode.category(c) is :nonspacing_mark | :spacing_mark | :enclosing_mark
+}
+
+fn starts_word(c: Char) -> Bool {
+  unicode.category(c) is :uppercase_letter | :lowercase_letter | :titlecase_letter
+    | :modifier_letter | :other_letter | :decimal_number
+}
+
+const zero_width_space: Char = '\u{200b}'
+
+// Joiners, soft hyphens and the like only change how a word is drawn.
+fn is_invisible(c: Char) -> Bool {
+  c != zero_width_space and unicode.is_default_ignorable(c) and not starts_word(c)
+}
+
+pub fn continues_word(c: Char) -> Bool { starts_word(c) or is_mark(c) or is_invisible(c) }
+
+// Leaves out what a reader can't see or wouldn't count: case, joiners, and whether a letter with a
+// mark was typed as one character or two.
+pub fn spelling_of(written: Str) -> Text {
+  unicode.name_key(text_of(written.char_list().filter(c => not is_invisible(c))))
+}
+
+fn text_of(chars: [Char]) -> Text {
+  claim result.char_list() == chars
+
+  var text = ""
+  for at, c in chars {
+    invariant text.char_list() == chars[..at]
+
+    text.push_char(c)
+  }
+
+  text
+}
+
+// Whether cutting before `chars[at]` would part a mark from the letter that it's written on.
+pub spec fn parts_a_mark(chars: [Char], at: Int) -> Bool {
+  0 <= at < chars.size and is_mark(chars[at])
+}
+
+// Positions count Unicode code points from 0, and `end` is just past the word.
+pub data Word { start: Size, end: Size, spelling: Text }
+
+// A text and its words.
+pub type Passage { pub readonly chars: List<Char>, pub readonly words: List<Word> }
+  claim every word in @words {
+    word.start < word.end <= @chars.size
+      and not parts_a_mark(@chars, word.start)
+      and not parts_a_mark(@chars, word.end)
+  }
+  claim every i in 0..@words.size {
+    every j in i..@words.size { @words[i].start < @words[j].end }
+  }
+
+pub fn Passage.new(text: Str) -> Passage {
+  claim result.chars == text.char_list()
+
+  chars = text.char_list()
+  var words = List<Word>(), at = 0
+  while at < chars.size {
+    start = at
+    at += 1
+    if not starts_word(chars[start]) { continue }
+    while at < chars.size and continues_word(chars[at]) { at += 1 }
+    words.push(Word { start, end: at, spelling: spelling_of(text_of(chars[start..at])) })
+  }
+
+  Passage { chars, words }
+}
+
+pub fn Passage.spellings(self) -> List<Text> { @words.map(word => word.spelling) }
+
+pub fn spellings_in(text: Str) -> List<Text> { Passage(text).spellings() }
+
+// Some whole words of a passage, as they were written.
+pub data Excerpt { start: Size, end: Size, text: Text }
+
+// Whether the excerpt is exactly the characters at its place, with no mark cut off at either end.
+pub spec fn Excerpt.is_faithful_to(self, chars: [Char]) -> Bool {
+  @start < @end <= chars.size
+    and @text.char_list() == chars[@start..@end]
+    and not parts_a_mark(chars, @start)
+    and not parts_a_mark(chars, @end)
+}
+
+// Returns the text from the start of word `first` to the end of word `last`.
+pub fn Passage.excerpt(self, first: Size, last: Size) -> Excerpt {
+  require first <= last < @words.size
+  claim result.is_faithful_to(@chars)
+  claim result.start == @words[first].start and result.end == @words[last].end
+
+  (start, end) = (@words[first].start, @words[last].end)
+  Excerpt { start, end, text: text_of(@chars[start..end]) }
+}

@@ -1,0 +1,51 @@
+fn written_words(text: Str) -> List<Text> {
+  passage = Passage(text)
+  List.filled_by(passage.words.size, i => passage.excerpt(i, i).text)
+}
+
+test "words end at spaces and punctuation, and keep their signs" {
+  expect written_words("रामपुर में मेला। Ward-12") == ["रामपुर", "में", "मेला", "Ward", "12"]
+  expect written_words("(சென்னை), ಬೆಂಗಳೂರು!") == ["சென்னை", "ಬೆಂಗಳೂರು"]
+  expect written_words("राम\u{200b}पुर") == ["राम", "पुर"]
+  expect written_words(" 🙂 … ").is_empty()
+}
+
+test "a joiner stays in its word" {
+  expect written_words("രാമന്\u{200d} क्\u{200c}ष") == ["രാമന്\u{200d}", "क्\u{200c}ष"]
+}
+
+test "a sign with no letter starts no word" { expect written_words("ाि राम") == ["राम"] }
+
+test "positions count code points" {
+  expect Passage("🙂 राम पुर.").excerpt(0, 1) == Excerpt { start: 2, end: 9, text: "राम पुर" }
+}
+
+test "a spelling ignores case, joiners and how a letter was encoded" {
+  expect spellings_in("RAMpur Ra\u{304}m Ram\u{ad}pur") == ["rampur", "rām", "rampur"]
+  expect spelling_of("\u{95b}िला") == spelling_of("ज\u{93c}िला")
+  expect spelling_of("க\u{bc6}\u{200c}\u{bbe}") == spelling_of("க\u{bca}")
+  expect spelling_of("कमल") != spelling_of("कमाल")
+}
+
+// This checks `is_mark`, which the claims rely on, against Unicode's own idea of a character.
+test "no word ends inside what a reader sees as one character, in any Indian script" {
+  for code in 0x900..0xe00 {
+    c = Char.of(u32(code)) else panic("no surrogate is this low")
+
+    // Unicode joins Malayalam's dot reph to whatever follows it, even a space, but not to a
+    // newline.
+    gap = if c == '\u{d4e}' { "\n" } else { " " }
+    for text in ["क{c}{gap}", "क{c}क", "क्{c}ि "] {
+      for word in Passage(text).words {
+        for at in [word.start, word.end] {
+          offset = text_of(text.char_list()[..at]).size
+          expect unicode.grapheme_start(text, offset) == offset
+        }
+      }
+    }
+  }
+}
+
+test "every word has a spelling, which is its own spelling" (text: Text) {
+  for spelling in spellings_in(text) { expect spellings_in(spelling) == [spelling] }
+}
