@@ -1,0 +1,52 @@
+// What editors supply: a table for each script, the exceptions and the variations.
+import json { Json }
+import ./words
+
+fn is_reading(text: Str) -> Bool {
+  sounds = text.words().list()
+  sounds.size <= 80 and sounds.join(" ") == text and sounds.all(sound => is_sound(sound))
+}
+
+fn is_sound(name: Str) -> Bool {
+  name.size <= 8 and name.bytes.all(byte => byte.is_letter() or byte.is_digit())
+}
+
+// One way to say something, as in "k sh". The editors choose the sounds' names, in which case
+// matters. "" is silence.
+pub type Reading = Text
+  where is_reading(it),
+    "must be up to 80 sounds, each of 1 to 8 ASCII letters or digits, with a space between"
+
+pub type ShortReading = Reading where it.words().count() <= 4, "must have at most 4 sounds"
+
+pub type LetterReadings = List<ShortReading> where 1 <= it.size <= 8, "must have 1 to 8 readings"
+pub type WordReadings = List<Reading> where 1 <= it.size <= 8, "must have 1 to 8 readings"
+
+// Each key is a letter, or a run of them that's read as one, such as "क्ष" or "sh".
+pub data Script is Json {
+  // A consonant is followed by the inherent vowel, unless the next letter is a vowel sign.
+  inherent_vowel: LetterReadings = [""],
+  consonants: Map<Text, LetterReadings> = Map(),
+  // A virama is a vowel sign that's silent.
+  vowel_signs: Map<Text, LetterReadings> = Map(),
+  // Whatever else is read just as it stands, such as a full vowel, an anusvara or a Latin letter.
+  letters: Map<Text, LetterReadings> = Map(),
+}
+
+// The spelling of each letter in the table.
+pub fn Script.spellings(self) -> List<Text> {
+  written = @consonants.keys() + @vowel_signs.keys() + @letters.keys()
+  written.map(letter => words.spelling_of(letter))
+}
+
+// Either side may stand in for the other, as with "v" and "b", or "k k" and "k".
+pub data Variation is Json { one: ShortReading, other: ShortReading }
+  where one != other, "must have two different sides"
+
+pub type VariationCount = Int where 0 <= it <= 3
+pub type VariationList = List<Variation> where it.size <= 200, "must have at most 200 pairs"
+
+// Two words match if at most `max_per_word` of these, in separate places, make them sound the same.
+pub data Variations is Json { max_per_word: VariationCount, pairs: VariationList }
+
+pub fn Variations.none_listed() -> Variations { Variations { max_per_word: 0, pairs: [] } }
