@@ -1,0 +1,92 @@
+import ./tables { Variation }
+
+// Takes each part's choices, as in "k, a|, m".
+fn word(parts: Str) -> List<Part> {
+  parts.split(',').map(part => Part {
+    choices: Frozen.of(part.split('|').map(choice => sounds.sounds_in(choice))),
+    decided_by: none,
+  })
+}
+
+fn are_alike(a: Str, b: Str, max_per_word: VariationCount = 0) -> Bool {
+  listed = [("v", "b"), ("b", "p"), ("k k", "k"), ("h", "")]
+  pairs = listed.map(((one, other)) => Variation { one, other })
+  Pattern(word(a), Leeway(Variations { max_per_word, pairs })).judge(word(b)) is :alike
+}
+
+test "words match if they share a sound sequence, however it's divided" {
+  expect are_alike("k, a|, m, a|", "k, a|aa, m")
+  expect are_alike("k s|k sh, i", "k, sh i")
+  expect not are_alike("k, a|, m", "k, aa, m")
+  expect not are_alike("k, a, m", "k, a") and not are_alike("k, a", "k, a, m")
+}
+
+test "a listed variation works both ways, and no other does" {
+  expect are_alike("v, a", "b, a", 1) and are_alike("b, a", "v, a", 1)
+  expect are_alike("a, k, a|, k", "a, k", 1) and are_alike("a, k", "a, k, a|, k", 1)
+  expect are_alike("a, h", "a", 1) and are_alike("a", "h, a", 1)
+  expect not are_alike("v, a", "m, a", 3)
+}
+
+test "variations are counted, and don't build on each other" {
+  expect not are_alike("v, a", "b, a", 0)
+  expect not are_alike("v, a, v", "b, a, b", 1) and are_alike("v, a, v", "b, a, b", 2)
+  expect not are_alike("v", "p", 3)
+}
+
+test "a word with more sound sequences than could be listed is matched at once" {
+  many = List.filled(64, "a|b|k|v").join(",")
+  expect are_alike(many, many, 3) and not are_alike(many, "{many}, m", 3)
+}
+
+// A slow model, which lists every sequence and tries every variation at every place.
+type Sound = a | b | c
+type Run = List<Sound> where it.size <= 2
+type Options = List<Run> where 1 <= it.size <= 2
+type ModelWord = List<Options> where it.size <= 4
+type Pairs = List<(Run, Run)> where it.size <= 3
+
+fn spelled(run: [Sound]) -> Text { run.map(sound => sound.name).join(" ") }
+fn joined(run: [Sound]) -> Text { run.map(sound => sound.name).join("") }
+
+fn sequences(parts: [Options]) -> List<Text> {
+  last = parts.last() else return [""]
+  sequences(parts[..parts.size - 1]).flat_map(start => last.map(run => start + joined(run)))
+}
+
+fn can_become(a: Str, b: Str, pairs: [(Text, Text)], allowed: Int) -> Bool {
+  if a == b { return true }
+  if not a.is_empty() and a.get(0) == b.get(0) and can_become(a[1..], b[1..], pairs, allowed) {
+    return true
+  }
+
+  allowed > 0 and pairs.any(((from, to)) => {
+    a.starts_with(from)
+      and b.starts_with(to)
+      and can_become(a[from.size..], b[to.size..], pairs, allowed - 1)
+  })
+}
+
+fn parts_of(model: ModelWord) -> List<Part> {
+  model.map(options => Part {
+    choices: Frozen.of(options.map(run => sounds.sounds_in(spelled(run)))),
+    decided_by: none,
+  })
+}
+
+test "matching agrees with a model that lists every sequence" (
+  a: ModelWord,
+  b: ModelWord,
+  drawn: Pairs,
+  max_per_word: VariationCount,
+) {
+  listed = drawn.filter(((one, other)) => one != other)
+  both_ways = listed.map(((one, other)) => (joined(one), joined(other)))
+    + listed.map(((one, other)) => (joined(other), joined(one)))
+  expected = sequences(a).any(x => sequences(b).any(y => can_become(x, y, both_ways, max_per_word)))
+
+  pairs = listed.map(((one, other)) => Variation { one: spelled(one), other: spelled(other) })
+  leeway = Leeway(Variations { max_per_word, pairs })
+  expect (Pattern(parts_of(a), leeway).judge(parts_of(b)) is :alike) == expected
+  expect (Pattern(parts_of(b), leeway).judge(parts_of(a)) is :alike) == expected
+}
