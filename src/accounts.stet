@@ -1,11 +1,14 @@
-// Signing up, logging in and logging out.
-import server/http { Anyone, NoLimit, Request, Response, SignedIn }
+// Signing up, logging in and out, and appointing editors.
+import error
+import server/http { Anyone, NoLimit, Request, Response, SignedIn, Staff }
 import server/members
 import server/verbs { Verbs }
-import ./state { database }
+import ./state { admin_role, database, editor_role }
 
 pub fn add_routes(edit router: http.Router<Text>) {
   router.write("POST /logout", log_out)
+  router.write("PUT /editors/:name", appoint_editor)
+  router.write("DELETE /editors/:name", dismiss_editor)
 
   // These hash a password, so they get a longer time limit.
   router.with(members.slow, group => {
@@ -25,4 +28,22 @@ fn log_in(_: Anyone<NoLimit>, request: Request) -> Response {
 
 fn log_out(caller: SignedIn<Text>, request: Request) -> Response {
   members.log_out(request, caller, database)
+}
+
+fn appoint_editor(caller: Staff<Text>, request: Request, name: Str) -> Response {
+  set_role(caller, request, name, editor_role)
+}
+
+fn dismiss_editor(caller: Staff<Text>, request: Request, name: Str) -> Response {
+  set_role(caller, request, name, 0)
+}
+
+fn set_role(caller: Staff<Text>, request: Request, name: Str, role: Int) -> Response {
+  if caller.role < admin_role { fail error.forbidden(code: "not_an_admin") }
+  database.write(request, caller, (_, tx) => {
+    member = error.found(tx.members.any_by_name(name))
+    if member.role >= admin_role { fail error.conflict(code: "is_an_admin") }
+    members.set_role(edit tx, member.id, role, members.as_staff(caller), database)
+    http.empty(204)
+  })
 }

@@ -31,12 +31,35 @@ test "whatever fails, an acknowledged post is kept and a retry doesn't save it t
 fn set_up_customer(name: Str) -> Customer {
   (owner, spare) = (sign_up(name), log_in(name))
   _ = publish(owner, "mela")
-  Customer { people: [owner], leavers: [(spare, spare.new_request("POST", "/logout", ""))] }
+  admin = log_in("admin")
+  _ = admin.put("/scripts/latin", `{"letters":{"w":["v"]}}`)
+  _ = admin.put("/variations", `{"max_per_word":1,"pairs":[{"one":"v","other":"b"}]}`)
+  _ = admin.put("/exceptions/fair", `{"readings":["m e l a"]}`)
+  _ = admin.get("/sounds/mela")
+  Customer {
+    people: [owner],
+    staff: [admin],
+    staff_only: [
+      "/editors/*",
+      "PUT DELETE /scripts/*",
+      "PUT /variations",
+      "PUT DELETE /exceptions/*",
+    ],
+    leavers: [(spare, spare.new_request("POST", "/logout", ""))],
+  }
 }
 
 test "each route keeps members apart" with scenarios {
   set_time_limit(5m)
-  access_test.run(with_server, set_up_customer, [:shared("GET /posts/*")])
+
+  // The board and the tables are for anyone to read.
+  access_test.run(with_server, set_up_customer, [
+    :shared("GET /posts/*"),
+    :shared("GET /scripts/*"),
+    :shared("GET /variations"),
+    :shared("GET /exceptions"),
+    :shared("GET /sounds/*"),
+  ])
 }
 
 test "no sequence of requests breaks a rule" (seed: request_search.Seed) with scenarios {

@@ -1,6 +1,6 @@
 // Turns a spelling into the sequences of sounds that it could stand for.
 import unicode
-import ./tables { LetterReadings, Reading, Script }
+import ./tables { Letters, Reading, Script }
 import ./words
 
 pub type Sounds = List<Text>
@@ -30,7 +30,7 @@ pub fn Speller.add_script(edit self, script: Script) {
   @add_letters(script.letters, :plain)
 }
 
-fn Speller.add_letters(edit self, letters: Map<Text, LetterReadings>, kind: Kind) {
+fn Speller.add_letters(edit self, letters: Letters, kind: Kind) {
   for written, readings in letters {
     spelling = words.spelling_of(written)
     for (at, _) in unicode.char_indices(spelling) {

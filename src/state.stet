@@ -1,6 +1,11 @@
 // The stored data, and the rules that every change to it has to pass.
 import server/saved_state { Tx }
 import server/store
+import ./sounds { Speller }
+import ./tables { Script, Variations, WordReadings }
+
+pub const editor_role = 1
+pub const admin_role = 2
 
 pub type PostText = Text where 1 <= it.char_count() <= 4_000, "must have 1 to 4,000 characters"
 
@@ -13,16 +18,49 @@ pub PostIndexes is store.Indexes<Text, Post> {
   fn add_keys(edit self, _id: Text, post: Post) { @writer.add(post.writer) }
 }
 
-pub type State { pub posts: store.Table<Text, Post, store.InMemory, PostIndexes> = store.Table() }
+pub data ScriptIndexes { letter: store.Index<Text> }
+
+pub ScriptIndexes is store.Indexes<Text, Script> {
+  fn add_keys(edit self, _name: Text, script: Script) {
+    for spelling in script.spellings() { @letter.add_unique(spelling) }
+  }
+}
+
+pub type State {
+  pub posts: store.Table<Text, Post, store.InMemory, PostIndexes> = store.Table(),
+  pub scripts: store.Table<Text, Script, store.InMemory, ScriptIndexes> = store.Table(),
+  pub exceptions: store.Table<Text, WordReadings> = store.Table(),  // by spelling
+  pub variations: Frozen<Variations> = Frozen.of(Variations.none_listed()),
+}
+
 pub State is store.Tables
 
 pub const database = saved_state.Database<State>.new()
+
+pub fn State.speller(self) -> Speller {
+  var speller = Speller()
+  for row in @scripts.all() { speller.add_script(row.value()) }
+  for row in @exceptions.all() { speller.add_exception(row.key(), row.value()) }
+  speller
+}
 
 pub State is saved_state.Stored {
   keeps_members = true
 
   fn rules(before: State, after: State, edit tx: Tx) {
-    State { posts } = after  // A new table won't compile until it's listed here.
+    // A new table won't compile until it's listed here.
+    State { posts, scripts, exceptions, variations } = after
+
+    same_tables = scripts.all_changes(before.scripts, (_, _, _) => false)
+      and exceptions.all_changes(before.exceptions, (_, _, _) => false)
+      and variations == before.variations
+    tx.guard_rule("only editors change the tables", same_tables or tx.role >= editor_role)
+
+    tx.guard_rule(
+      "there are at most 32 scripts and 5,000 exceptions",
+      scripts.size() <= 32 and exceptions.size() <= 5_000,
+      message: "There can be at most 32 scripts and 5,000 exceptions.",
+    )
 
     own_posts = posts.all_old_rows(before.posts, post => post.writer == tx.user_id)
       and posts.all_new_values(before.posts, post => post.writer, id => id == tx.user_id)

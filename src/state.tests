@@ -27,3 +27,11 @@ test "a member has at most 10,000 posts" {
   expect is_allowed("ann", state => for i in 1..10_000 { add_post(edit state, "ann", i) })
   expect not is_allowed("ann", state => for i in 1..10_001 { add_post(edit state, "ann", i) })
 }
+
+test "only editors change the tables" {
+  expect not is_allowed("ann", state => state.scripts.put("latin", Script {}))
+  expect not is_allowed("ann", state => state.exceptions.put("lucknow", ["l a kh n au"]))
+  expect not is_allowed("ann", state => {
+    state.variations = Frozen.of(Variations { max_per_word: 1, pairs: [] })
+  })
+}

@@ -22,15 +22,26 @@ pub type ShortReading = Reading where it.words().count() <= 4, "must have at mos
 pub type LetterReadings = List<ShortReading> where 1 <= it.size <= 8, "must have 1 to 8 readings"
 pub type WordReadings = List<Reading> where 1 <= it.size <= 8, "must have 1 to 8 readings"
 
+fn is_letter_run(written: Str) -> Bool {
+  1 <= words.spelling_of(written).char_count() <= 8
+    and written.char_list().all(c => words.continues_word(c))
+}
+
 // Each key is a letter, or a run of them that's read as one, such as "क्ष" or "sh".
+pub type Letters = Map<Text, LetterReadings>
+  where it.size <= 500 and it.all((written, _) => is_letter_run(written)),
+    "must have at most 500 keys, each of 1 to 8 letters or signs"
+
+pub type ScriptName = Text where 1 <= it.char_count() <= 40
+
 pub data Script is Json {
   // A consonant is followed by the inherent vowel, unless the next letter is a vowel sign.
   inherent_vowel: LetterReadings = [""],
-  consonants: Map<Text, LetterReadings> = Map(),
+  consonants: Letters = Map(),
   // A virama is a vowel sign that's silent.
-  vowel_signs: Map<Text, LetterReadings> = Map(),
+  vowel_signs: Letters = Map(),
   // Whatever else is read just as it stands, such as a full vowel, an anusvara or a Latin letter.
-  letters: Map<Text, LetterReadings> = Map(),
+  letters: Letters = Map(),
 }
 
 // The spelling of each letter in the table.

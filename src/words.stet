@@ -3,7 +3,7 @@
 import unicode
 
 // Longer words stay in a post, but nothing matches them.
-pub const max_word_chars = 64
+pub fn can_match(spelling: Str) -> Bool { spelling.char_count() <= 64 }
 
 // Vowel signs, viramas, nuktas and accents are all marks.
 pub fn is_mark(c: Char) -> Bool {

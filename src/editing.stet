@@ -1,0 +1,117 @@
+// The routes for the tables. Anyone may read them, and editors change them.
+import error
+import json { Json }
+import server/http { Anyone, Request, Response, Staff }
+import server/verbs { Verbs }
+import ./paging { Paging }
+import ./state { database }
+import ./tables { Script, ScriptName, Variations, WordReadings }
+import ./words
+
+pub fn add_routes(edit router: http.Router<Text>) {
+  router.read("GET /scripts", list_scripts)
+  router.read("GET /scripts/:name", show_script)
+
+  // allow(mass-assignment): an editor supplies the whole table
+  router.write("PUT /scripts/:name", put_script)
+  router.write("DELETE /scripts/:name", delete_script)
+  router.read("GET /variations", show_variations)
+
+  // allow(mass-assignment): an editor supplies the whole list
+  router.write("PUT /variations", put_variations)
+  router.read("GET /exceptions", list_exceptions)
+  router.write("PUT /exceptions/:word", put_exception)
+  router.write("DELETE /exceptions/:word", delete_exception)
+  router.read("GET /sounds/:word", show_sounds)
+}
+
+data ScriptNames is Json { scripts: List<Text> }
+
+fn list_scripts(_: Anyone, request: Request) -> ScriptNames {
+  database.read(request, state => ScriptNames { scripts: state.scripts.all().keys() })
+}
+
+fn show_script(_: Anyone, request: Request, name: ScriptName) -> Script {
+  database.read(request, state => error.found(state.scripts.get(name)))
+}
+
+fn put_script(editor: Staff<Text>, request: Request, name: ScriptName, script: Script) -> Response {
+  letters = script.spellings()
+  error.check(Set.of(letters).size == letters.size, "a letter is listed twice", code: "repeated")
+  database.write(request, editor, (state, _) => {
+    if state.scripts.has_conflict(name, script) {
+      fail error.conflict("another script has one of these letters", code: "letter_taken")
+    }
+
+    state.scripts.put(name, script)
+    http.empty(204)
+  })
+}
+
+fn delete_script(editor: Staff<Text>, request: Request, name: ScriptName) -> Response {
+  database.write(request, editor, (state, _) => {
+    if not state.scripts.has(name) { fail error.not_found() }
+    state.scripts.remove(name)
+    http.empty(204)
+  })
+}
+
+fn show_variations(_: Anyone, request: Request) -> Variations {
+  database.read(request, state => state.variations.value)
+}
+
+fn put_variations(editor: Staff<Text>, request: Request, variations: Variations) -> Response {
+  database.write(request, editor, (state, _) => {
+    state.variations = Frozen.of(variations)
+    http.empty(204)
+  })
+}
+
+data ExceptionView is Json { word: Text, readings: WordReadings }
+data ExceptionPage { exceptions: List<ExceptionView>, next: Text? }
+ExceptionPage is Json { writes_null = true }
+
+fn list_exceptions(_: Anyone, request: Request, paging: Paging) -> ExceptionPage {
+  database.read(request, state => {
+    page = state.exceptions.all()
+      .page(paging.from, paging.limit, (word, readings) => { ExceptionView { word, readings } })
+
+    ExceptionPage { exceptions: page.items, next: page.next }
+  })
+}
+
+fn one_spelling(word: Str) -> Text {
+  [spelling] = words.spellings_in(word) else fail error.bad_request("send one word")
+  error.check(words.can_match(spelling), "the word is too long")
+  spelling
+}
+
+data NewException is Json { readings: WordReadings }
+
+fn put_exception(editor: Staff<Text>, request: Request, word: Str, new: NewException) -> Response {
+  spelling = one_spelling(word)
+  database.write(request, editor, (state, _) => {
+    state.exceptions.put(spelling, new.readings)
+    http.empty(204)
+  })
+}
+
+fn delete_exception(editor: Staff<Text>, request: Request, word: Str) -> Response {
+  spelling = one_spelling(word)
+  database.write(request, editor, (state, _) => {
+    if not state.exceptions.has(spelling) { fail error.not_found() }
+    state.exceptions.remove(spelling)
+    http.empty(204)
+  })
+}
+
+data SoundsView is Json { spelling: Text, parts: List<List<Text>> }
+
+// Shows how the tables read a word, which is how an editor finds out why it does or doesn't match.
+fn show_sounds(_: Anyone, request: Request, word: Str) -> SoundsView {
+  spelling = one_spelling(word)
+  database.read(request, state => {
+    parts = state.speller().pronounce(spelling)
+    SoundsView { spelling, parts: parts.map(part => part.choices.map(choice => choice.join(" "))) }
+  })
+}

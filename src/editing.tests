@@ -1,0 +1,72 @@
+import server/scenarios { anonymous }
+import ./helpers { log_in, sign_up, with_server }
+
+with scenarios
+
+const latin = `{"letters":{"a":["a","aa"],"x":["k s"]}}`
+
+fn parts_of(word: Str) -> Text {
+  anonymous().get("/sounds/{word.percent_encode()}").json_at("parts")
+}
+
+test "an editor's tables and exceptions decide how a word is read" {
+  with_server(() => {
+    admin = log_in("admin")
+    expect admin.put("/scripts/latin", latin).status() == 204
+    expect anonymous().get("/scripts").json_at("scripts") == `["latin"]`
+    expect anonymous().get("/scripts/latin").json_at("letters.x") == `["k s"]`
+    expect parts_of("Ax") == `[["a","aa"],["k s"]]`
+
+    expect admin.put("/exceptions/AX", `{"readings":["e k s"]}`).status() == 204
+    expect anonymous().get("/exceptions").text_at("exceptions.0.word") == "ax"
+    expect parts_of("Ax") == `[["e k s"]]`
+
+    expect admin.delete("/exceptions/ax").status() == 204
+    expect admin.delete("/scripts/latin").status() == 204
+    expect parts_of("Ax") == `[["a"],["x"]]`
+  })
+}
+
+test "a member edits only while the admin has them appointed" {
+  with_server(() => {
+    (admin, ann, _) = (log_in("admin"), sign_up("ann"), sign_up("bo"))
+    expect ann.put("/scripts/latin", latin).status() == 403
+    expect admin.put("/editors/ann", "").status() == 204
+    expect ann.put("/scripts/latin", latin).status() == 204
+    expect ann.put("/editors/bo", "").status() == 403
+    expect admin.delete("/editors/ann").status() == 204
+    expect ann.delete("/scripts/latin").status() == 403
+    expect admin.delete("/editors/admin").status() == 409
+  })
+}
+
+test "a table that could be read two ways, or not at all, is refused" {
+  with_server(() => {
+    admin = log_in("admin")
+    expect admin.put("/scripts/latin", latin).status() == 204
+    expect admin.put("/scripts/other", `{"letters":{"X":["z"]}}`).status() == 409
+    for letters in [
+      `{"b":["b"],"B":["v"]}`,
+      `{"b":[]}`,
+      `{"":["b"]}`,
+      `{"b c":["b"]}`,
+      `{"b":["b  c"]}`,
+      `{"b":["b,c"]}`,
+    ] {
+      expect admin.put("/scripts/other", "\{\"letters\":{letters}}").status() == 400
+    }
+
+    same_sides = `{"max_per_word":1,"pairs":[{"one":"","other":""}]}`
+    expect admin.put("/variations", same_sides).status() == 400
+    expect admin.put("/variations", `{"max_per_word":4,"pairs":[]}`).status() == 400
+    expect admin.put("/exceptions/two%20words", `{"readings":["a"]}`).status() == 400
+  })
+}
+
+test "there are at most 32 scripts" {
+  with_server(() => {
+    admin = log_in("admin")
+    for i in 0..32 { expect admin.put("/scripts/s{i}", `{}`).status() == 204 }
+    expect admin.put("/scripts/more", `{}`).status() == 409
+  })
+}
