@@ -1,5 +1,5 @@
 import server/scenarios { anonymous }
-import ./helpers { log_in, sign_up, with_server }
+import ./helpers { log_in, sign_up, with_server, with_tables }
 
 with scenarios
 
@@ -68,5 +68,12 @@ test "there are at most 32 scripts" {
     admin = log_in("admin")
     for i in 0..32 { expect admin.put("/scripts/s{i}", `{}`).status() == 204 }
     expect admin.put("/scripts/more", `{}`).status() == 409
+  })
+}
+
+test "the sample tables are accepted" {
+  with_tables(() => {
+    expect anonymous().get("/scripts").int_at("scripts.size") == 10
+    expect parts_of("राम") == `[["r"],["aa"],["m"],["a",""]]`
   })
 }

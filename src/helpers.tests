@@ -2,9 +2,24 @@
 import json
 import server/scenarios { Reply, TestClient, anonymous, as_user }
 import ./main
+import ./samples
 
 pub fn with_server(scene: fn()) {
   scenarios.run(main.main, settings: ["ADMIN_NAME=admin", "ADMIN_PASSWORD=admin password"], scene)
+}
+
+// A server to which the admin has sent the sample tables.
+pub fn with_tables(scene: fn()) {
+  with_server(() => {
+    admin = log_in("admin")
+    for (file, contents) in samples.script_files {
+      path = "/scripts/{file.trim_suffix(".json")}"
+      expect admin.put(path, contents.utf8_lossy()).status() == 204
+    }
+
+    expect admin.put("/variations", samples.variations_file.utf8_lossy()).status() == 204
+    scene()
+  })
 }
 
 fn login(name: Str) -> Text {
