@@ -1,0 +1,59 @@
+// Finds how a phrase is spelled in an index of words, such as those of all the posts.
+//
+// The index holds spellings, and not sounds, so a change to the tables never makes it stale.
+import ./matching { Leeway, Pattern }
+import ./sounds { Speller }
+
+pub const max_words = 6
+
+pub data Matcher { speller: Speller, leeway: Leeway }
+
+// For each word of a phrase, the spellings in the index that sound like it.
+pub data Phrase { words: List<Set<Text>> } where words.size >= 1
+
+// `first_from(text)` returns the index's first spelling that doesn't sort before `text`.
+pub fn Matcher.look_up(self, spellings: [Text], first_from: fn(Str) -> Text?) -> Phrase {
+  require spellings.size >= 1
+
+  var words = List<Set<Text>>()
+  for spelling in spellings { words.push(@alike_spellings(spelling, first_from)) }
+  Phrase { words }
+}
+
+// These sort before and after any character of a word.
+const lowest = " "
+const highest = "\u{10ffff}"
+
+// Walks the index in order, and jumps over all the words that start with what can't match.
+fn Matcher.alike_spellings(self, wanted: Str, first_from: fn(Str) -> Text?) -> Set<Text> {
+  pattern = Pattern(@speller.pronounce(wanted), @leeway)
+  var found = Set<Text>(), from = ""
+  while first_from(from) is some(spelling) {
+    verdict = pattern.judge(@speller.pronounce_by_tables(spelling))
+    if verdict is :alike and not @speller.exceptions.has(spelling) { _ = found.add(spelling) }
+    from = match verdict {
+      :no_word_starting(size) => spelling[..size] + highest
+      :alike | :unlike => spelling + lowest
+    }
+  }
+
+  // How an exception starts says nothing about how it sounds, so each is tried.
+  for spelling, _ in @speller.exceptions {
+    is_alike = pattern.judge(@speller.pronounce(spelling)) is :alike
+    if is_alike and first_from(spelling) == some(spelling) { _ = found.add(spelling) }
+  }
+
+  found
+}
+
+// Whether the phrase's words come one after another, starting at `spellings[at]`.
+pub fn Phrase.is_at(self, spellings: [Text], at: Size) -> Bool {
+  at + @words.size <= spellings.size
+    and every i in 0..@words.size { @words[i].has(spellings[at + i]) }
+}
+
+// Whatever has the phrase has one of these spellings, which are those of its rarest word.
+pub fn Phrase.rarest_word(self, count: fn(Str) -> Int) -> Set<Text> {
+  counts = @words.map(word => word.keys().sum(spelling => count(spelling)))
+  @words[counts.find_min_by(it => it) else panic("a phrase has a word")]
+}

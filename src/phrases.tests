@@ -1,0 +1,77 @@
+import ./samples
+import ./words
+
+fn sample_matcher() -> Matcher {
+  Matcher { speller: samples.speller(), leeway: samples.leeway() }
+}
+
+fn first_in(index: [Text], from: Str) -> Text? { index.get(index.partition_point(it => it < from)) }
+
+fn found_in(matcher: Matcher, wanted: Str, text: Str) -> Phrase {
+  index = words.spellings_in(text).sorted()
+  matcher.look_up(words.spellings_in(wanted), from => first_in(index, from))
+}
+
+test "a phrase is found where its words come together and in order" {
+  text = "नगर राम, राम नगर ram"
+  phrase = found_in(sample_matcher(), "Ram Nagar", text)
+  spellings = words.spellings_in(text)
+  expect [0, 1, 2, 3, 4, 5].filter(at => phrase.is_at(spellings, at)) == [2]
+  expect phrase.rarest_word(word => spellings.count(it => it == word)).keys() == ["नगर"]
+}
+
+test "an exception is found by its own reading, and not by the tables'" {
+  var matcher = sample_matcher()
+  text = "Lucknow लखनऊ लुकनोव"
+  expect found_in(matcher, "लखनऊ", text).words == [Set.of(["लखनऊ"])]
+  matcher.speller.add_exception("lucknow", ["l a kh n a uu"])
+  expect found_in(matcher, "लखनऊ", text).words == [Set.of(["लखनऊ", "lucknow"])]
+  expect found_in(matcher, "लुकनोव", text).words == [Set.of(["लुकनोव"])]
+}
+
+test "a lookup visits few of the index's words" {
+  letters = ["a", "k", "m", "p", "r", "u"]
+  var index: List<Text> = [""], visits = 0
+  for _ in 0..6 {
+    index = index.flat_map(start => letters.map(letter => start + letter))
+  }
+
+  phrase = sample_matcher().look_up(["रामपुर"], from => {
+    visits += 1
+    first_in(index, from)
+  })
+
+  expect phrase.words == [Set.of(["rampur"])] and index.size > 40_000 and visits < 400
+}
+
+// Few enough that words often match, and some are the start of a longer letter.
+table Piece | text: Str {
+  a         | "a"
+  c         | "c"
+  h         | "h"
+  j         | "j"
+  ca        | "च"
+  ja        | "ज"
+  nya       | "ञ"
+  aa        | "ा"
+  virama    | "\u{94d}"
+}
+
+type Drawn = List<Piece> where 1 <= it.size <= 4
+
+fn spelled(pieces: Drawn) -> Text { pieces.map(piece => piece.text).join("") }
+
+test "jumping ahead finds just what trying every word would" (
+  wanted: Drawn,
+  others: List<Drawn>,
+  exception: Drawn,
+) {
+  var matcher = sample_matcher()
+  matcher.speller.add_exception(spelled(exception), ["c a"])
+  index = (others + [wanted, exception]).map(word => spelled(word)).sorted()
+
+  pattern = Pattern(matcher.speller.pronounce(spelled(wanted)), matcher.leeway)
+  expected = index.filter(word => pattern.judge(matcher.speller.pronounce(word)) is :alike)
+  found = matcher.look_up([spelled(wanted)], from => first_in(index, from))
+  expect found.words == [Set.of(expected)] and expected.has(spelled(wanted))
+}
