@@ -41,3 +41,10 @@ pub fn publish(writer: TestClient, text: Str) -> Reply {
   expect reply.status() == 201
   reply
 }
+
+// Returns the search's id.
+pub fn save_search(reader: TestClient, text: Str) -> Text {
+  reply = reader.post("/searches", text_body(text))
+  expect reply.status() == 201
+  reply.text_at("id")
+}

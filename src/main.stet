@@ -7,16 +7,24 @@ import server/auth
 import server/config
 import server/http
 import server/members
+import server/private_rows
 import server/saved_state
+import ./access
 import ./accounts
 import ./editing
 import ./posts
+import ./searches
 import ./state { database }
+
+// A private row can only be read for its owner, once they've signed in. That takes this claim and
+// those in access.stet.
+claim never uses private_rows.read_as except [access.viewer_for]
 
 fn add_routes(edit router: http.Router<Text>) {
   accounts.add_routes(edit router)
   editing.add_routes(edit router)
   posts.add_routes(edit router)
+  searches.add_routes(edit router)
   router.health("/healthz", () => true)
 }
 

@@ -3,7 +3,7 @@ import tasks
 import server/access_test { Customer }
 import server/request_search
 import server/scenarios { Reply, TestClient }
-import ./helpers { log_in, publish, sign_up, text_body, with_server }
+import ./helpers { log_in, publish, save_search, sign_up, text_body, with_server }
 
 fn post_with_key(writer: TestClient, i: Int) -> Reply {
   writer.with_header("idempotency-key", "key-{i}").post("/posts", text_body("mela"))
@@ -31,8 +31,13 @@ test "whatever fails, an acknowledged post is kept and a retry doesn't save it t
 fn set_up_customer(name: Str) -> Customer {
   (owner, spare) = (sign_up(name), log_in(name))
   _ = publish(owner, "mela")
+  _ = save_search(owner, "mela {name}")
   admin = log_in("admin")
-  _ = admin.put("/scripts/latin", `{"letters":{"w":["v"]}}`)
+  _ = admin.put("/scripts/latin", `{"letters":{"w":["v"],"q":["k"]}}`)
+  _ = admin.put(
+    "/scripts/tamil",
+    `{"consonants":{"ம":["m"],"ல":["l"]},"vowel_signs":{"ா":["aa"],"ி":["i"]}}`,
+  )
   _ = admin.put("/variations", `{"max_per_word":1,"pairs":[{"one":"v","other":"b"}]}`)
   _ = admin.put("/exceptions/fair", `{"readings":["m e l a"]}`)
   _ = admin.get("/sounds/mela")

@@ -3,8 +3,19 @@
 // The index holds spellings, and not sounds, so a change to the tables never makes it stale.
 import ./matching { Leeway, Pattern }
 import ./sounds { Speller }
+import ./words
 
 pub const max_words = 6
+
+// Whether these are few enough, and short enough, to be looked up as a phrase.
+pub fn is_phrase(spellings: [Text]) -> Bool {
+  1 <= spellings.size <= max_words and spellings.all(spelling => words.can_match(spelling))
+}
+
+// A phrase as someone typed it.
+pub type PhraseText = Text
+  where it.char_count() <= 500 and is_phrase(words.spellings_in(it)),
+    "must have 1 to 6 words of up to 64 characters, and 500 characters in all"
 
 pub data Matcher { speller: Speller, leeway: Leeway }
 
@@ -15,9 +26,7 @@ pub data Phrase { words: List<Set<Text>> } where words.size >= 1
 pub fn Matcher.look_up(self, spellings: [Text], first_from: fn(Str) -> Text?) -> Phrase {
   require spellings.size >= 1
 
-  var words = List<Set<Text>>()
-  for spelling in spellings { words.push(@alike_spellings(spelling, first_from)) }
-  Phrase { words }
+  Phrase { words: spellings.map(spelling => @alike_spellings(spelling, first_from)) }
 }
 
 // These sort before and after any character of a word.

@@ -1,5 +1,4 @@
 import ./samples
-import ./words
 
 fn sample_matcher() -> Matcher {
   Matcher { speller: samples.speller(), leeway: samples.leeway() }

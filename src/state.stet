@@ -1,4 +1,5 @@
 // The stored data, and the rules that every change to it has to pass.
+import server/private_rows { Private }
 import server/saved_state { Tx }
 import server/store
 import ./sounds { Speller }
@@ -18,6 +19,8 @@ pub PostIndexes is store.Indexes<Text, Post> {
   fn add_keys(edit self, _id: Text, post: Post) { @writer.add(post.writer) }
 }
 
+pub data Search { text: Text }
+
 pub data ScriptIndexes { letter: store.Index<Text> }
 
 pub ScriptIndexes is store.Indexes<Text, Script> {
@@ -28,6 +31,7 @@ pub ScriptIndexes is store.Indexes<Text, Script> {
 
 pub type State {
   pub posts: store.Table<Text, Post, store.InMemory, PostIndexes> = store.Table(),
+  pub searches: store.Table<(Text, Text), Private<Search>> = store.Table(),  // by reader and id
   pub scripts: store.Table<Text, Script, store.InMemory, ScriptIndexes> = store.Table(),
   pub exceptions: store.Table<Text, WordReadings> = store.Table(),  // by spelling
   pub variations: Frozen<Variations> = Frozen.of(Variations.none_listed()),
@@ -44,12 +48,17 @@ pub fn State.speller(self) -> Speller {
   speller
 }
 
+// Whether a row that's under `reader` is the user's to change, and is still theirs afterward.
+fn is_own<T: Copy>(reader: Str, row_after: Private<T>?, user_id: Str) -> Bool {
+  reader == user_id and if row_after is some(row) { row.owner == user_id } else { true }
+}
+
 pub State is saved_state.Stored {
   keeps_members = true
 
   fn rules(before: State, after: State, edit tx: Tx) {
     // A new table won't compile until it's listed here.
-    State { posts, scripts, exceptions, variations } = after
+    State { posts, searches, scripts, exceptions, variations } = after
 
     same_tables = scripts.all_changes(before.scripts, (_, _, _) => false)
       and exceptions.all_changes(before.exceptions, (_, _, _) => false)
@@ -72,6 +81,19 @@ pub State is saved_state.Stored {
       "a member has at most 10,000 posts",
       post_count <= 10_000,
       message: "You have too many posts.",
+    )
+
+    own_searches = searches.all_changes(before.searches, ((reader, _), _, row) => {
+      is_own(reader, row, tx.user_id)
+    })
+
+    kept_own_searches = tx.keeps_rule("a reader changes only their own searches", own_searches)
+    proved require kept_own_searches
+
+    tx.guard_rule(
+      "a reader has at most 50 searches",
+      searches.count_under(tx.user_id) <= 50,
+      message: "You have too many saved searches.",
     )
   }
 }

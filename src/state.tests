@@ -35,3 +35,10 @@ test "only editors change the tables" {
     state.variations = Frozen.of(Variations { max_per_word: 1, pairs: [] })
   })
 }
+
+test "a reader changes only their own searches" {
+  anns = Private("ann", Search { text: "mela" })
+  expect is_allowed("ann", state => state.searches.put(("ann", "1"), anns))
+  expect not is_allowed("bo", state => state.searches.put(("ann", "1"), anns))
+  expect not is_allowed("bo", state => state.searches.put(("bo", "1"), anns))
+}
