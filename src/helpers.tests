@@ -48,3 +48,16 @@ pub fn save_search(reader: TestClient, text: Str) -> Text {
   expect reply.status() == 201
   reply.text_at("id")
 }
+
+// For each post in the whole inbox, what's highlighted, with "|" between.
+pub fn marked_in_inbox(reader: TestClient, limit: Int = 50) -> List<Text> {
+  var marked = List<Text>(), from = ""
+  loop {
+    page = json.parse(reader.get("/inbox?limit={limit}&from={from}").body)
+    for item in page.at("items").items() {
+      marked.push(item.at("highlights").items().map(it => it.at("text").text()).join("|"))
+    }
+
+    from = page.at("next").opt_text() else return marked
+  }
+}

@@ -12,6 +12,7 @@ import server/saved_state
 import ./access
 import ./accounts
 import ./editing
+import ./inbox
 import ./posts
 import ./searches
 import ./state { database }
@@ -23,6 +24,7 @@ claim never uses private_rows.read_as except [access.viewer_for]
 fn add_routes(edit router: http.Router<Text>) {
   accounts.add_routes(edit router)
   editing.add_routes(edit router)
+  inbox.add_routes(edit router)
   posts.add_routes(edit router)
   searches.add_routes(edit router)
   router.health("/healthz", () => true)

@@ -32,6 +32,7 @@ fn set_up_customer(name: Str) -> Customer {
   (owner, spare) = (sign_up(name), log_in(name))
   _ = publish(owner, "mela")
   _ = save_search(owner, "mela {name}")
+  _ = save_search(owner, "mela")
   admin = log_in("admin")
   _ = admin.put("/scripts/latin", `{"letters":{"w":["v"],"q":["k"]}}`)
   _ = admin.put(
@@ -57,9 +58,10 @@ fn set_up_customer(name: Str) -> Customer {
 test "each route keeps members apart" with scenarios {
   set_time_limit(5m)
 
-  // The board and the tables are for anyone to read.
+  // The board and the tables are for anyone to read, and an inbox quotes the board.
   access_test.run(with_server, set_up_customer, [
     :shared("GET /posts/*"),
+    :shared_reply("GET /inbox"),
     :shared("GET /scripts/*"),
     :shared("GET /variations"),
     :shared("GET /exceptions"),

@@ -2,8 +2,11 @@
 import server/private_rows { Private }
 import server/saved_state { Tx }
 import server/store
+import ./matching { Leeway }
+import ./phrases { Matcher }
 import ./sounds { Speller }
 import ./tables { Script, Variations, WordReadings }
+import ./words
 
 pub const editor_role = 1
 pub const admin_role = 2
@@ -13,10 +16,17 @@ pub type PostText = Text where 1 <= it.char_count() <= 4_000, "must have 1 to 4,
 // The text is kept exactly as it was sent, since highlights count its characters.
 pub data Post { writer: Text, text: PostText, posted_at: Moment }
 
-pub data PostIndexes { writer: store.Index<Text> }
+pub data PostIndexes { writer: store.Index<Text>, word: store.Index<Text> }
 
 pub PostIndexes is store.Indexes<Text, Post> {
-  fn add_keys(edit self, _id: Text, post: Post) { @writer.add(post.writer) }
+  fn add_keys(edit self, _id: Text, post: Post) {
+    @writer.add(post.writer)
+    for spelling in words_to_index(post.text) { @word.add(spelling) }
+  }
+}
+
+fn words_to_index(text: Str) -> Set<Text> {
+  Set.of(words.spellings_in(text).filter(spelling => words.can_match(spelling)))
 }
 
 pub data Search { text: Text }
@@ -46,6 +56,16 @@ pub fn State.speller(self) -> Speller {
   for row in @scripts.all() { speller.add_script(row.value()) }
   for row in @exceptions.all() { speller.add_exception(row.key(), row.value()) }
   speller
+}
+
+pub fn State.matcher(self) -> Matcher {
+  Matcher { speller: @speller(), leeway: Leeway(@variations.value) }
+}
+
+// Returns the first spelling in any post that doesn't sort before `from`.
+pub fn State.first_posted_word(self, from: Str) -> Text? {
+  for row in @posts.all_by(it => it.word).from(from) { return row.walk_key() }
+  none
 }
 
 // Whether a row that's under `reader` is the user's to change, and is still theirs afterward.

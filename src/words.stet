@@ -1,5 +1,6 @@
 // Splits text into words. A word keeps its place in the text as it was written, and has a spelling,
 // by which it's compared with others.
+import json { Json }
 import unicode
 
 // Longer words stay in a post, but nothing matches them.
@@ -78,12 +79,16 @@ pub fn Passage.new(text: Str) -> Passage {
   Passage { chars, words }
 }
 
-pub fn Passage.spellings(self) -> List<Text> { @words.map(word => word.spelling) }
+pub fn Passage.spellings(self) -> List<Text> {
+  claim result.size == @words.size
+
+  @words.map(word => word.spelling)
+}
 
 pub fn spellings_in(text: Str) -> List<Text> { Passage(text).spellings() }
 
 // Some whole words of a passage, as they were written.
-pub data Excerpt { start: Size, end: Size, text: Text }
+pub data Excerpt is Json { start: Size, end: Size, text: Text }
 
 // Whether the excerpt is exactly the characters at its place, with no mark cut off at either end.
 pub spec fn Excerpt.is_faithful_to(self, chars: [Char]) -> Bool {
