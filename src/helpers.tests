@@ -49,6 +49,13 @@ pub fn save_search(reader: TestClient, text: Str) -> Text {
   reply.text_at("id")
 }
 
+// Returns the rejection's id.
+pub fn reject(reader: TestClient, text: Str) -> Text {
+  reply = reader.post("/rejections", text_body(text))
+  expect reply.status() == 201
+  reply.text_at("id")
+}
+
 // For each post in the whole inbox, what's highlighted, with "|" between.
 pub fn marked_in_inbox(reader: TestClient, limit: Int = 50) -> List<Text> {
   var marked = List<Text>(), from = ""

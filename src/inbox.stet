@@ -1,12 +1,13 @@
 // A reader's inbox. Nothing is stored for it: each page is worked out from the posts, so it always
-// agrees with the tables and with the reader's searches.
+// agrees with the tables and with the reader's searches and rejections.
 import json { Json }
 import server/http { Request, SignedIn }
 import server/verbs { Verbs }
 import ./access { Viewer }
-import ./highlights { Highlight, SavedSearch }
+import ./highlights { Highlight, Interests, SavedSearch }
 import ./paging { Paging }
 import ./posts { PostView }
+import ./rejections
 import ./searches
 import ./state { database, State }
 import ./words
@@ -28,12 +29,13 @@ const max_posts_tried = 500
 const max_highlights = 10_000
 
 fn page_for(state: State, viewer: Viewer, paging: Paging) -> Page {
-  saved = look_up_searches(state, viewer)
-  var leads = Leads.new(state, saved, before: if paging.from == "" { none } else { paging.from })
+  interests = interests_of(state, viewer)
+  var leads =
+    Leads.new(state, interests, before: if paging.from == "" { none } else { paging.from })
   var items = List<Item>(), tried = 0, marked = 0
   while leads.next(state) is some(id) {
     post = state.posts.get(id) else panic("an indexed post is stored")
-    found = highlights.highlights(post.text, saved)
+    found = highlights.highlights(post.text, interests)
     tried += 1
     marked += found.size
     if not found.is_empty() {
@@ -47,12 +49,15 @@ fn page_for(state: State, viewer: Viewer, paging: Paging) -> Page {
   Page { items, next: none }
 }
 
-fn look_up_searches(state: State, viewer: Viewer) -> List<SavedSearch> {
+fn interests_of(state: State, viewer: Viewer) -> Interests {
   matcher = state.matcher()
-  searches.saved_by(state, viewer).map(search => SavedSearch {
+  saved = searches.saved_by(state, viewer).map(search => SavedSearch {
     id: search.id,
     phrase: matcher.look_up(words.spellings_in(search.text), from => state.first_posted_word(from)),
   })
+
+  rejected = rejections.made_by(state, viewer).map(((_, rejection)) => rejection.spellings)
+  Interests { searches: saved, rejected: Set.of(rejected) }
 }
 
 // The newest post with this spelling that hasn't been tried.
@@ -63,13 +68,16 @@ fn is_newer(a: Lead, b: Lead) -> Bool { a.post > b.post }
 // The posts that might be in the inbox, newest first and once each.
 type Leads { heap: Heap<Lead> }
 
-fn Leads.new(state: State, saved: [SavedSearch], before: Str?) -> Leads {
+fn Leads.new(state: State, interests: Interests, before: Str?) -> Leads {
   var spellings = Set<Text>(), leads = Leads { heap: Heap() }
-  for search in saved {
+  for search in interests.searches {
     spellings.add_all(search.phrase.rarest_word(word => state.posts.count_by(it => it.word, word)))
   }
 
-  for spelling in spellings { leads.follow(state, spelling, before) }
+  for spelling in spellings {
+    if not interests.rejects_part_of([spelling]) { leads.follow(state, spelling, before) }
+  }
+
   leads
 }
 

@@ -14,6 +14,7 @@ import ./accounts
 import ./editing
 import ./inbox
 import ./posts
+import ./rejections
 import ./searches
 import ./state { database }
 
@@ -26,6 +27,7 @@ fn add_routes(edit router: http.Router<Text>) {
   editing.add_routes(edit router)
   inbox.add_routes(edit router)
   posts.add_routes(edit router)
+  rejections.add_routes(edit router)
   searches.add_routes(edit router)
   router.health("/healthz", () => true)
 }

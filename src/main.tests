@@ -2,8 +2,9 @@
 import tasks
 import server/access_test { Customer }
 import server/request_search
-import server/scenarios { Reply, TestClient }
-import ./helpers { log_in, publish, save_search, sign_up, text_body, with_server }
+import server/scenarios { Reply, TestClient, anonymous }
+import server/two_worlds
+import ./helpers { log_in, publish, reject, save_search, sign_up, text_body, with_server }
 
 fn post_with_key(writer: TestClient, i: Int) -> Reply {
   writer.with_header("idempotency-key", "key-{i}").post("/posts", text_body("mela"))
@@ -33,6 +34,7 @@ fn set_up_customer(name: Str) -> Customer {
   _ = publish(owner, "mela")
   _ = save_search(owner, "mela {name}")
   _ = save_search(owner, "mela")
+  _ = reject(owner, "{name} maila")
   admin = log_in("admin")
   _ = admin.put("/scripts/latin", `{"letters":{"w":["v"],"q":["k"]}}`)
   _ = admin.put(
@@ -71,4 +73,15 @@ test "each route keeps members apart" with scenarios {
 
 test "no sequence of requests breaks a rule" (seed: request_search.Seed) with scenarios {
   request_search.run(with_server, seed, set_up_customer)
+}
+
+test "nobody else can tell what Ann searches for or rejects" with scenarios {
+  set_time_limit(5m)
+  two_worlds.run(with_server, worlds => {
+    (ann, bo) = (set_up_customer("ann").people[0], set_up_customer("bo").people[0])
+    _ = worlds.secretly(owner: ann, outsiders: [bo, anonymous()], () => {
+      _ = save_search(ann, "rampur")
+      ann.post("/rejections", text_body("mela"))
+    })
+  })
 }

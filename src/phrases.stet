@@ -12,10 +12,10 @@ pub fn is_phrase(spellings: [Text]) -> Bool {
   1 <= spellings.size <= max_words and spellings.all(spelling => words.can_match(spelling))
 }
 
-// A phrase as someone typed it.
+// A phrase as someone typed it. It may be as long as a post, so that any highlight is one.
 pub type PhraseText = Text
-  where it.char_count() <= 500 and is_phrase(words.spellings_in(it)),
-    "must have 1 to 6 words of up to 64 characters, and 500 characters in all"
+  where it.char_count() <= 4_000 and is_phrase(words.spellings_in(it)),
+    "must have 1 to 6 words of up to 64 characters, and 4,000 characters in all"
 
 pub data Matcher { speller: Speller, leeway: Leeway }
 

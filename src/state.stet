@@ -30,6 +30,7 @@ fn words_to_index(text: Str) -> Set<Text> {
 }
 
 pub data Search { text: Text }
+pub data Rejection { spellings: List<Text> }
 
 pub data ScriptIndexes { letter: store.Index<Text> }
 
@@ -41,7 +42,9 @@ pub ScriptIndexes is store.Indexes<Text, Script> {
 
 pub type State {
   pub posts: store.Table<Text, Post, store.InMemory, PostIndexes> = store.Table(),
-  pub searches: store.Table<(Text, Text), Private<Search>> = store.Table(),  // by reader and id
+  // These two are by reader and id.
+  pub searches: store.Table<(Text, Text), Private<Search>> = store.Table(),
+  pub rejections: store.Table<(Text, Text), Private<Rejection>> = store.Table(),
   pub scripts: store.Table<Text, Script, store.InMemory, ScriptIndexes> = store.Table(),
   pub exceptions: store.Table<Text, WordReadings> = store.Table(),  // by spelling
   pub variations: Frozen<Variations> = Frozen.of(Variations.none_listed()),
@@ -78,7 +81,7 @@ pub State is saved_state.Stored {
 
   fn rules(before: State, after: State, edit tx: Tx) {
     // A new table won't compile until it's listed here.
-    State { posts, searches, scripts, exceptions, variations } = after
+    State { posts, searches, rejections, scripts, exceptions, variations } = after
 
     same_tables = scripts.all_changes(before.scripts, (_, _, _) => false)
       and exceptions.all_changes(before.exceptions, (_, _, _) => false)
@@ -114,6 +117,20 @@ pub State is saved_state.Stored {
       "a reader has at most 50 searches",
       searches.count_under(tx.user_id) <= 50,
       message: "You have too many saved searches.",
+    )
+
+    own_rejections = rejections.all_changes(before.rejections, ((reader, _), _, row) => {
+      is_own(reader, row, tx.user_id)
+    })
+
+    kept_own_rejections =
+      tx.keeps_rule("a reader changes only their own rejections", own_rejections)
+    proved require kept_own_rejections
+
+    tx.guard_rule(
+      "a reader has at most 1,000 rejections",
+      rejections.count_under(tx.user_id) <= 1_000,
+      message: "You have rejected too many spellings.",
     )
   }
 }

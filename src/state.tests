@@ -42,3 +42,13 @@ test "a reader changes only their own searches" {
   expect not is_allowed("bo", state => state.searches.put(("ann", "1"), anns))
   expect not is_allowed("bo", state => state.searches.put(("bo", "1"), anns))
 }
+
+fn add_rejection(edit state: State, reader: Str, number: Int) {
+  state.rejections.put((reader, "{number}"), Private(reader, Rejection { spellings: ["mela"] }))
+}
+
+test "a reader changes only their own rejections, and has at most 1,000" {
+  expect is_allowed("ann", state => for i in 0..1_000 { add_rejection(edit state, "ann", i) })
+  expect not is_allowed("ann", state => for i in 0..1_001 { add_rejection(edit state, "ann", i) })
+  expect not is_allowed("bo", state => add_rejection(edit state, "ann", 0))
+}
