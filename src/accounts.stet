@@ -1,9 +1,11 @@
 // Signing up, logging in and out, and appointing editors.
 import error
+import json { Json }
+import server/account
 import server/http { Anyone, NoLimit, Request, Response, SignedIn, Staff }
 import server/members
 import server/verbs { Verbs }
-import ./state { admin_role, database, editor_role }
+import ./state { admin_role, database, editor_role, FullName, Person }
 
 pub fn add_routes(edit router: http.Router<Text>) {
   router.write("POST /logout", log_out)
@@ -17,9 +19,28 @@ pub fn add_routes(edit router: http.Router<Text>) {
   })
 }
 
+// Adds the admin whom the settings name, the first time that they do.
+pub fn add_admin() {
+  members.add_admin_from_env_with(
+    "ADMIN_NAME",
+    "ADMIN_PASSWORD",
+    database,
+    admin_role,
+    (draft, admin) => {
+      draft.state.people.insert(admin.id, Person { name: admin.name, full_name: "" })
+    },
+  )
+}
+
+data NewMember is Json { name: Text, password: account.Password, full_name: FullName = "" }
+
 // server/members limits the rate of these two itself.
-fn join(_: Anyone<NoLimit>, request: Request) -> Response {
-  members.sign_up_by_name(request, database)
+fn join(_: Anyone<NoLimit>, request: Request, new: NewMember) -> Response {
+  login = members.Login(new.name, new.password)
+  members.sign_up_and_log_in(request, login, database, (draft, member) => {
+    draft.state.people.insert(member.id, Person { name: member.name, full_name: new.full_name })
+    member.to_member().to_response(201)
+  })
 }
 
 fn log_in(_: Anyone<NoLimit>, request: Request) -> Response {

@@ -26,9 +26,13 @@ fn login(name: Str) -> Text {
   json.object().put("name", name).put("password", "{name} password").finish()
 }
 
-pub fn sign_up(name: Str) -> TestClient {
-  as_user(name).with_login(anonymous().post("/join", login(name)))
+pub fn sign_up(name: Str, full_name: Str = "") -> TestClient {
+  body =
+    json.object().put("name", name).put("password", "{name} password").put("full_name", full_name)
+  as_user(name).with_login(anonymous().post("/join", body.finish()))
 }
+
+pub fn id_of(name: Str) -> Text { anonymous().post("/login", login(name)).text_at("id") }
 
 pub fn log_in(name: Str) -> TestClient {
   as_user(name).with_login(anonymous().post("/login", login(name)))

@@ -39,7 +39,7 @@ fn page_for(state: State, viewer: Viewer, paging: Paging) -> Page {
     tried += 1
     marked += found.size
     if not found.is_empty() {
-      items.push(Item { post: posts.view(id, post), highlights: found })
+      items.push(Item { post: posts.view(state, id, post), highlights: found })
     }
 
     is_full = items.size == paging.limit or tried == max_posts_tried or marked >= max_highlights

@@ -13,6 +13,7 @@ import ./access
 import ./accounts
 import ./editing
 import ./inbox
+import ./people
 import ./posts
 import ./rejections
 import ./searches
@@ -26,6 +27,7 @@ fn add_routes(edit router: http.Router<Text>) {
   accounts.add_routes(edit router)
   editing.add_routes(edit router)
   inbox.add_routes(edit router)
+  people.add_routes(edit router)
   posts.add_routes(edit router)
   rejections.add_routes(edit router)
   searches.add_routes(edit router)
@@ -51,7 +53,7 @@ fn main() {
   // Check the settings first, since opening the data may upgrade it, and that can't be undone.
   http_config.validate(host)
   with saved_state.Store = database.open() {
-    members.add_admin_from_env("ADMIN_NAME", "ADMIN_PASSWORD", database, role: state.admin_role)
+    accounts.add_admin()
     cores.each(config.core_count(port), _ => {
       http.serve(
         host,

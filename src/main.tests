@@ -60,10 +60,11 @@ fn set_up_customer(name: Str) -> Customer {
 test "each route keeps members apart" with scenarios {
   set_time_limit(5m)
 
-  // The board and the tables are for anyone to read, and an inbox quotes the board.
+  // The board, names and tables are public, and an inbox quotes the board.
   access_test.run(with_server, set_up_customer, [
     :shared("GET /posts/*"),
     :shared_reply("GET /inbox"),
+    :shared("GET /people/*"),
     :shared("GET /scripts/*"),
     :shared("GET /variations"),
     :shared("GET /exceptions"),

@@ -61,6 +61,10 @@ pub fn Phrase.is_at(self, spellings: [Text], at: Size) -> Bool {
     and every i in 0..@words.size { @words[i].has(spellings[at + i]) }
 }
 
+pub fn Phrase.is_in(self, spellings: [Text]) -> Bool {
+  any at in 0..spellings.size { @is_at(spellings, at) }
+}
+
 // Whatever has the phrase has one of these spellings, which are those of its rarest word.
 pub fn Phrase.rarest_word(self, count: fn(Str) -> Int) -> Set<Text> {
   counts = @words.map(word => word.keys().sum(spelling => count(spelling)))

@@ -4,7 +4,8 @@ import json { Json }
 import server/http { Anyone, Created, Reply, Request, Response, SignedIn }
 import server/verbs { Verbs }
 import ./paging { Paging }
-import ./state { database, Post, PostText }
+import ./people { PersonView }
+import ./state { database, Post, PostText, State }
 
 pub fn add_routes(edit router: http.Router<Text>) {
   router.read("GET /posts", list)
@@ -13,10 +14,15 @@ pub fn add_routes(edit router: http.Router<Text>) {
   router.write("DELETE /posts/:id", delete)
 }
 
-pub data PostView is Json { id: Text, writer: Text, text: Text, posted_at: Moment }
+pub data PostView is Json { id: Text, writer: PersonView, text: Text, posted_at: Moment }
 
-pub fn view(id: Str, post: Post) -> PostView {
-  PostView { id, writer: post.writer, text: post.text, posted_at: post.posted_at }
+pub fn view(state: State, id: Str, post: Post) -> PostView {
+  PostView {
+    id,
+    writer: people.view(state, post.writer),
+    text: post.text,
+    posted_at: post.posted_at,
+  }
 }
 
 data PostPage { posts: List<PostView>, next: Text? }
@@ -25,13 +31,13 @@ PostPage is Json { writes_null = true }
 fn list(_: Anyone, request: Request, paging: Paging) -> PostPage {
   database.read(request, state => {
     newest_first = state.posts.all().reversed()
-    page = newest_first.page(paging.from, paging.limit, (id, post) => view(id, post))
+    page = newest_first.page(paging.from, paging.limit, (id, post) => view(state, id, post))
     PostPage { posts: page.items, next: page.next }
   })
 }
 
 fn show(_: Anyone, request: Request, id: Str) -> PostView {
-  database.read(request, state => view(id, error.found(state.posts.get(id))))
+  database.read(request, state => view(state, id, error.found(state.posts.get(id))))
 }
 
 data NewPost is Json { text: PostText }
@@ -41,7 +47,7 @@ fn create(caller: SignedIn<Text>, request: Request, new: NewPost) -> Response {
     id = tx.new_id()
     post = Post { writer: tx.user_id, text: new.text, posted_at: tx.now }
     state.posts.insert(id, post)
-    Created(view(id, post)).respond()
+    Created(view(state, id, post)).respond()
   })
 }
 

@@ -11,6 +11,19 @@ import ./words
 pub const editor_role = 1
 pub const admin_role = 2
 
+pub type FullName = Text where it.char_count() <= 100, "must have at most 100 characters"
+
+// `name` is the one that they log in with, so no two people share it.
+pub data Person { name: Text, full_name: FullName }
+
+pub data PersonIndexes { word: store.Index<Text> }
+
+pub PersonIndexes is store.Indexes<Text, Person> {
+  fn add_keys(edit self, _id: Text, person: Person) {
+    for spelling in words_to_index("{person.name} {person.full_name}") { @word.add(spelling) }
+  }
+}
+
 pub type PostText = Text where 1 <= it.char_count() <= 4_000, "must have 1 to 4,000 characters"
 
 // The text is kept exactly as it was sent, since highlights count its characters.
@@ -41,6 +54,7 @@ pub ScriptIndexes is store.Indexes<Text, Script> {
 }
 
 pub type State {
+  pub people: store.Table<Text, Person, store.InMemory, PersonIndexes> = store.Table(),
   pub posts: store.Table<Text, Post, store.InMemory, PostIndexes> = store.Table(),
   // These two are by reader and id.
   pub searches: store.Table<(Text, Text), Private<Search>> = store.Table(),
@@ -71,6 +85,12 @@ pub fn State.first_posted_word(self, from: Str) -> Text? {
   none
 }
 
+// The same for the words of people's names.
+pub fn State.first_name_word(self, from: Str) -> Text? {
+  for row in @people.all_by(it => it.word).from(from) { return row.walk_key() }
+  none
+}
+
 // Whether a row that's under `reader` is the user's to change, and is still theirs afterward.
 fn is_own<T: Copy>(reader: Str, row_after: Private<T>?, user_id: Str) -> Bool {
   reader == user_id and if row_after is some(row) { row.owner == user_id } else { true }
@@ -81,7 +101,7 @@ pub State is saved_state.Stored {
 
   fn rules(before: State, after: State, edit tx: Tx) {
     // A new table won't compile until it's listed here.
-    State { posts, searches, rejections, scripts, exceptions, variations } = after
+    State { people, posts, searches, rejections, scripts, exceptions, variations } = after
 
     same_tables = scripts.all_changes(before.scripts, (_, _, _) => false)
       and exceptions.all_changes(before.exceptions, (_, _, _) => false)
@@ -93,6 +113,12 @@ pub State is saved_state.Stored {
       scripts.size() <= 32 and exceptions.size() <= 5_000,
       message: "There can be at most 32 scripts and 5,000 exceptions.",
     )
+
+    own_name = people.all_changes(before.people, (id, _, person) => {
+      id == tx.user_id and person is not none
+    })
+
+    tx.guard_rule("a member changes only their own name, and always has one", own_name)
 
     own_posts = posts.all_old_rows(before.posts, post => post.writer == tx.user_id)
       and posts.all_new_values(before.posts, post => post.writer, id => id == tx.user_id)

@@ -52,3 +52,9 @@ test "a reader changes only their own rejections, and has at most 1,000" {
   expect not is_allowed("ann", state => for i in 0..1_001 { add_rejection(edit state, "ann", i) })
   expect not is_allowed("bo", state => add_rejection(edit state, "ann", 0))
 }
+
+test "a member changes only their own name" {
+  person = Person { name: "ann", full_name: "" }
+  expect is_allowed("ann", state => state.people.put("ann", person))
+  expect not is_allowed("bo", state => state.people.put("ann", person))
+}
