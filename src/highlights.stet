@@ -1,13 +1,14 @@
 // Decides what to mark in a post for one reader.
 import format
 import json { Json }
+import ./mentions { Mention }
 import ./phrases { Phrase }
 import ./words { Excerpt, Passage }
 
 pub data SavedSearch { id: Text, phrase: Phrase }
 
 // What a reader is looking for. Each of `rejected` is the spelling of one word or several.
-pub data Interests { searches: List<SavedSearch>, rejected: Set<List<Text>> }
+pub data Interests { reader: Text, searches: List<SavedSearch>, rejected: Set<List<Text>> }
 
 pub fn Interests.rejects_part_of(self, spellings: [Text]) -> Bool {
   any start in 0..spellings.size {
@@ -15,39 +16,60 @@ pub fn Interests.rejects_part_of(self, spellings: [Text]) -> Bool {
   }
 }
 
-// Words `first` to `last` of a post match the search with this id.
-pub data Match { first: Size, last: Size, search: Text }
+// A search is given by its id, and a mention by its place among the post's.
+type Reason = search(Text) | mention(Size)
 
-// Returns the matches in the order that they start.
-pub fn matches(spellings: [Text], interests: Interests) -> List<Match> {
-  claim every found in result {
-    found.first <= found.last < spellings.size
-      and not interests.rejects_part_of(spellings[found.first..found.last + 1])
-  }
+// Words `first` to `last` of a post, and why they concern the reader.
+data Match { first: Size, last: Size, reason: Reason }
 
-  var all = List<Match>()
-  for first in 0..spellings.size {
-    for search in interests.searches {
-      if not search.phrase.is_at(spellings, first) { continue }
-      last = first + search.phrase.words.size - 1
-      if interests.rejects_part_of(spellings[first..last + 1]) { continue }
-      all.push(Match { first, last, search: search.id })
+fn search_matches(spellings: [Text], searches: [SavedSearch]) -> List<Match> {
+  var found = List<Match>()
+  for search in searches {
+    for first in 0..spellings.size {
+      if search.phrase.is_at(spellings, first) {
+        last = first + search.phrase.words.size - 1
+        found.push(Match { first, last, reason: :search(search.id) })
+      }
     }
   }
 
-  all
+  found
 }
 
-pub data Highlight is Json { excerpt: format.Flat<Excerpt>, search: Text }
+fn mention_matches(written: [Mention], reader: Str) -> List<Match> {
+  var found = List<Match>()
+  for number, mention in written {
+    if mention.notice() is some(notice) and notice.person == reader {
+      found.push(Match { first: mention.first, last: mention.last, reason: :mention(number) })
+    }
+  }
 
-pub fn highlights(text: Str, interests: Interests) -> List<Highlight> {
+  found
+}
+
+// Returns the matches in the order that they start.
+fn matches(spellings: [Text], written: [Mention], interests: Interests) -> List<Match> {
+  claim every found in result {
+    not interests.rejects_part_of(spellings[found.first..found.last + 1])
+  }
+
+  all = search_matches(spellings, interests.searches) + mention_matches(written, interests.reader)
+  kept = all.filter(found => not interests.rejects_part_of(spellings[found.first..found.last + 1]))
+  kept.sorted_by(found => found.first)
+}
+
+// It has either a `search` or a `mention`.
+pub data Highlight is Json { excerpt: format.Flat<Excerpt>, search: Text?, mention: Size? }
+
+pub fn highlights(text: Str, written: [Mention], interests: Interests) -> List<Highlight> {
   claim every highlight in result { highlight.excerpt.value.is_faithful_to(text.char_list()) }
 
   passage = Passage(text)
-  matches(passage.spellings(), interests).map(found => {
-    Highlight {
-      excerpt: format.Flat(passage.excerpt(found.first, found.last)),
-      search: found.search,
+  matches(passage.spellings(), written, interests).map(found => {
+    excerpt = format.Flat(passage.excerpt(found.first, found.last))
+    match found.reason {
+      :search(id) => Highlight { excerpt, search: id, mention: none }
+      :mention(number) => Highlight { excerpt, search: none, mention: number }
     }
   })
 }

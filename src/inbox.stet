@@ -5,11 +5,12 @@ import server/http { Request, SignedIn }
 import server/verbs { Verbs }
 import ./access { Viewer }
 import ./highlights { Highlight, Interests, SavedSearch }
+import ./leads { Leads }
 import ./paging { Paging }
 import ./posts { PostView }
 import ./rejections
 import ./searches
-import ./state { database, State }
+import ./state { database, Post, State }
 import ./words
 
 pub fn add_routes(edit router: http.Router<Text>) {
@@ -30,23 +31,29 @@ const max_highlights = 10_000
 
 fn page_for(state: State, viewer: Viewer, paging: Paging) -> Page {
   interests = interests_of(state, viewer)
-  var leads =
-    Leads.new(state, interests, before: if paging.from == "" { none } else { paging.from })
+  var queue = Leads(state, interests, before: if paging.from == "" { none } else { paging.from })
   var items = List<Item>(), tried = 0, marked = 0
-  while leads.next(state) is some(id) {
-    post = state.posts.get(id) else panic("an indexed post is stored")
-    found = highlights.highlights(post.text, interests)
+  while queue.next(state) is some(lead) {
+    post = state.posts.get(lead.post) else panic("an indexed post is stored")
+    found = highlights.highlights(post.text, post.mentions, interests)
     tried += 1
     marked += found.size
-    if not found.is_empty() {
-      items.push(Item { post: posts.view(state, id, post), highlights: found })
+
+    // A post may have arrived more than once, and is listed at the latest.
+    if found.map(it => arrival_of(lead.post, post, it)).max() == some(lead.arrival) {
+      items.push(Item { post: posts.view(state, lead.post, post), highlights: found })
     }
 
     is_full = items.size == paging.limit or tried == max_posts_tried or marked >= max_highlights
-    if is_full and not leads.heap.is_empty() { return Page { items, next: id } }
+    if is_full and not queue.is_empty() { return Page { items, next: lead.arrival } }
   }
 
   Page { items, next: none }
+}
+
+fn arrival_of(post_id: Str, post: Post, highlight: Highlight) -> Text {
+  number = highlight.mention else return post_id
+  (post.mentions[number].notice() else panic("a highlighted mention has notified")).arrival
 }
 
 fn interests_of(state: State, viewer: Viewer) -> Interests {
@@ -57,41 +64,5 @@ fn interests_of(state: State, viewer: Viewer) -> Interests {
   })
 
   rejected = rejections.made_by(state, viewer).map(((_, rejection)) => rejection.spellings)
-  Interests { searches: saved, rejected: Set.of(rejected) }
-}
-
-// The newest post with this spelling that hasn't been tried.
-data Lead { post: Text, spelling: Text }
-
-fn is_newer(a: Lead, b: Lead) -> Bool { a.post > b.post }
-
-// The posts that might be in the inbox, newest first and once each.
-type Leads { heap: Heap<Lead> }
-
-fn Leads.new(state: State, interests: Interests, before: Str?) -> Leads {
-  var spellings = Set<Text>(), leads = Leads { heap: Heap() }
-  for search in interests.searches {
-    spellings.add_all(search.phrase.rarest_word(word => state.posts.count_by(it => it.word, word)))
-  }
-
-  for spelling in spellings {
-    if not interests.rejects_part_of([spelling]) { leads.follow(state, spelling, before) }
-  }
-
-  leads
-}
-
-fn Leads.follow(edit self, state: State, spelling: Str, before: Str?) {
-  earlier = state.posts.all_with_key(it => it.word, spelling).before(before)
-  for post in earlier.reversed().limit(1).keys() { @heap.push(Lead { post, spelling }, is_newer) }
-}
-
-fn Leads.next(edit self, state: State) -> Text? {
-  post = copy (try @heap.peek()).post
-  while @heap.peek()?.post == some(post) {
-    lead = @heap.pop(is_newer) else panic("the heap has a lead")
-    @follow(state, lead.spelling, post)
-  }
-
-  post
+  Interests { reader: viewer.id(), searches: saved, rejected: Set.of(rejected) }
 }

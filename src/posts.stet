@@ -1,11 +1,15 @@
 // The notice board. Anyone may read it, and members write on it.
 import error
+import format
 import json { Json }
 import server/http { Anyone, Created, Reply, Request, Response, SignedIn }
 import server/verbs { Verbs }
+import ./mentions { Mention }
 import ./paging { Paging }
 import ./people { PersonView }
+import ./phrases
 import ./state { database, Post, PostText, State }
+import ./words { Excerpt, Passage }
 
 pub fn add_routes(edit router: http.Router<Text>) {
   router.read("GET /posts", list)
@@ -14,14 +18,37 @@ pub fn add_routes(edit router: http.Router<Text>) {
   router.write("DELETE /posts/:id", delete)
 }
 
-pub data PostView is Json { id: Text, writer: PersonView, text: Text, posted_at: Moment }
+type MentionStatus = unknown | ambiguous | notified
+data MentionView { name: format.Flat<Excerpt>, status: MentionStatus, person: PersonView? }
+
+pub data PostView is Json {
+  id: Text,
+  writer: PersonView,
+  text: Text,
+  posted_at: Moment,
+  mentions: List<MentionView>,
+}
 
 pub fn view(state: State, id: Str, post: Post) -> PostView {
+  passage = Passage(post.text)
   PostView {
     id,
     writer: people.view(state, post.writer),
     text: post.text,
     posted_at: post.posted_at,
+    mentions: post.mentions.map(mention => mention_view(state, passage, mention)),
+  }
+}
+
+fn mention_view(state: State, passage: Passage, mention: Mention) -> MentionView {
+  MentionView {
+    name: format.Flat(passage.excerpt(mention.first, mention.last)),
+    status: match mention.addressee {
+      :unknown => :unknown
+      :ambiguous => :ambiguous
+      :notified(_) => :notified
+    },
+    person: mention.notice().map(notice => people.view(state, notice.person)),
   }
 }
 
@@ -40,14 +67,33 @@ fn show(_: Anyone, request: Request, id: Str) -> PostView {
   database.read(request, state => view(state, id, error.found(state.posts.get(id))))
 }
 
+const max_mentions = 20
+
 data NewPost is Json { text: PostText }
 
 fn create(caller: SignedIn<Text>, request: Request, new: NewPost) -> Response {
+  passage = Passage(new.text)
+  written = mentions.written_in(passage)
+  error.check(written.size <= max_mentions, "a post has at most 20 mentions")
   database.write(request, caller, (state, tx) => {
     id = tx.new_id()
-    post = Post { writer: tx.user_id, text: new.text, posted_at: tx.now }
+    addressed = address(state, passage.spellings(), written, id)
+    post = Post { writer: tx.user_id, text: new.text, posted_at: tx.now, mentions: addressed }
     state.posts.insert(id, post)
     Created(view(state, id, post)).respond()
+  })
+}
+
+// This runs in the post's own change, so nobody can join or be renamed in between.
+fn address(state: State, spellings: [Text], written: [Mention], post_id: Str) -> List<Mention> {
+  if written.is_empty() { return [] }
+
+  matcher = state.matcher()
+  written.map(mention => {
+    name = spellings[mention.first..mention.last + 1]
+    if not phrases.is_phrase(name) { return mention }
+    candidates = people.named(state, people.look_up(state, matcher, name), limit: 2)
+    Mention { ..mention, addressee: mentions.addressee_among(candidates, post_id) }
   })
 }
 

@@ -3,6 +3,7 @@ import server/private_rows { Private }
 import server/saved_state { Tx }
 import server/store
 import ./matching { Leeway }
+import ./mentions { Mention }
 import ./phrases { Matcher }
 import ./sounds { Speller }
 import ./tables { Script, Variations, WordReadings }
@@ -27,14 +28,21 @@ pub PersonIndexes is store.Indexes<Text, Person> {
 pub type PostText = Text where 1 <= it.char_count() <= 4_000, "must have 1 to 4,000 characters"
 
 // The text is kept exactly as it was sent, since highlights count its characters.
-pub data Post { writer: Text, text: PostText, posted_at: Moment }
+pub data Post { writer: Text, text: PostText, posted_at: Moment, mentions: List<Mention> = [] }
 
-pub data PostIndexes { writer: store.Index<Text>, word: store.Index<Text> }
+pub data PostIndexes {
+  writer: store.Index<Text>,
+  word: store.Index<Text>,
+  notice: store.Index<(Text, Text)>,  // by person and arrival
+}
 
 pub PostIndexes is store.Indexes<Text, Post> {
   fn add_keys(edit self, _id: Text, post: Post) {
     @writer.add(post.writer)
     for spelling in words_to_index(post.text) { @word.add(spelling) }
+    for mention in post.mentions {
+      if mention.notice() is some(notice) { @notice.add((notice.person, notice.arrival)) }
+    }
   }
 }
 

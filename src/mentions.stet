@@ -1,0 +1,60 @@
+// What a mention is, and whom it notifies.
+import ./words { Passage }
+
+// `arrival` is an id from the change that notified them, and places the post in their inbox.
+pub data Notice { person: Text, arrival: Text }
+
+pub type Addressee = unknown | ambiguous | notified(Notice)
+
+// Words `first` to `last` of a post are the name. They're stored, so a change to how text is split
+// into words has to renumber them.
+pub data Mention { first: Size, last: Size, addressee: Addressee }
+
+pub fn Mention.notice(self) -> Notice? {
+  if @addressee is :notified(notice) { notice } else { none }
+}
+
+// `candidates` are the people whom the name could mean, or at least two of them.
+pub fn addressee_among(candidates: [Text], arrival: Str) -> Addressee {
+  claim (result is :notified(_)) == (candidates.size == 1)
+  claim (result is :ambiguous) == (candidates.size > 1)
+
+  // Nobody is notified of a mention that may have been meant for someone else.
+  claim if result is :notified(notice) {
+    every person in candidates { person == notice.person }
+  }
+
+  match candidates {
+    [] => :unknown
+    [person] => :notified(Notice { person, arrival })
+    else => :ambiguous
+  }
+}
+
+// Finds each name such as "@Ram" or "@राम_कुमार", without deciding whom it means.
+pub fn written_in(passage: Passage) -> List<Mention> {
+  claim every mention in result { mention.first <= mention.last < passage.words.size }
+
+  var found = List<Mention>()
+  for first in 0..passage.words.size {
+    // In "ram@example.com", the @ joins two words.
+    if not follows(passage, first, '@') or is_joined(passage, first, '@') { continue }
+
+    var last = first
+    while last + 1 < passage.words.size and is_joined(passage, last + 1, '_') { last += 1 }
+    found.push(Mention { first, last, addressee: :unknown })
+  }
+
+  found
+}
+
+fn follows(passage: Passage, word: Size, sign: Char) -> Bool {
+  passage.chars.get(passage.words[word].start - 1) == some(sign)
+}
+
+// Whether the sign is all that's between this word and the one before.
+fn is_joined(passage: Passage, word: Size, sign: Char) -> Bool {
+  word > 0
+    and follows(passage, word, sign)
+    and passage.words[word - 1].end + 1 == passage.words[word].start
+}
