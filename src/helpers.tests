@@ -46,6 +46,10 @@ pub fn publish(writer: TestClient, text: Str) -> Reply {
   reply
 }
 
+pub fn choose(writer: TestClient, post_id: Str, person_id: Str) -> Reply {
+  writer.put("/posts/{post_id}/mentions/0", json.object().put("person", person_id).finish())
+}
+
 // Returns the search's id.
 pub fn save_search(reader: TestClient, text: Str) -> Text {
   reply = reader.post("/searches", text_body(text))

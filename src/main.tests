@@ -1,10 +1,13 @@
 // Tests of the whole server, on a simulated network, disk and clock.
+import json
 import tasks
 import server/access_test { Customer }
 import server/request_search
 import server/scenarios { Reply, TestClient, anonymous }
 import server/two_worlds
-import ./helpers { log_in, publish, reject, save_search, sign_up, text_body, with_server }
+import ./helpers {
+  choose, id_of, log_in, publish, reject, save_search, sign_up, text_body, with_server,
+}
 
 fn post_with_key(writer: TestClient, i: Int) -> Reply {
   writer.with_header("idempotency-key", "key-{i}").post("/posts", text_body("mela"))
@@ -32,6 +35,9 @@ test "whatever fails, an acknowledged post is kept and a retry doesn't save it t
 fn set_up_customer(name: Str) -> Customer {
   (owner, spare) = (sign_up(name), log_in(name))
   _ = publish(owner, "mela")
+  mention = publish(owner, "@nick_{name}").text_at("id")
+  _ = owner.put("/me", json.object().put("full_name", "nick {name}").finish())
+  _ = choose(owner, mention, id_of(name))
   _ = save_search(owner, "mela {name}")
   _ = save_search(owner, "mela")
   _ = reject(owner, "{name} maila")

@@ -1,5 +1,9 @@
+import tasks
 import server/scenarios { Reply }
-import ./helpers { marked_in_inbox, publish, reject, save_search, sign_up, text_body, with_tables }
+import ./helpers {
+  choose, id_of, marked_in_inbox, publish, reject, save_search, sign_up, text_body, with_server,
+  with_tables,
+}
 
 fn names_in(text: Str) -> List<Text> {
   passage = Passage(text)
@@ -70,5 +74,61 @@ test "a post has at most 20 mentions, and one that's too long means nobody" with
     expect statuses(publish(ann, "@ann ".repeat(20))).size == 20
     expect ann.post("/posts", text_body("@ann ".repeat(21))).status() == 400
     expect statuses(publish(ann, "@a_b_c_d_e_f @a_b_c_d_e_f_g")) == ["notified", "unknown"]
+  })
+}
+
+test "its writer chooses once, among the people whom a mention could mean" with scenarios {
+  with_tables(() => {
+    (ann, bo, cy) = (sign_up("ann"), sign_up("bo", "Ram Rao"), sign_up("cy", "राम सिंह"))
+    id = publish(ann, "@Ram, @Ram").text_at("id")
+    expect choose(bo, id, id_of("bo")).status() == 403
+    expect choose(ann, id, each(id_of("ann"), "nobody")).text_at("error") == "not_a_candidate"
+    expect ann.put("/posts/{id}/mentions/2", `{"person":"x"}`).status() == 404
+    expect marked_in_inbox(bo).is_empty() and marked_in_inbox(cy).is_empty()
+
+    for _ in 0..2 {
+      expect statuses(choose(ann, id, id_of("cy"))) == ["notified", "ambiguous"]
+    }
+
+    expect choose(ann, id, id_of("bo")).text_at("error") == "already_notified"
+    expect marked_in_inbox(bo).is_empty() and marked_in_inbox(cy) == ["Ram"]
+  })
+}
+
+test "a mention of nobody waits for its writer too" with scenarios {
+  with_tables(() => {
+    ann = sign_up("ann")
+    id = publish(ann, "@Sita").text_at("id")
+    bo = sign_up("bo", "सीता")
+    expect marked_in_inbox(bo).is_empty()
+    expect choose(ann, id, id_of("bo")).status() == 200
+    expect marked_in_inbox(bo) == ["Sita"]
+  })
+}
+
+test "a late choice brings an old post to the top of the inbox, once" with scenarios {
+  with_tables(() => {
+    (ann, bo, _) = (sign_up("ann"), sign_up("bo", "Ram"), sign_up("cy", "Ram"))
+    _ = save_search(bo, "mela")
+    id = publish(ann, "@Ram mela").text_at("id")
+    _ = publish(ann, "मेला")
+    expect marked_in_inbox(bo) == ["मेला", "mela"]
+    _ = choose(ann, id, id_of("bo"))
+    expect marked_in_inbox(bo, limit: each(1, 50)) == ["Ram|mela", "मेला"]
+  })
+}
+
+test "whatever fails, two choices at once notify at most one person, and the one acknowledged"
+    with scenarios {
+  with_server(() => {
+    (ann, readers) = (sign_up("ann"), [sign_up("bo", "Ram"), sign_up("cy", "Ram")])
+    (id, people) = (publish(ann, "@Ram").text_at("id"), [id_of("bo"), id_of("cy")])
+    replies = simulate(() => tasks.map_index(2, i => choose(ann, id, people[i])))
+
+    notified = readers.map(reader => not marked_in_inbox(reader).is_empty())
+    expect notified != [true, true]
+    for i, reply in replies {
+      if reply.end is :status(200) { expect notified[i] }
+    }
   })
 }

@@ -4,7 +4,7 @@ import format
 import json { Json }
 import server/http { Anyone, Created, Reply, Request, Response, SignedIn }
 import server/verbs { Verbs }
-import ./mentions { Mention }
+import ./mentions { Mention, Notice }
 import ./paging { Paging }
 import ./people { PersonView }
 import ./phrases
@@ -16,6 +16,7 @@ pub fn add_routes(edit router: http.Router<Text>) {
   router.read("GET /posts/:id", show)
   router.write("POST /posts", create)
   router.write("DELETE /posts/:id", delete)
+  router.write("PUT /posts/:id/mentions/:number", choose)
 }
 
 type MentionStatus = unknown | ambiguous | notified
@@ -97,10 +98,51 @@ fn address(state: State, spellings: [Text], written: [Mention], post_id: Str) ->
   })
 }
 
+fn own_post(state: State, id: Str, user_id: Str) -> Post {
+  post = error.found(state.posts.get(id))
+  if post.writer != user_id { fail error.forbidden(code: "not_the_writer") }
+  post
+}
+
+data Choice is Json { person: Text }
+
+// The writer says whom a mention means. That's final, since the person is notified at once.
+fn choose(
+  caller: SignedIn<Text>,
+  request: Request,
+  id: Str,
+  number: Size,
+  choice: Choice,
+) -> Response {
+  database.write(request, caller, (state, tx) => {
+    var post = own_post(state, id, tx.user_id)
+    mention = error.found(post.mentions.get(number))
+    if mention.notice() is some(notice) {
+      if notice.person != choice.person { fail error.conflict(code: "already_notified") }
+    } else {
+      name = copy words.spellings_in(post.text)[mention.first..mention.last + 1]
+      if not is_candidate(state, name, choice.person) {
+        fail error.conflict(code: "not_a_candidate")
+      }
+
+      post.mentions[number].addressee =
+        :notified(Notice { person: choice.person, arrival: tx.new_id() })
+      state.posts.put(id, post)
+    }
+
+    http.json_of(200, view(state, id, post))
+  })
+}
+
+fn is_candidate(state: State, name: [Text], person_id: Str) -> Bool {
+  person = state.people.get(person_id) else return false
+  phrases.is_phrase(name)
+    and people.could_mean(people.look_up(state, state.matcher(), name), person)
+}
+
 fn delete(caller: SignedIn<Text>, request: Request, id: Str) -> Response {
   database.write(request, caller, (state, tx) => {
-    post = error.found(state.posts.get(id))
-    if post.writer != tx.user_id { fail error.forbidden(code: "not_the_writer") }
+    _ = own_post(state, id, tx.user_id)
     state.posts.remove(id)
     http.empty(204)
   })

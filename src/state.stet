@@ -99,6 +99,14 @@ pub fn State.first_name_word(self, from: Str) -> Text? {
   none
 }
 
+fn only_adds_notices(post: Post, edited: Post) -> Bool {
+  edited.text == post.text
+    and edited.mentions.size == post.mentions.size
+    and every i in 0..post.mentions.size {
+      post.mentions[i].addressee is not :notified(_) or edited.mentions[i] == post.mentions[i]
+    }
+}
+
 // Whether a row that's under `reader` is the user's to change, and is still theirs afterward.
 fn is_own<T: Copy>(reader: Str, row_after: Private<T>?, user_id: Str) -> Bool {
   reader == user_id and if row_after is some(row) { row.owner == user_id } else { true }
@@ -132,6 +140,14 @@ pub State is saved_state.Stored {
       and posts.all_new_values(before.posts, post => post.writer, id => id == tx.user_id)
     kept_own_posts = tx.keeps_rule("only its writer changes a post", own_posts)
     proved require kept_own_posts
+
+    only_chosen = posts.all_changes(before.posts, (_, earlier, later) => match (earlier, later) {
+      (some(post), some(edited)) => only_adds_notices(post, edited)
+      else => true
+    })
+
+    kept_only_chosen = tx.keeps_rule("a post's text and whom it notified never change", only_chosen)
+    proved require kept_only_chosen
 
     post_count = posts.count_by(it => it.writer, tx.user_id)
     tx.guard_rule(

@@ -1,6 +1,10 @@
 // These tests break each rule in `State.rules` on purpose. The routes never do, so nothing else
 // would notice if a rule were weakened or removed.
 
+import ./mentions { Addressee, Notice }
+
+fn notice_to(person: Str) -> Addressee { :notified(Notice { person, arrival: "0" }) }
+
 // Returns whether the rules let `user_id` make this edit, starting from a State in which Ann has
 // one post.
 fn is_allowed(user_id: Str, make_edit: fn(edit State)) -> Bool {
@@ -13,7 +17,17 @@ fn is_allowed(user_id: Str, make_edit: fn(edit State)) -> Bool {
 }
 
 fn add_post(edit state: State, writer: Str, number: Int) {
-  state.posts.put("{number}", Post { writer, text: "mela", posted_at: Moment.epoch() })
+  mentions: List<Mention> = [
+    Mention { first: 0, last: 0, addressee: notice_to("bo") },
+    Mention { first: 1, last: 1, addressee: :ambiguous },
+  ]
+
+  state.posts.put("{number}", Post {
+    writer,
+    text: "@bo @ram",
+    posted_at: Moment.epoch(),
+    mentions,
+  })
 }
 
 test "only its writer changes a post" {
@@ -21,6 +35,18 @@ test "only its writer changes a post" {
   expect not is_allowed("bo", state => state.posts.remove("0"))
   expect not is_allowed("bo", state => add_post(edit state, "bo", 0))
   expect not is_allowed("bo", state => add_post(edit state, "ann", 1))
+}
+
+fn may_edit(user_id: Str, make_edit: fn(edit Post)) -> Bool {
+  is_allowed(user_id, state => _ = state.posts.update("0", make_edit))
+}
+
+test "a post's text and whom it notified never change" {
+  expect may_edit("ann", post => { post.mentions[1].addressee = notice_to("cy") })
+  expect not may_edit("cy", post => { post.mentions[1].addressee = notice_to("cy") })
+  expect not may_edit("ann", post => { post.mentions[0].addressee = notice_to("cy") })
+  expect not may_edit("ann", post => post.mentions.clear())
+  expect not may_edit("ann", post => { post.text = "@cy @ram" })
 }
 
 test "a member has at most 10,000 posts" {
