@@ -1,0 +1,131 @@
+#!/usr/bin/env python3
+"""Runs the built server on a full board, and sends each route the largest request it allows.
+
+POSTS sets the number of ordinary posts, for timing a larger board by hand.
+"""
+import http.client, json, os, pathlib, random, subprocess, time, urllib.parse
+from concurrent.futures import ThreadPoolExecutor
+
+TABLES = pathlib.Path(__file__).resolve().parent.parent / "tables"
+SCRIPTS = [json.loads(file.read_text()) for file in sorted(TABLES.glob("scripts/*.json"))]
+PASSWORD = "a long password"
+rng = random.Random(1)
+
+
+def call(method, path, body=None, token=None, status=None):
+    connection = http.client.HTTPConnection("127.0.0.1", int(os.environ["PORT"]), timeout=60)
+    headers = {"content-type": "application/json"}
+    if token:
+        headers["authorization"] = "Bearer " + token
+    sent = None if body is None else json.dumps(body)
+    connection.request(method, urllib.parse.quote(path, safe="/?=&"), sent, headers)
+    reply = connection.getresponse()
+    text = reply.read()
+    connection.close()
+    assert reply.status == status if status else reply.status < 300, (path, reply.status, text)
+    return json.loads(text) if text else None
+
+
+def timed(label, work):
+    began = time.monotonic()
+    result = work()
+    print(f"{label}: {(time.monotonic() - began) * 1000:.0f} ms", flush=True)
+    return result
+
+
+def in_parallel(work, items):
+    with ThreadPoolExecutor(4) as pool:
+        return list(pool.map(work, items))
+
+
+def start():
+    settings = dict(os.environ, ADMIN_NAME="admin", ADMIN_PASSWORD=PASSWORD)
+    server = subprocess.Popen(
+        [os.environ["PROGRAM"]], env=settings, stdout=subprocess.PIPE, stderr=open("log", "a"))
+    assert server.stdout.readline(), "the server didn't start"
+    return server
+
+
+def word(syllables):
+    script = rng.choice(SCRIPTS)
+    consonants = [c for c in script.get("consonants", "bcdghjklmnprstvy") if len(c) == 1]
+    vowels = list(script.get("vowel_signs", "aeiou"))
+    return "".join(rng.choice(consonants) + rng.choice(vowels) for _ in range(syllables))
+
+
+def phrase(words, syllables, gap=" "):
+    return gap.join(word(syllables) for _ in range(words))
+
+
+def join(name, full_name=""):
+    return call("POST", "/join", {"name": name, "password": PASSWORD, "full_name": full_name})
+
+
+def publish(token, text):
+    return call("POST", "/posts", {"text": text}, token)
+
+
+def inbox(token):
+    return call("GET", "/inbox?limit=200", token=token)["items"]
+
+
+def fill(admin):
+    for file in sorted(TABLES.glob("scripts/*.json")):
+        call("PUT", "/scripts/" + file.stem, json.loads(file.read_text()), admin)
+    call("PUT", "/variations", json.loads((TABLES / "variations.json").read_text()), admin)
+
+    exceptions = [(f"x{i}", " ".join(rng.choices("kmprsaiu", k=12))) for i in range(5000)]
+    in_parallel(lambda it: call("PUT", "/exceptions/" + it[0], {"readings": [it[1]]}, admin), exceptions)
+    call("PUT", "/exceptions/more", {"readings": ["m"]}, admin, status=409)
+
+    names = [(f"user{i}", phrase(10, 3)) for i in range(100)]
+    writers = [it["token"] for it in in_parallel(lambda it: join(*it), names)]
+    count = int(os.environ.get("POSTS", 2000))
+    posts = [(rng.choice(writers), phrase(50, rng.randint(2, 4))) for _ in range(count)]
+    in_parallel(lambda it: publish(*it), posts)
+
+
+def try_largest(admin):
+    ann, bo = join("ann")["token"], join("bo")["token"]
+    for text in ["Rampur", "Lakshmi", "Ujjwala Yojana", "Chennai", "Bengaluru"]:
+        call("POST", "/searches", {"text": text}, ann)
+    longest = ("सुनो रामपुर " * 400)[:4000]
+    in_parallel(lambda _: publish(admin, longest), range(200))
+    items = timed("an inbox of 5 searches, with the longest posts", lambda: inbox(ann))
+    for item in items:
+        assert len(item["highlights"]) == 333
+        for mark in item["highlights"]:
+            assert item["post"]["text"][mark["start"]:mark["end"]] == mark["text"] == "रामपुर"
+    call("POST", "/rejections", {"text": "रामपुर"}, ann)
+    timed("an inbox of 5 searches", lambda: inbox(ann))
+
+    in_parallel(lambda it: call("POST", "/rejections", {"text": it}, bo),
+                [phrase(6, 32) for _ in range(1000)])
+    for i in range(50):
+        call("POST", "/searches", {"text": phrase(6, 32 if i % 2 else 4)}, bo)
+    timed("an inbox of 50 searches of 6 words", lambda: inbox(bo))
+
+    for syllables in [4, 16]:
+        text = " ".join("@" + phrase(6, syllables, "_") for _ in range(20))
+        post = timed(f"a post of 20 mentions of 6 words of {syllables}", lambda: publish(bo, text))
+        assert len(post["mentions"]) == 20
+    timed("a post of 1,333 words", lambda: publish(bo, phrase(1333, 1)))
+    timed("a post of one word", lambda: publish(bo, "𑀓" * 4000))
+    page = timed("a page of posts", lambda: call("GET", "/posts?limit=200"))
+    assert page["posts"] and page["next"]  # Posts this long end a page before its limit.
+    timed("finding people", lambda: call("GET", "/people?name=" + phrase(6, 32), token=bo))
+    timed("a word's sounds", lambda: call("GET", "/sounds/" + word(32)))
+
+
+server = start()
+try:
+    admin = call("POST", "/login", {"name": "admin", "password": PASSWORD})["token"]
+    timed("filling the board", lambda: fill(admin))
+    try_largest(admin)
+    newest = call("GET", "/posts")
+    server.kill()
+    server.wait()
+    server = timed("starting again", start)
+    assert call("GET", "/posts") == newest
+finally:
+    server.kill()
