@@ -23,17 +23,16 @@ pub fn Leeway.new(variations: Variations) -> Leeway {
 }
 
 // `swaps` is 1 on the first arc of a variation, and otherwise 0.
-data Arc { sound: Text, to: Size, swaps: u8 }
-data SilentArc { to: Size, swaps: u8 }
-
-// A silent arc always leads to a later node, so one pass in order follows them all.
+data Arc { sound: Text, to: Size, swaps: Size }
+data SilentArc { to: Size, swaps: Size }
 data Node { arcs: List<Arc> = [], silent_arcs: List<SilentArc> = [] }
 
 // Everything that sounds like one word, as the paths from node 0 to `end`.
 pub type Pattern { nodes: List<Node>, end: Size, max_swaps: VariationCount }
 
-// For each node, the fewest variations with which the sounds heard so far lead there.
-type Reach = List<u8?>
+// The nodes that the sounds heard so far lead to, each with the fewest variations that it takes.
+data Place { node: Size, swaps: Size }
+type Reach = List<Place>
 
 pub fn Pattern.new(parts: [Part], leeway: Leeway) -> Pattern {
   plain = Pattern.without_variations(parts)
@@ -48,8 +47,8 @@ pub fn Pattern.new(parts: [Part], leeway: Leeway) -> Pattern {
       }
 
       if not node.arcs.any(arc => arc.sound == first) { continue }
-      for end, swaps in plain.after_sounds(plain.starting_at(start), swap.from) {
-        if swaps is not none { pattern.add_path(start, swap.to, end, swaps: 1) }
+      for end in plain.after_sounds(plain.starting_at(start), swap.from) {
+        pattern.add_path(start, swap.to, end.node, swaps: 1)
       }
     }
   }
@@ -60,18 +59,17 @@ pub fn Pattern.new(parts: [Part], leeway: Leeway) -> Pattern {
 fn Pattern.without_variations(parts: [Part]) -> Pattern {
   var pattern = Pattern { nodes: [Node {}], end: 0, max_swaps: 0 }
   for part in parts {
-    // The part's last node comes after those inside its choices, to keep the nodes in order.
     start = pattern.end
-    pattern.end = pattern.nodes.size + part.choices.sum(choice => max(choice.size - 1, 0))
-    for choice in part.choices.value { pattern.add_path(start, choice, pattern.end, swaps: 0) }
+    pattern.end = pattern.nodes.size
     pattern.nodes.push(Node {})
+    for choice in part.choices.value { pattern.add_path(start, choice, pattern.end, swaps: 0) }
   }
 
   pattern
 }
 
 // Adds a node between each two of the sounds.
-fn Pattern.add_path(edit self, start: Size, path: Sounds, end: Size, swaps: u8) {
+fn Pattern.add_path(edit self, start: Size, path: Sounds, end: Size, swaps: Size) {
   if path.is_empty() {
     return @nodes[start].silent_arcs.push(SilentArc { to: end, swaps })
   }
@@ -94,60 +92,75 @@ pub fn Pattern.judge(self, parts: [Part]) -> Verdict {
   var reach = @starting_at(0)
   for part in parts {
     reach = @after_any(reach, part.choices)
-    if reach.all(swaps => swaps is none) {
+    if reach.is_empty() {
       return if part.decided_by is some(size) { :no_word_starting(size) } else { :unlike }
     }
   }
 
-  if reach[@end] is none { :unlike } else { :alike }
+  @verdict_at_end(reach)
 }
 
-fn Pattern.nowhere(self) -> Reach { List<u8?>.filled(@nodes.size, none) }
+// The same for one sequence of sounds, where `no_word_starting` counts sounds and not bytes.
+pub fn Pattern.judge_sounds(self, heard: [Text]) -> Verdict {
+  var reach = @starting_at(0)
+  for at, sound in heard {
+    reach = @after_sound(reach, sound)
+    if reach.is_empty() { return :no_word_starting(at + 1) }
+  }
+
+  @verdict_at_end(reach)
+}
+
+fn Pattern.verdict_at_end(self, reach: Reach) -> Verdict {
+  if reach.any(place => place.node == @end) { :alike } else { :unlike }
+}
 
 fn Pattern.starting_at(self, node: Size) -> Reach {
-  var reach = @nowhere()
-  reach[node] = 0
-  @follow_silence(edit reach)
+  var reach = Reach()
+  @arrive(edit reach, Place { node, swaps: 0 })
   reach
 }
 
 fn Pattern.after_any(self, before: Reach, choices: Choices) -> Reach {
-  var reach = @nowhere()
+  var reach = Reach()
   for choice in choices.value {
-    for node, swaps in @after_sounds(before, choice) {
-      if swaps is some(count) { @arrive(edit reach, node, count) }
-    }
+    for place in @after_sounds(before, choice) { @arrive(edit reach, place) }
   }
 
   reach
 }
 
-fn Pattern.after_sounds(self, before: Reach, heard: Sounds) -> Reach {
-  var reach = copy before
-  for sound in heard { reach = @after_sound(reach, sound) }
+fn Pattern.after_sounds(self, before: Reach, heard: [Text]) -> Reach {
+  first = heard.first() else return copy before
+  var reach = @after_sound(before, first)
+  for sound in heard[1..] { reach = @after_sound(reach, sound) }
   reach
 }
 
 fn Pattern.after_sound(self, before: Reach, sound: Str) -> Reach {
-  var reach = @nowhere()
-  for node, swaps in before {
-    count = swaps else continue
-    for arc in @nodes[node].arcs {
-      if arc.sound == sound { @arrive(edit reach, arc.to, count + arc.swaps) }
+  var reach = Reach()
+  for place in before {
+    for arc in @nodes[place.node].arcs {
+      if arc.sound == sound {
+        @arrive(edit reach, Place { node: arc.to, swaps: place.swaps + arc.swaps })
+      }
     }
   }
 
-  @follow_silence(edit reach)
   reach
 }
 
-fn Pattern.follow_silence(self, edit reach: Reach) {
-  for node in 0..@nodes.size {
-    count = reach[node] else continue
-    for arc in @nodes[node].silent_arcs { @arrive(edit reach, arc.to, count + arc.swaps) }
+// Adds the place, and those that silence leads to from there.
+fn Pattern.arrive(self, edit reach: Reach, place: Place) {
+  if place.swaps > @max_swaps { return }
+  if reach.find_where(it => it.node == place.node) is some(known) {
+    if reach[known].swaps <= place.swaps { return }
+    reach[known] = place
+  } else {
+    reach.push(place)
   }
-}
 
-fn Pattern.arrive(self, edit reach: Reach, node: Size, swaps: u8) {
-  if Int(swaps) <= @max_swaps { reach[node] = min(swaps, reach[node] else swaps) }
+  for arc in @nodes[place.node].silent_arcs {
+    @arrive(edit reach, Place { node: arc.to, swaps: place.swaps + arc.swaps })
+  }
 }

@@ -2,7 +2,7 @@
 //
 // The index holds spellings, and not sounds, so a change to the tables never makes it stale.
 import ./matching { Leeway, Pattern }
-import ./sounds { Speller }
+import ./sounds { Sounds, Speller }
 import ./words
 
 pub const max_words = 6
@@ -17,7 +17,11 @@ pub type PhraseText = Text
   where it.char_count() <= 4_000 and is_phrase(words.spellings_in(it)),
     "must have 1 to 6 words of up to 64 characters, and 4,000 characters in all"
 
-pub data Matcher { speller: Speller, leeway: Leeway }
+pub type Matcher { speller: Speller, leeway: Leeway, exceptions: List<(Sounds, Text)> }
+
+pub fn Matcher.new(take speller: Speller, take leeway: Leeway) -> Matcher {
+  Matcher { exceptions: speller.exceptions_by_sound(), speller, leeway }
+}
 
 // For each word of a phrase, the spellings in the index that sound like it.
 pub data Phrase { words: List<Set<Text>> } where words.size >= 1
@@ -39,17 +43,32 @@ fn Matcher.alike_spellings(self, wanted: Str, first_from: fn(Str) -> Text?) -> S
   var found = Set<Text>(), from = ""
   while first_from(from) is some(spelling) {
     verdict = pattern.judge(@speller.pronounce_by_tables(spelling))
-    if verdict is :alike and not @speller.exceptions.has(spelling) { _ = found.add(spelling) }
+    if verdict is :alike and not @speller.is_exception(spelling) { _ = found.add(spelling) }
     from = match verdict {
       :no_word_starting(size) => spelling[..size] + highest
       :alike | :unlike => spelling + lowest
     }
   }
 
-  // How an exception starts says nothing about how it sounds, so each is tried.
-  for spelling, _ in @speller.exceptions {
-    is_alike = pattern.judge(@speller.pronounce(spelling)) is :alike
-    if is_alike and first_from(spelling) == some(spelling) { _ = found.add(spelling) }
+  for spelling in @alike_exceptions(pattern) {
+    if first_from(spelling) == some(spelling) { _ = found.add(spelling) }
+  }
+
+  found
+}
+
+// How an exception is spelled says nothing about how it sounds, so these are walked by sound.
+fn Matcher.alike_exceptions(self, pattern: Pattern) -> List<Text> {
+  var found = List<Text>(), at = 0
+  while @exceptions.get(at) is some((heard, spelling)) {
+    verdict = pattern.judge_sounds(heard)
+    if verdict is :alike { found.push(spelling) }
+    at += match verdict {
+      :no_word_starting(size) => {
+        @exceptions[at..].partition_point(((other, _)) => other.first_items(size) == heard[..size])
+      }
+      :alike | :unlike => 1
+    }
   }
 
   found

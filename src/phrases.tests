@@ -1,7 +1,10 @@
 import ./samples
 
-fn sample_matcher() -> Matcher {
-  Matcher { speller: samples.speller(), leeway: samples.leeway() }
+// Takes each exception's spelling and reading.
+fn sample_matcher(exceptions: [(Text, Text)] = []) -> Matcher {
+  var speller = samples.speller()
+  for (spelling, reading) in exceptions { speller.add_exception(spelling, [reading]) }
+  Matcher(speller, samples.leeway())
 }
 
 fn first_in(index: [Text], from: Str) -> Text? { index.get(index.partition_point(it => it < from)) }
@@ -23,7 +26,7 @@ test "an exception is found by its own reading, and not by the tables'" {
   var matcher = sample_matcher()
   text = "Lucknow लखनऊ लुकनोव"
   expect found_in(matcher, "लखनऊ", text).words == [Set.of(["लखनऊ"])]
-  matcher.speller.add_exception("lucknow", ["l a kh n a uu"])
+  matcher = sample_matcher([("lucknow", "l a kh n a uu")])
   expect found_in(matcher, "लखनऊ", text).words == [Set.of(["लखनऊ", "lucknow"])]
   expect found_in(matcher, "लुकनोव", text).words == [Set.of(["लुकनोव"])]
 }
@@ -56,6 +59,8 @@ table Piece | text: Str {
   virama    | "\u{94d}"
 }
 
+type Sound = a | aa | c | j
+type Said = List<Sound> where it.size <= 3
 type Drawn = List<Piece> where 1 <= it.size <= 4
 
 fn spelled(pieces: Drawn) -> Text { pieces.map(piece => piece.text).join("") }
@@ -63,11 +68,13 @@ fn spelled(pieces: Drawn) -> Text { pieces.map(piece => piece.text).join("") }
 test "jumping ahead finds just what trying every word would" (
   wanted: Drawn,
   others: List<Drawn>,
-  exception: Drawn,
+  exceptions: List<(Drawn, Said)>,
 ) {
-  var matcher = sample_matcher()
-  matcher.speller.add_exception(spelled(exception), ["c a"])
-  index = (others + [wanted, exception]).map(word => spelled(word)).sorted()
+  matcher = sample_matcher(exceptions.map(((word, said)) => {
+    (spelled(word), said.map(sound => sound.name).join(" "))
+  }))
+
+  index = (others + [wanted] + exceptions.map(it => it.0)).map(word => spelled(word)).sorted()
 
   pattern = Pattern(matcher.speller.pronounce(spelled(wanted)), matcher.leeway)
   expected = index.filter(word => pattern.judge(matcher.speller.pronounce(word)) is :alike)

@@ -19,7 +19,7 @@ type Letter { kind: Kind, choices: Choices }
 pub type Speller {
   letters: Map<Text, Letter> = Map(),
   beginnings: Set<Text> = Set(),  // Each of these begins a longer key of `letters`.
-  pub readonly exceptions: Map<Text, Choices> = Map(),
+  exceptions: Map<Text, Choices> = Map(),
 }
 
 pub fn Speller.new() -> Speller { Speller {} }
@@ -44,6 +44,19 @@ fn Speller.add_letters(edit self, letters: Letters, kind: Kind) {
 // The readings take the place of those that the tables would give this word.
 pub fn Speller.add_exception(edit self, spelling: Str, readings: [Reading]) {
   @exceptions[spelling] = choices_in(readings)
+}
+
+pub fn Speller.is_exception(self, spelling: Str) -> Bool { @exceptions.has(spelling) }
+
+// Each way to say each exception, with its spelling, in the order of the sounds.
+pub fn Speller.exceptions_by_sound(self) -> List<(Sounds, Text)> {
+  var all = List<(Sounds, Text)>()
+  for spelling, choices in @exceptions {
+    for choice in choices.value { all.push((choice, spelling)) }
+  }
+
+  all.sort()
+  all
 }
 
 // A word's possible sound sequences are all the ways to take one choice from each of its parts.

@@ -83,9 +83,7 @@ pub fn State.speller(self) -> Speller {
   speller
 }
 
-pub fn State.matcher(self) -> Matcher {
-  Matcher { speller: @speller(), leeway: Leeway(@variations.value) }
-}
+pub fn State.matcher(self) -> Matcher { Matcher(@speller(), Leeway(@variations.value)) }
 
 // Returns the first spelling in any post that doesn't sort before `from`.
 pub fn State.first_posted_word(self, from: Str) -> Text? {
