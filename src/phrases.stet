@@ -17,10 +17,19 @@ pub type PhraseText = Text
   where it.char_count() <= 4_000 and is_phrase(words.spellings_in(it)),
     "must have 1 to 6 words of up to 64 characters, and 4,000 characters in all"
 
-pub type Matcher { speller: Speller, leeway: Leeway, exceptions: List<(Sounds, Text)> }
+pub type Matcher {
+  speller: Speller,
+  leeway: Leeway,
+  exceptions: List<(Sounds, Text)>,
+  alphabet: List<Char>,  // Any other character can only match itself.
+}
+
+// Even if no table has one of these, it stands for a sound that a reading can name.
+const sound_names = "0123456789abcdefghijklmnopqrstuvwxyz"
 
 pub fn Matcher.new(take speller: Speller, take leeway: Leeway) -> Matcher {
-  Matcher { exceptions: speller.exceptions_by_sound(), speller, leeway }
+  alphabet = Set.of(speller.characters() + sound_names.char_list()).keys().sorted()
+  Matcher { exceptions: speller.exceptions_by_sound(), alphabet, speller, leeway }
 }
 
 // For each word of a phrase, the spellings in the index that sound like it.
@@ -35,17 +44,18 @@ pub fn Matcher.look_up(self, spellings: [Text], first_from: fn(Str) -> Text?) ->
 
 // These sort before and after any character of a word.
 const lowest = " "
-const highest = "\u{10ffff}"
+const highest: Char = '\u{10ffff}'
 
 // Walks the index in order, and jumps over all the words that start with what can't match.
 fn Matcher.alike_spellings(self, wanted: Str, first_from: fn(Str) -> Text?) -> Set<Text> {
   pattern = Pattern(@speller.pronounce(wanted), @leeway)
+  usable = (@alphabet + wanted.char_list()).sorted()
   var found = Set<Text>(), from = ""
   while first_from(from) is some(spelling) {
     verdict = pattern.judge(@speller.pronounce_by_tables(spelling))
     if verdict is :alike and not @speller.is_exception(spelling) { _ = found.add(spelling) }
     from = match verdict {
-      :no_word_starting(size) => spelling[..size] + highest
+      :no_word_starting(size) => past(spelling[..size], usable)
       :alike | :unlike => spelling + lowest
     }
   }
@@ -55,6 +65,15 @@ fn Matcher.alike_spellings(self, wanted: Str, first_from: fn(Str) -> Text?) -> S
   }
 
   found
+}
+
+// Returns where to go on from, when no word with this start can match. If it ends in a character
+// that isn't usable, that also passes the others like it, of which Chinese alone has thousands.
+fn past(start: Str, usable: [Char]) -> Text {
+  var stem = copy start
+  last = stem.pop() else panic("a start has a character")
+  next = usable.get(usable.partition_point(c => c < last)) else highest
+  if next == last { "{start}{highest}" } else { "{stem}{next}" }
 }
 
 // How an exception is spelled says nothing about how it sounds, so these are walked by sound.

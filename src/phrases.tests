@@ -46,12 +46,25 @@ test "a lookup visits few of the index's words" {
   expect phrase.words == [Set.of(["rampur"])] and index.size > 40_000 and visits < 400
 }
 
+test "a lookup jumps over characters that are in no table, and still finds its own" {
+  index = List.filled_by(10_000, i => "{Char.of(u32(0x4e00 + i)) else panic("it's Chinese")}")
+  var visits = 0
+  phrase = sample_matcher().look_up(["仁"], from => {
+    visits += 1
+    first_in(index, from)
+  })
+
+  expect phrase.words == [Set.of(["仁"])] and visits < 10
+}
+
 // Few enough that words often match, and some are the start of a longer letter.
 table Piece | text: Str {
   a         | "a"
   c         | "c"
   h         | "h"
   j         | "j"
+  alif      | "ا"
+  village   | "村"
   ca        | "च"
   ja        | "ज"
   nya       | "ञ"

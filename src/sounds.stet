@@ -46,6 +46,9 @@ pub fn Speller.add_exception(edit self, spelling: Str, readings: [Reading]) {
   @exceptions[spelling] = choices_in(readings)
 }
 
+// Every character that's part of some table's letter.
+pub fn Speller.characters(self) -> List<Char> { @letters.keys().flat_map(it => it.char_list()) }
+
 pub fn Speller.is_exception(self, spelling: Str) -> Bool { @exceptions.has(spelling) }
 
 // Each way to say each exception, with its spelling, in the order of the sounds.
