@@ -6,4 +6,4 @@
 3. A spelling that I reject stops matching for me, and nothing changes for anybody else.
 4. A mention that could mean several people notifies nobody until its writer chooses, and then only the person chosen.
 5. Nobody else can see or change my searches, my rejections or my inbox.
-6. Only editors change the tables, and only its writer changes a post.
+6. Only editors change the tables, and only its writer changes a post, though an editor may take one down.

@@ -1,8 +1,8 @@
 import tasks
 import server/scenarios { Reply }
 import ./helpers {
-  choose, id_of, marked_in_inbox, publish, reject, save_search, sign_up, text_body, with_server,
-  with_tables,
+  choose, id_of, log_in, marked_in_inbox, publish, reject, save_search, sign_up, text_body,
+  with_server, with_tables,
 }
 
 fn names_in(text: Str) -> List<Text> {
@@ -81,7 +81,7 @@ test "its writer chooses once, among the people whom a mention could mean" with 
   with_tables(() => {
     (ann, bo, cy) = (sign_up("ann"), sign_up("bo", "Ram Rao"), sign_up("cy", "राम सिंह"))
     id = publish(ann, "@Ram, @Ram").text_at("id")
-    expect choose(bo, id, id_of("bo")).status() == 403
+    for other in [bo, log_in("admin")] { expect choose(other, id, id_of("bo")).status() == 403 }
     expect choose(ann, id, each(id_of("ann"), "nobody")).text_at("error") == "not_a_candidate"
     expect ann.put("/posts/{id}/mentions/2", `{"person":"x"}`).status() == 404
     expect marked_in_inbox(bo).is_empty() and marked_in_inbox(cy).is_empty()

@@ -8,7 +8,7 @@ import ./mentions { Mention, Notice }
 import ./paging { Paging }
 import ./people { PersonView }
 import ./phrases
-import ./state { database, Post, PostText, State }
+import ./state { database, editor_role, Post, PostText, State }
 import ./words { Excerpt, Passage }
 
 pub fn add_routes(edit router: http.Router<Text>) {
@@ -98,12 +98,6 @@ fn address(state: State, spellings: [Text], written: [Mention], post_id: Str) ->
   })
 }
 
-fn own_post(state: State, id: Str, user_id: Str) -> Post {
-  post = error.found(state.posts.get(id))
-  if post.writer != user_id { fail error.forbidden(code: "not_the_writer") }
-  post
-}
-
 data Choice is Json { person: Text }
 
 // The writer says whom a mention means. That's final, since the person is notified at once.
@@ -115,7 +109,8 @@ fn choose(
   choice: Choice,
 ) -> Response {
   database.write(request, caller, (state, tx) => {
-    var post = own_post(state, id, tx.user_id)
+    var post = error.found(state.posts.get(id))
+    if post.writer != tx.user_id { fail error.forbidden(code: "not_the_writer") }
     mention = error.found(post.mentions.get(number))
     if mention.notice() is some(notice) {
       if notice.person != choice.person { fail error.conflict(code: "already_notified") }
@@ -140,9 +135,14 @@ fn is_candidate(state: State, name: [Text], person_id: Str) -> Bool {
     and people.could_mean(people.look_up(state, state.matcher(), name), person)
 }
 
+// Editors may too, since a flood of posts would otherwise fill or slow readers' inboxes for good.
 fn delete(caller: SignedIn<Text>, request: Request, id: Str) -> Response {
   database.write(request, caller, (state, tx) => {
-    _ = own_post(state, id, tx.user_id)
+    post = error.found(state.posts.get(id))
+    if post.writer != tx.user_id and tx.role < editor_role {
+      fail error.forbidden(code: "not_the_writer")
+    }
+
     state.posts.remove(id)
     http.empty(204)
   })

@@ -1,5 +1,5 @@
 import server/scenarios { anonymous }
-import ./helpers { publish, sign_up, text_body, with_server }
+import ./helpers { log_in, publish, sign_up, text_body, with_server }
 
 with scenarios
 
@@ -27,12 +27,12 @@ test "a post needs a member, and 1 to 4,000 characters" {
   })
 }
 
-test "only its writer can delete a post" {
+test "only its writer or an editor can delete a post" {
   with_server(() => {
     (ann, bo) = (sign_up("ann"), sign_up("bo"))
     path = "/posts/{publish(ann, "mela").text_at("id")}"
     expect bo.delete(path).status() == 403
-    expect ann.delete(path).status() == 204
+    expect (if each(true, false) { ann } else { log_in("admin") }).delete(path).status() == 204
     expect bo.get(path).status() == 404
   })
 }

@@ -134,9 +134,15 @@ pub State is saved_state.Stored {
 
     tx.guard_rule("a member changes only their own name, and always has one", own_name)
 
-    own_posts = posts.all_old_rows(before.posts, post => post.writer == tx.user_id)
-      and posts.all_new_values(before.posts, post => post.writer, id => id == tx.user_id)
-    kept_own_posts = tx.keeps_rule("only its writer changes a post", own_posts)
+    own_posts = posts.all_changes(before.posts, (_, earlier, later) => match (earlier, later) {
+      (some(post), some(edited)) => post.writer == tx.user_id and edited.writer == tx.user_id
+      (some(post), none) => post.writer == tx.user_id or tx.role >= editor_role
+      (none, some(post)) => post.writer == tx.user_id
+      (none, none) => true
+    })
+
+    kept_own_posts =
+      tx.keeps_rule("only its writer changes a post, or an editor removes it", own_posts)
     proved require kept_own_posts
 
     only_chosen = posts.all_changes(before.posts, (_, earlier, later) => match (earlier, later) {
