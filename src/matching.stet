@@ -151,6 +151,7 @@ fn Pattern.after_sound(self, before: Reach, sound: Str) -> Reach {
 }
 
 // Adds the place, and those that silence leads to from there.
+// allow(may-not-terminate): a silent arc leads on through the word, and is never part of a cycle
 fn Pattern.arrive(self, edit reach: Reach, place: Place) {
   if place.swaps > @max_swaps { return }
   if reach.find_where(it => it.node == place.node) is some(known) {
