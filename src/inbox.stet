@@ -14,7 +14,8 @@ import ./state { database, Post, State }
 import ./words
 
 pub fn add_routes(edit router: http.Router<Text>) {
-  router.with(http.Options { cpu: 5s }, group => group.read("GET /inbox", show))
+  // The costliest searches that a reader can save take about 4 s.
+  router.with(http.Options { cpu: 20s }, group => group.read("GET /inbox", show))
 }
 
 data Item is Json { post: PostView, highlights: List<Highlight> }

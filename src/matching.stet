@@ -30,8 +30,10 @@ data Node { arcs: List<Arc> = [], silent_arcs: List<SilentArc> = [] }
 // Everything that sounds like one word, as the paths from node 0 to `end`.
 pub type Pattern { nodes: List<Node>, end: Size, max_swaps: VariationCount }
 
-// The nodes that the sounds heard so far lead to, each with the fewest variations that it takes.
 data Place { node: Size, swaps: Size }
+
+// The nodes that the sounds heard so far lead to, in order, each with the fewest variations that it
+// takes.
 type Reach = List<Place>
 
 pub fn Pattern.new(parts: [Part], leeway: Leeway) -> Pattern {
@@ -39,17 +41,9 @@ pub fn Pattern.new(parts: [Part], leeway: Leeway) -> Pattern {
   var pattern = Pattern { ..plain, max_swaps: leeway.max_swaps }
 
   // Variations are looked for in `plain`, so that one is never applied to another's result.
-  for start, node in plain.nodes {
+  for start in 0..plain.nodes.size {
     for swap in leeway.swaps {
-      first = swap.from.first() else {
-        pattern.add_path(start, swap.to, start, swaps: 1)
-        continue
-      }
-
-      if not node.arcs.any(arc => arc.sound == first) { continue }
-      for end in plain.after_sounds(plain.starting_at(start), swap.from) {
-        pattern.add_path(start, swap.to, end.node, swaps: 1)
-      }
+      for end in plain.ends_of(swap.from, start) { pattern.add_path(start, swap.to, end, swaps: 1) }
     }
   }
 
@@ -66,6 +60,18 @@ fn Pattern.without_variations(parts: [Part]) -> Pattern {
   }
 
   pattern
+}
+
+// Returns where the sounds lead from `start`. It leaves out silence before and after them, which
+// would add the same variation again for each silent letter nearby.
+fn Pattern.ends_of(self, path: Sounds, start: Size) -> List<Size> {
+  if path.is_empty() { return [start] }
+  if not @nodes[start].arcs.any(arc => arc.sound == path[0]) { return [] }
+
+  last = path.size - 1
+  @after_sounds([Place { node: start, swaps: 0 }], path[..last]).flat_map(place => {
+    @nodes[place.node].arcs.filter(arc => arc.sound == path[last]).map(arc => arc.to)
+  })
 }
 
 // Adds a node between each two of the sounds.
@@ -89,7 +95,7 @@ fn Pattern.add_path(edit self, start: Size, path: Sounds, end: Size, swaps: Size
 pub type Verdict = alike | unlike | no_word_starting(Size)
 
 pub fn Pattern.judge(self, parts: [Part]) -> Verdict {
-  var reach = @starting_at(0)
+  var reach = @at_start()
   for part in parts {
     reach = @after_any(reach, part.choices)
     if reach.is_empty() {
@@ -102,7 +108,7 @@ pub fn Pattern.judge(self, parts: [Part]) -> Verdict {
 
 // The same for one sequence of sounds, where `no_word_starting` counts sounds and not bytes.
 pub fn Pattern.judge_sounds(self, heard: [Text]) -> Verdict {
-  var reach = @starting_at(0)
+  var reach = @at_start()
   for at, sound in heard {
     reach = @after_sound(reach, sound)
     if reach.is_empty() { return :no_word_starting(at + 1) }
@@ -115,9 +121,9 @@ fn Pattern.verdict_at_end(self, reach: Reach) -> Verdict {
   if reach.any(place => place.node == @end) { :alike } else { :unlike }
 }
 
-fn Pattern.starting_at(self, node: Size) -> Reach {
+fn Pattern.at_start(self) -> Reach {
   var reach = Reach()
-  @arrive(edit reach, Place { node, swaps: 0 })
+  @arrive(edit reach, Place { node: 0, swaps: 0 })
   reach
 }
 
@@ -154,11 +160,12 @@ fn Pattern.after_sound(self, before: Reach, sound: Str) -> Reach {
 // allow(may-not-terminate): a silent arc leads on through the word, and is never part of a cycle
 fn Pattern.arrive(self, edit reach: Reach, place: Place) {
   if place.swaps > @max_swaps { return }
-  if reach.find_where(it => it.node == place.node) is some(known) {
-    if reach[known].swaps <= place.swaps { return }
-    reach[known] = place
+  at = reach.partition_point(it => it.node < place.node)
+  if at < reach.size and reach[at].node == place.node {
+    if reach[at].swaps <= place.swaps { return }
+    reach[at] = place
   } else {
-    reach.push(place)
+    reach.insert(at, place)
   }
 
   for arc in @nodes[place.node].silent_arcs {

@@ -14,7 +14,7 @@ import ./words { Excerpt, Passage }
 pub fn add_routes(edit router: http.Router<Text>) {
   router.read("GET /posts", list)
   router.read("GET /posts/:id", show)
-  router.write("POST /posts", create)
+  router.with(http.Options { cpu: 1s }, group => group.write("POST /posts", create))
   router.write("DELETE /posts/:id", delete)
   router.write("PUT /posts/:id/mentions/:number", choose)
 }

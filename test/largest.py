@@ -109,6 +109,14 @@ def try_largest(admin):
         text = " ".join("@" + phrase(6, syllables, "_") for _ in range(20))
         post = timed(f"a post of 20 mentions of 6 words of {syllables}", lambda: publish(bo, text))
         assert len(post["mentions"]) == 20
+
+    # Each of these signs may be silent, which keeps the most paths open.
+    vague = "क" + "\u0901" * 62 + "म"
+    timed("a post of vague mentions", lambda: publish(bo, f"@{vague}_{vague}_{vague} " * 20))
+    for _ in range(45):
+        call("POST", "/searches", {"text": " ".join([vague] * 6)}, ann)
+    assert timed("an inbox of vague searches", lambda: inbox(ann))
+
     timed("a post of 1,333 words", lambda: publish(bo, phrase(1333, 1)))
     timed("a post of one word", lambda: publish(bo, "𑀓" * 4000))
     page = timed("a page of posts", lambda: call("GET", "/posts?limit=200"))
