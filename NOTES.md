@@ -1,5 +1,10 @@
 # Notes
 
+## Open questions
+- **Should a name match inside a longer word?** Today only whole words match, one for one. So "Rampur" misses "Ram Pur", and misses रामपुरात or சென்னையில், where a case ending is attached. Matching the starts of words would also make "Ram" find Rampur. An editor can add an exception for a common form.
+- **Is a rejection for one search, or for all of them?** Today it covers all of that reader's searches, and mentions of them too, even one that its writer chose. The writer still sees `notified`.
+- **Should a new search find older posts?** Today it does, so the reader can see at once which spellings to reject.
+
 ## Rules that must always hold
 1. A highlight points to exactly the characters that were written, and never separates a letter from its vowel sign.
 2. A post that has the name I'm searching for is in my inbox, once, whichever script it's in. A name that differs by more than the editors' listed variations isn't.
@@ -7,3 +12,19 @@
 4. A mention that could mean several people notifies nobody until its writer chooses, and then only the person chosen.
 5. Nobody else can see or change my searches, my rejections or my inbox.
 6. Only editors change the tables, and only its writer changes a post, though an editor may take one down.
+
+## Other rules
+- A word is a run of letters and digits with their marks. A spelling ignores case, joiners and Unicode's equivalent encodings, and nothing else.
+- A search of several words matches those words in order, whatever spaces or punctuation are between them. Highlights of different searches may overlap.
+- A character that's in no table stands for a sound named after itself, so a word matches its own spelling even with no tables.
+- No two scripts may list the same letter.
+- A change to the tables applies at once to every inbox, but never changes whom a mention has notified.
+- A reader's own posts can be in their inbox. It keeps no record of what's been read.
+- Rejecting a word also stops every phrase that contains it. Rejecting a phrase leaves its words alone. Both apply to older posts, and can be undone.
+- A mention is `@` and a name, with `_` between its words, as in `@Ram_Kumar`. An `@` straight after a word, as in an e-mail address, isn't one.
+- A mention could mean anyone, its writer included, whose login name or full name has words that sound like it. An exact spelling doesn't win over a similar one, and nobody's rejections narrow the candidates.
+- An `ambiguous` or `unknown` mention never notifies by itself later. Its writer may choose anyone whom it could mean at that time. The choice is final, and puts the post at the top of that person's inbox.
+- Login names and full names are public. Posts can't be edited, and accounts can't be deleted.
+- A member may have 10,000 posts, 50 searches and 1,000 rejections. A post has up to 4,000 characters and 20 mentions, and a full name up to 100 characters.
+- A search, a rejection or a mention has up to 6 words of up to 64 characters. A longer mention is `unknown`, and a longer word in a post matches nothing.
+- There may be 32 scripts, 5,000 exceptions and 200 variations, of which a word may use up to 3. A script has up to 500 keys in each section, and must fit in a request of 64 KiB.
