@@ -23,7 +23,11 @@ fn is_invisible(c: Char) -> Bool {
   c != zero_width_space and unicode.is_default_ignorable(c) and not starts_word(c)
 }
 
-pub fn continues_word(c: Char) -> Bool { starts_word(c) or is_mark(c) or is_invisible(c) }
+pub fn continues_word(c: Char) -> Bool {
+  claim result == is_word_part(c)
+
+  starts_word(c) or is_mark(c) or is_invisible(c)
+}
 
 // Leaves out what a reader can't see or wouldn't count: case, joiners, and whether a letter with a
 // mark was typed as one character or two.
@@ -44,23 +48,59 @@ fn text_of(chars: [Char]) -> Text {
   text
 }
 
+// The claims ask Unicode what a character is, and not the functions above, so that a slip in those
+// can't change both.
+spec fn is_letter_or_digit(c: Char) -> Bool {
+  unicode.category(c) is :uppercase_letter | :lowercase_letter | :titlecase_letter
+    | :modifier_letter | :other_letter | :decimal_number
+}
+
+spec fn is_sign(c: Char) -> Bool {
+  unicode.category(c) is :nonspacing_mark | :spacing_mark | :enclosing_mark
+}
+
+// The two joiners, and whatever else isn't drawn, but for the zero-width space.
+spec fn is_joiner(c: Char) -> Bool {
+  c is '\u{200c}' | '\u{200d}' or (unicode.is_default_ignorable(c) and c != '\u{200b}')
+}
+
+spec fn is_word_part(c: Char) -> Bool { is_letter_or_digit(c) or is_sign(c) or is_joiner(c) }
+
 // Whether cutting before `chars[at]` would part a mark from the letter that it's written on.
 pub spec fn parts_a_mark(chars: [Char], at: Int) -> Bool {
-  0 <= at < chars.size and is_mark(chars[at])
+  0 <= at < chars.size and is_sign(chars[at])
+}
+
+// Whether cutting before `chars[at]` would part a letter from the signs, joiners and letters that
+// follow it, however many those are. So it's true on both sides of a joiner or a virama in a word.
+pub spec fn parts_a_word(chars: [Char], at: Int) -> Bool {
+  at < chars.size and any letter in 0..at {
+    is_letter_or_digit(chars[letter]) and every i in letter..at + 1 { is_word_part(chars[i]) }
+  }
 }
 
 // Positions count Unicode code points from 0, and `end` is just past the word.
 pub data Word { start: Size, end: Size, spelling: Text }
 
+// Whether it starts at a letter or a digit, and goes on for as long as a word can.
+spec fn Word.is_in(self, chars: [Char]) -> Bool {
+  @start < @end <= chars.size
+    and is_letter_or_digit(chars[@start])
+    and (every i in @start..@end { is_word_part(chars[i]) })
+    and (@end == chars.size or not is_word_part(chars[@end]))
+}
+
 // A text and its words.
 pub type Passage { pub readonly chars: List<Char>, pub readonly words: List<Word> }
-  claim every word in @words {
-    word.start < word.end <= @chars.size
-      and not parts_a_mark(@chars, word.start)
-      and not parts_a_mark(@chars, word.end)
-  }
+  claim every word in @words { word.is_in(@chars) }
   claim every i in 0..@words.size {
-    every j in i..@words.size { @words[i].start < @words[j].end }
+    every j in i + 1..@words.size { @words[i].end < @words[j].start }
+  }
+  // No letter is left out.
+  claim every at, c in @chars {
+    if is_letter_or_digit(c) {
+      any word in @words { word.start <= at < word.end }
+    }
   }
 
 pub fn Passage.new(text: Str) -> Passage {
@@ -69,10 +109,27 @@ pub fn Passage.new(text: Str) -> Passage {
   chars = text.char_list()
   var words = List<Word>(), at = 0
   while at < chars.size {
+    invariant 0 <= at <= chars.size
+    invariant every word in words { word.is_in(chars) and word.end <= at }
+    invariant every i in 0..words.size {
+      every j in i + 1..words.size { words[i].end < words[j].start }
+    }
+
+    invariant every i in 0..at {
+      if is_letter_or_digit(chars[i]) {
+        any word in words { word.start <= i < word.end }
+      }
+    }
+
     start = at
     at += 1
     if not starts_word(chars[start]) { continue }
-    while at < chars.size and continues_word(chars[at]) { at += 1 }
+    while at < chars.size and continues_word(chars[at]) {
+      invariant start < at <= chars.size and every i in start..at { is_word_part(chars[i]) }
+
+      at += 1
+    }
+
     words.push(Word { start, end: at, spelling: spelling_of(text_of(chars[start..at])) })
   }
 
@@ -90,12 +147,14 @@ pub fn spellings_in(text: Str) -> List<Text> { Passage(text).spellings() }
 // Some whole words of a passage, as they were written.
 pub data Excerpt is Json { start: Size, end: Size, text: Text }
 
-// Whether the excerpt is exactly the characters at its place, with no mark cut off at either end.
+// Whether the excerpt is exactly the characters at its place, with no word or mark cut at an end.
 pub spec fn Excerpt.is_faithful_to(self, chars: [Char]) -> Bool {
   @start < @end <= chars.size
     and @text.char_list() == chars[@start..@end]
     and not parts_a_mark(chars, @start)
     and not parts_a_mark(chars, @end)
+    and not parts_a_word(chars, @start)
+    and not parts_a_word(chars, @end)
 }
 
 // Returns the text from the start of word `first` to the end of word `last`.

@@ -14,6 +14,12 @@ test "a joiner stays in its word" {
   expect written_words("രാമന്\u{200d} क्\u{200c}ष") == ["രാമന്\u{200d}", "क्\u{200c}ष"]
 }
 
+test "neither a joiner nor a virama ends a word" {
+  joiner = each("", "\u{200c}", "\u{200d}", "\u{200d}\u{200c}", "\u{ad}", "\u{34f}")
+  word = each("क{joiner}ि", "क्{joiner}ष", "র{joiner}\u{09cd}যা", "க்{joiner}ஷே", "ന്{joiner}റെ")
+  expect written_words("({word})") == [word]
+}
+
 test "a sign with no letter starts no word" { expect written_words("ाि राम") == ["राम"] }
 
 test "positions count code points" {
@@ -27,7 +33,7 @@ test "a spelling ignores case, joiners and how a letter was encoded" {
   expect spelling_of("कमल") != spelling_of("कमाल")
 }
 
-// This checks `is_mark`, which the claims rely on, against Unicode's own idea of a character.
+// This checks the categories, which the claims rely on, against Unicode's own idea of a character.
 test "no word ends inside what a reader sees as one character, in any Indian script" {
   for code in 0x900..0xe00 {
     c = Char.of(u32(code)) else panic("no surrogate is this low")
@@ -35,7 +41,8 @@ test "no word ends inside what a reader sees as one character, in any Indian scr
     // Unicode joins Malayalam's dot reph to whatever follows it, even a space, but not to a
     // newline.
     gap = if c == '\u{d4e}' { "\n" } else { " " }
-    for text in ["क{c}{gap}", "क{c}क", "क्{c}ि "] {
+    joined: List<Text> = ["क\u{200d}{c}{gap}", "क{c}\u{200c}ि ", "क{c}\u{200d}क"]
+    for text in ["क{c}{gap}", "क{c}क", "क्{c}ि "] + joined {
       for word in Passage(text).words {
         for at in [word.start, word.end] {
           offset = text_of(text.char_list()[..at]).size
