@@ -105,12 +105,19 @@ pub type Passage { pub readonly chars: List<Char>, pub readonly words: List<Word
 
 pub fn Passage.new(text: Str) -> Passage {
   claim result.chars == text.char_list()
+  claim every word in result.words {
+    word.spelling == spelling_of(text_of(result.chars[word.start..word.end]))
+  }
 
   chars = text.char_list()
   var words = List<Word>(), at = 0
   while at < chars.size {
     invariant 0 <= at <= chars.size
     invariant every word in words { word.is_in(chars) and word.end <= at }
+    invariant every word in words {
+      word.spelling == spelling_of(text_of(chars[word.start..word.end]))
+    }
+
     invariant every i in 0..words.size {
       every j in i + 1..words.size { words[i].end < words[j].start }
     }
@@ -138,6 +145,7 @@ pub fn Passage.new(text: Str) -> Passage {
 
 pub fn Passage.spellings(self) -> List<Text> {
   claim result.size == @words.size
+  claim every i, word in @words { result[i] == word.spelling }
 
   @words.map(word => word.spelling)
 }
@@ -165,4 +173,54 @@ pub fn Passage.excerpt(self, first: Size, last: Size) -> Excerpt {
 
   (start, end) = (@words[first].start, @words[last].end)
   Excerpt { start, end, text: text_of(@chars[start..end]) }
+}
+
+// A reader rejects a highlight by sending its text back. That has just the words that it had in the
+// post, so the rejection that's saved is the one that hides it.
+pub proof fn excerpt_keeps_its_spellings(text: Str, first: Size, last: Size) {
+  require first <= last < Passage(text).words.size
+  claim spellings_in(Passage(text).excerpt(first, last).text) == spellings_in(text)[first..last + 1]
+
+  whole = Passage(text)
+  cut = Passage(whole.excerpt(first, last).text)
+  offset = whole.words[first].start
+  prove every k in 0..last - first + 1 {
+    k < cut.words.size
+      and cut.words[k].start + offset == whole.words[first + k].start
+      and cut.words[k].end + offset == whole.words[first + k].end
+  } by {
+    same_word(whole, cut, first, last, k)
+  }
+
+  prove cut.words.size == last - first + 1
+  prove every k in 0..cut.words.size {
+    cut.chars[cut.words[k].start..cut.words[k].end]
+      == whole.chars[whole.words[first + k].start..whole.words[first + k].end]
+  }
+
+  prove every k in 0..cut.words.size { cut.words[k].spelling == whole.words[first + k].spelling }
+}
+
+// Word `k` of an excerpt is where it was in the whole passage.
+proof fn same_word(whole: Passage, cut: Passage, first: Int, last: Int, k: Int) {
+  require 0 <= first <= first + k <= last < whole.words.size
+  require cut.chars == whole.chars[whole.words[first].start..whole.words[last].end]
+  claim k < cut.words.size
+  claim cut.words[k].start + whole.words[first].start == whole.words[first + k].start
+  claim cut.words[k].end + whole.words[first].start == whole.words[first + k].end
+  decreases k
+
+  offset = whole.words[first].start
+  word = whole.words[first + k]
+  if k > 0 { same_word(whole, cut, first, last, k - 1) }
+  prove offset <= word.start and word.end <= whole.words[last].end
+  prove is_letter_or_digit(cut.chars[word.start - offset])
+  prove k < cut.words.size and cut.words[k].start <= word.start - offset
+  prove is_letter_or_digit(whole.chars[cut.words[k].start + offset])
+  prove cut.words[k].start + offset == word.start
+  prove if cut.words[k].end + offset < word.end {
+    is_word_part(whole.chars[cut.words[k].end + offset])
+  }
+
+  prove if word.end < cut.words[k].end + offset { is_word_part(cut.chars[word.end - offset]) }
 }
