@@ -10,19 +10,46 @@ pub data SavedSearch { id: Text, phrase: Phrase }
 // What a reader is looking for. Each of `rejected` is the spelling of one word or several.
 pub data Interests { reader: Text, searches: List<SavedSearch>, rejected: Set<List<Text>> }
 
+spec fn is_run_at(spellings: [Text], run: [Text], at: Int) -> Bool {
+  0 <= at < at + run.size <= spellings.size and spellings[at..at + run.size] == run
+}
+
+// Whether one of the reader's rejections is these words, or is found among them.
+pub spec fn Interests.has_rejected_part_of(self, spellings: [Text]) -> Bool {
+  opaque
+  any run in @rejected {
+    run == spellings or any at in 0..spellings.size { is_run_at(spellings, run, at) }
+  }
+}
+
 // Whether the reader has rejected all of these words together, or some run of them.
 pub fn Interests.rejects_part_of(self, spellings: [Text]) -> Bool {
+  claim result == @has_rejected_part_of(spellings)
   claim if @rejected.has(spellings) { result }
   claim every at in 0..spellings.size {
     if @rejected.has([spellings[at]]) { result }
   }
 
-  claim if @rejected.is_empty() { not result }
+  prove every at in 0..spellings.size { is_run_at(spellings, [spellings[at]], at) }
+  if @rejected.has(spellings) { return true }
+  for start in 0..spellings.size {
+    invariant every run in @rejected {
+      every at in 0..start { not is_run_at(spellings, run, at) }
+    }
 
-  prove every at in 0..spellings.size { spellings[at..at + 1] == [spellings[at]] }
-  @rejected.has(spellings) or any start in 0..spellings.size {
-    any last in start..spellings.size { @rejected.has(spellings[start..last + 1]) }
+    for last in start..spellings.size {
+      invariant every run in @rejected {
+        if start + run.size <= last { not is_run_at(spellings, run, start) }
+      }
+
+      if @rejected.has(spellings[start..last + 1]) {
+        prove is_run_at(spellings, spellings[start..last + 1], start)
+        return true
+      }
+    }
   }
+
+  false
 }
 
 spec fn notifies(mention: Mention, reader: Str) -> Bool {
@@ -35,12 +62,59 @@ type Reason = search(Text) | mention(Size)
 // Words `first` to `last` of a post, and why they concern the reader.
 data Match { first: Size, last: Size, reason: Reason }
 
+spec fn Match.is_of_search(self, spellings: [Text], search: SavedSearch) -> Bool {
+  @reason is :search(id)
+    and id == search.id
+    and @first <= @last < spellings.size
+    and search.phrase.is_spelled_by(spellings[@first..@last + 1])
+}
+
+spec fn Match.is_of_mention(self, written: [Mention], reader: Str) -> Bool {
+  @reason is :mention(number)
+    and number < written.size
+    and notifies(written[number], reader)
+    and @first == written[number].first
+    and @last == written[number].last
+}
+
 fn search_matches(spellings: [Text], searches: [SavedSearch]) -> List<Match> {
-  claim every found in result { found.reason is :search(_) }
+  claim every found in result {
+    any search in searches { found.is_of_search(spellings, search) }
+  }
+
+  claim every search in searches {
+    every found: Match {
+      if found.is_of_search(spellings, search) { result.has(found) }
+    }
+  }
 
   var found = List<Match>()
-  for search in searches {
+  for done, search in searches {
+    invariant every one in found {
+      any its in searches { one.is_of_search(spellings, its) }
+    }
+
+    invariant every i in 0..done {
+      every one: Match {
+        if one.is_of_search(spellings, searches[i]) { found.has(one) }
+      }
+    }
+
     for first in 0..spellings.size {
+      invariant every one in found {
+        any its in searches { one.is_of_search(spellings, its) }
+      }
+
+      invariant every i in 0..done {
+        every one: Match {
+          if one.is_of_search(spellings, searches[i]) { found.has(one) }
+        }
+      }
+
+      invariant every one: Match {
+        if one.first < first and one.is_of_search(spellings, search) { found.has(one) }
+      }
+
       if search.phrase.is_at(spellings, first) {
         last = first + search.phrase.words.size - 1
         found.push(Match { first, last, reason: :search(search.id) })
@@ -52,12 +126,15 @@ fn search_matches(spellings: [Text], searches: [SavedSearch]) -> List<Match> {
 }
 
 fn mention_matches(written: [Mention], reader: Str) -> List<Match> {
-  claim every found in result {
-    found.reason is :mention(number) and number < written.size and notifies(written[number], reader)
-  }
+  claim every found: Match { result.has(found) == found.is_of_mention(written, reader) }
 
   var found = List<Match>()
   for number, mention in written {
+    invariant every one: Match {
+      found.has(one)
+        == (one.is_of_mention(written, reader) and one.reason is :mention(n) and n < number)
+    }
+
     if mention.notice() is some(notice) and notice.person == reader {
       found.push(Match { first: mention.first, last: mention.last, reason: :mention(number) })
     }
@@ -66,16 +143,19 @@ fn mention_matches(written: [Mention], reader: Str) -> List<Match> {
   found
 }
 
+// Whether these words are ones that the reader is looking for, and hasn't rejected.
+spec fn Match.is_wanted(self, spellings: [Text], written: [Mention], interests: Interests) -> Bool {
+  (@is_of_mention(written, interests.reader)
+      or any search in interests.searches { @is_of_search(spellings, search) })
+    and @first <= @last + 1 <= spellings.size
+    and not interests.has_rejected_part_of(spellings[@first..@last + 1])
+}
+
 // Returns the matches in the order that they start.
 fn matches(spellings: [Text], written: [Mention], interests: Interests) -> List<Match> {
-  // A rejection hides nothing but the matches that contain it.
-  claim every found in search_matches(spellings, interests.searches) {
-    result.has(found) or interests.rejects_part_of(spellings[found.first..found.last + 1])
-  }
-
-  // No match is, or contains, a spelling that the reader has rejected.
-  claim every found in result {
-    not interests.rejects_part_of(spellings[found.first..found.last + 1])
+  claim every found in result { found.is_wanted(spellings, written, interests) }
+  claim every found: Match {
+    if found.is_wanted(spellings, written, interests) { result.has(found) }
   }
 
   all = search_matches(spellings, interests.searches) + mention_matches(written, interests.reader)
@@ -86,22 +166,118 @@ fn matches(spellings: [Text], written: [Mention], interests: Interests) -> List<
 // It has either a `search` or a `mention`.
 pub data Highlight is Json { excerpt: format.Flat<Excerpt>, search: Text?, mention: Size? }
 
+// Whether it marks words `first` to `last`.
+spec fn Highlight.covers(self, passage: Passage, first: Int, last: Int) -> Bool {
+  0 <= first <= last < passage.words.size
+    and @excerpt.value.start == passage.words[first].start
+    and @excerpt.value.end == passage.words[last].end
+}
+
 pub fn highlights(text: Str, written: [Mention], interests: Interests) -> List<Highlight> {
   claim every highlight in result { highlight.excerpt.value.is_faithful_to(text.char_list()) }
+
+  // No highlight's own text is, or contains, a spelling that the reader has rejected.
+  claim every highlight in result {
+    not interests.has_rejected_part_of(words.spellings_in(highlight.excerpt.value.text))
+  }
+
+  // Whatever isn't a mention spells one of the reader's searches.
+  claim every highlight in result {
+    spelled = words.spellings_in(highlight.excerpt.value.text)
+    highlight.mention is not none or any search in interests.searches {
+      highlight.search == some(search.id) and search.phrase.is_spelled_by(spelled)
+    }
+  }
 
   // A mention is only shown to the person whom it has notified.
   claim every highlight in result {
     if highlight.mention is some(number) {
-      number < written.size and notifies(written[number], interests.reader)
+      number < written.size
+        and notifies(written[number], interests.reader)
+        and highlight.covers(Passage(text), written[number].first, written[number].last)
+    }
+  }
+
+  // A rejection hides nothing but the matches that contain it, whether of a search or a mention.
+  claim every search in interests.searches {
+    every first in 0..words.spellings_in(text).size {
+      every last in first..words.spellings_in(text).size {
+        run = words.spellings_in(text)[first..last + 1]
+        if search.phrase.is_spelled_by(run) and not interests.has_rejected_part_of(run) {
+          any highlight in result {
+            highlight.search == some(search.id) and highlight.covers(Passage(text), first, last)
+          }
+        }
+      }
+    }
+  }
+
+  claim every number, mention in written {
+    if notifies(mention, interests.reader)
+        and mention.first <= mention.last < words.spellings_in(text).size
+        and not interests.has_rejected_part_of(
+          words.spellings_in(text)[mention.first..mention.last + 1]
+        ) {
+      any highlight in result { highlight.mention == some(number) }
     }
   }
 
   passage = Passage(text)
-  matches(passage.spellings(), written, interests).map(found => {
-    excerpt = format.Flat(passage.excerpt(found.first, found.last))
-    match found.reason {
-      :search(id) => Highlight { excerpt, search: id, mention: none }
-      :mention(number) => Highlight { excerpt, search: none, mention: number }
+  spellings = passage.spellings()
+  all = matches(spellings, written, interests)
+  marked = all.map(found => highlight_of(passage, found))
+  prove every i, found in all { marked[i].shows(passage, found) }
+  prove every i, found in all {
+    words.spellings_in(marked[i].excerpt.value.text) == spellings[found.first..found.last + 1]
+  } by {
+    words.excerpt_keeps_its_spellings(text, found.first, found.last)
+  }
+
+  prove every i, found in all {
+    every search in interests.searches {
+      if found.is_of_search(spellings, search) {
+        marked[i].search == some(search.id)
+          and search.phrase.is_spelled_by(words.spellings_in(marked[i].excerpt.value.text))
+      }
     }
-  })
+  }
+
+  prove every search in interests.searches {
+    every first in 0..spellings.size {
+      every last in first..spellings.size {
+        run = spellings[first..last + 1]
+        if search.phrase.is_spelled_by(run) and not interests.has_rejected_part_of(run) {
+          all.has(Match { first, last, reason: :search(search.id) })
+        }
+      }
+    }
+  }
+
+  prove every number, mention in written {
+    if notifies(mention, interests.reader)
+        and mention.first <= mention.last < spellings.size
+        and not interests.has_rejected_part_of(spellings[mention.first..mention.last + 1]) {
+      all.has(Match { first: mention.first, last: mention.last, reason: :mention(number) })
+    }
+  }
+
+  marked
+}
+
+spec fn Highlight.shows(self, passage: Passage, found: Match) -> Bool {
+  @covers(passage, found.first, found.last) and match found.reason {
+    :search(id) => @search == some(id) and @mention is none
+    :mention(number) => @search is none and @mention == some(number)
+  }
+}
+
+fn highlight_of(passage: Passage, found: Match) -> Highlight {
+  claim result.shows(passage, found)
+  claim result.excerpt.value == passage.excerpt(found.first, found.last)
+
+  excerpt = format.Flat(passage.excerpt(found.first, found.last))
+  match found.reason {
+    :search(id) => Highlight { excerpt, search: id, mention: none }
+    :mention(number) => Highlight { excerpt, search: none, mention: number }
+  }
 }

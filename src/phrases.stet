@@ -93,8 +93,16 @@ fn Matcher.alike_exceptions(self, pattern: Pattern) -> List<Text> {
   found
 }
 
+// Whether these words, and no more, are a way to spell the phrase.
+pub spec fn Phrase.is_spelled_by(self, spellings: [Text]) -> Bool {
+  spellings.size == @words.size and every i, spelling in spellings { @words[i].has(spelling) }
+}
+
 // Whether the phrase's words come one after another, starting at `spellings[at]`.
 pub fn Phrase.is_at(self, spellings: [Text], at: Size) -> Bool {
+  claim result
+    == (at + @words.size <= spellings.size and @is_spelled_by(spellings[at..at + @words.size]))
+
   at + @words.size <= spellings.size
     and every i in 0..@words.size { @words[i].has(spellings[at + i]) }
 }

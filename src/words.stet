@@ -192,7 +192,7 @@ pub proof fn excerpt_keeps_its_spellings(text: Str, first: Size, last: Size) {
     same_word(whole, cut, first, last, k)
   }
 
-  prove cut.words.size == last - first + 1
+  prove cut.words.size == last - first + 1 by { same_word(whole, cut, first, last, last - first) }
   prove every k in 0..cut.words.size {
     cut.chars[cut.words[k].start..cut.words[k].end]
       == whole.chars[whole.words[first + k].start..whole.words[first + k].end]
@@ -206,6 +206,7 @@ proof fn same_word(whole: Passage, cut: Passage, first: Int, last: Int, k: Int) 
   require 0 <= first <= first + k <= last < whole.words.size
   require cut.chars == whole.chars[whole.words[first].start..whole.words[last].end]
   claim k < cut.words.size
+  claim if first + k == last { cut.words.size == k + 1 }
   claim cut.words[k].start + whole.words[first].start == whole.words[first + k].start
   claim cut.words[k].end + whole.words[first].start == whole.words[first + k].end
   decreases k
@@ -223,4 +224,6 @@ proof fn same_word(whole: Passage, cut: Passage, first: Int, last: Int, k: Int) 
   }
 
   prove if word.end < cut.words[k].end + offset { is_word_part(cut.chars[word.end - offset]) }
+
+  prove if k + 1 < cut.words.size { cut.words[k].end < cut.words[k + 1].start < cut.chars.size }
 }
