@@ -45,6 +45,23 @@ test "a mention that could mean several people notifies nobody, even if one is e
   })
 }
 
+test "a second candidate is found behind people who only share the name's words" with scenarios {
+  with_tables(() => {
+    ann = sign_up("ann", "Ram Rao")
+    for name in ["bo", "cy", "di"] { _ = sign_up(name, "Rao Ram") }
+    _ = sign_up("ram", "Rao")  // A name doesn't run on from one of a person's into the other.
+    expect publish(ann, "@Ram_Rao").text_at("mentions.0.person.name") == "ann"
+
+    _ = if each(true, false) {
+      sign_up("ed", each("Ram Rao", "श्री राम Rao"))
+    } else {
+      sign_up("ram_rao")
+    }
+
+    expect statuses(publish(ann, "@Ram_Rao")) == ["ambiguous"]
+  })
+}
+
 test "rejecting a spelling hides its mentions, and doesn't pass them to someone else"
     with scenarios {
   with_tables(() => {

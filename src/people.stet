@@ -31,21 +31,101 @@ pub fn could_mean(name: Phrase, person: Person) -> Bool {
   name.is_in(words.spellings_in(person.name)) or name.is_in(words.spellings_in(person.full_name))
 }
 
+// The same for claims, of whoever has this id.
+pub spec fn answers_to(state: State, id: Text, name: Phrase) -> Bool {
+  state.people.row(id) is some(person)
+    and (name.is_spelled_in(words.spellings_in(person.name))
+      or name.is_spelled_in(words.spellings_in(person.full_name)))
+}
+
 // Returns the first `limit` ids after `after` of the people whom the name could mean.
 pub fn named(state: State, name: Phrase, limit: Size, after: Str? = none) -> List<Text> {
-  var ids = Set<Text>()
-  for spelling in name.rarest_word(word => state.people.count_by(it => it.word, word)) {
-    var count = 0
-    for row in state.people.all_with_key(it => it.word, spelling).after(after) {
-      if count == limit { break }
-      if could_mean(name, row.value()) {
-        _ = ids.add(row.key())
-        count += 1
-      }
+  claim every id in result { answers_to(state, id, name) }
+  claim result.size <= limit and result.all_distinct(id => id)
+
+  // Nobody is left out while there's room.
+  claim if after is none and result.size < limit {
+    every id: Text {
+      if answers_to(state, id, name) { result.has(id) }
     }
   }
 
-  copy ids.keys().sorted().first_items(limit)
+  var ids = Set<Text>()
+  word = name.rarest_word(it => state.people.count_by(by => by.word, it))
+  rarest = word.keys()
+  for done, spelling in rarest {
+    invariant every id in ids { answers_to(state, id, name) }
+    invariant if after is none and ids.size < limit {
+      every i in 0..done {
+        every id: Text {
+          if is_indexed(state, id, rarest[i]) and answers_to(state, id, name) { ids.has(id) }
+        }
+      }
+    }
+
+    ids.add_all(named_with(state, name, spelling, limit, after))
+  }
+
+  prove every id: Text {
+    if answers_to(state, id, name) {
+      any spelling in word { is_indexed(state, id, spelling) }
+    }
+  } by {
+    index_has_everyone(state, id, name, word)
+  }
+
+  all = ids.keys().sorted()
+  prove every id in ids { all.has(id) }
+  copy all.first_items(limit)
+}
+
+spec fn is_indexed(state: State, id: Text, spelling: Text) -> Bool {
+  state.people.row(id) is some(person) and person.has_word(spelling)
+}
+
+// Whomever a name could mean is in the index under some spelling of each of its words.
+proof fn index_has_everyone(state: State, id: Text, name: Phrase, word: Set<Text>) {
+  require any its in name.words { identical(its, word) }
+  claim if answers_to(state, id, name) {
+    any spelling in word { is_indexed(state, id, spelling) }
+  }
+
+  if state.people.row(id) is some(person) and answers_to(state, id, name) {
+    prove any spelling in word {
+      words.spellings_in(person.name).has(spelling)
+        or words.spellings_in(person.full_name).has(spelling)
+    }
+
+    prove every spelling in word { words.can_match(spelling) }
+  }
+}
+
+// The same among those whose names have this spelling.
+fn named_with(state: State, name: Phrase, spelling: Text, limit: Size, after: Str?) -> Set<Text> {
+  claim every id in result { answers_to(state, id, name) }
+  claim if after is none and result.size < limit {
+    every id: Text {
+      if is_indexed(state, id, spelling) and answers_to(state, id, name) { result.has(id) }
+    }
+  }
+
+  var ids = Set<Text>(), rows = state.people.all_with_key(it => it.word, spelling)
+  if after is some(id) { rows = rows.after(id) }
+  for row in take rows {
+    invariant every id in ids { answers_to(state, id, name) }
+    invariant if after is none {
+      every id: Text {
+        if is_indexed(state, id, spelling) and answers_to(state, id, name) {
+          ids.has(id) or _rest.rows_left().has(id)
+        }
+      }
+    }
+
+    if ids.size == limit { break }
+    if could_mean(name, row.value()) { _ = ids.add(row.key()) }
+  }
+
+  ids
 }
 
 data Wanted is http.Query { name: PhraseText }

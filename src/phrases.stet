@@ -3,13 +3,13 @@
 // The index holds spellings, and not sounds, so a change to the tables never makes it stale.
 import ./matching { Leeway, Pattern }
 import ./sounds { Sounds, Speller }
-import ./words
+import ./words { can_match }
 
 pub const max_words = 6
 
 // Whether these are few enough, and short enough, to be looked up as a phrase.
 pub fn is_phrase(spellings: [Text]) -> Bool {
-  1 <= spellings.size <= max_words and spellings.all(spelling => words.can_match(spelling))
+  1 <= spellings.size <= max_words and spellings.all(spelling => can_match(spelling))
 }
 
 // A phrase as someone typed it. It may be as long as a post, so that any highlight is one.
@@ -33,7 +33,10 @@ pub fn Matcher.new(take speller: Speller, take leeway: Leeway) -> Matcher {
 }
 
 // For each word of a phrase, the spellings in the index that sound like it.
-pub data Phrase { words: List<Set<Text>> } where words.size >= 1
+pub data Phrase { words: List<Set<Text>> }
+  where words.size >= 1 and every word in words {
+    every spelling in word { can_match(spelling) }
+  }
 
 // `first_from(text)` returns the index's first spelling that doesn't sort before `text`.
 pub fn Matcher.look_up(self, spellings: [Text], first_from: fn(Str) -> Text?) -> Phrase {
@@ -107,12 +110,29 @@ pub fn Phrase.is_at(self, spellings: [Text], at: Size) -> Bool {
     and every i in 0..@words.size { @words[i].has(spellings[at + i]) }
 }
 
+pub spec fn Phrase.is_spelled_in(self, spellings: [Text]) -> Bool {
+  opaque
+
+  // So an index of any one of its words finds whatever has the phrase.
+  claim if result {
+    every word in @words {
+      any spelling in spellings { word.has(spelling) }
+    }
+  }
+
+  any at in 0..spellings.size - @words.size + 1 { @is_spelled_by(spellings[at..at + @words.size]) }
+}
+
 pub fn Phrase.is_in(self, spellings: [Text]) -> Bool {
+  claim result == @is_spelled_in(spellings)
+
   any at in 0..spellings.size { @is_at(spellings, at) }
 }
 
 // Whatever has the phrase has one of these spellings, which are those of its rarest word.
 pub fn Phrase.rarest_word(self, count: fn(Str) -> Int) -> Set<Text> {
+  claim any word in @words { identical(word, result) }
+
   counts = @words.map(word => word.keys().sum(spelling => count(spelling)))
   @words[counts.find_min_by(it => it) else panic("a phrase has a word")]
 }

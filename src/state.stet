@@ -17,11 +17,28 @@ pub type FullName = Text where it.char_count() <= 100, "must have at most 100 ch
 // `name` is the one that they log in with, so no two people share it.
 pub data Person { name: Text, full_name: FullName }
 
+pub spec fn Person.has_word(self, spelling: Text) -> Bool {
+  words.can_match(spelling)
+    and (words.spellings_in(@name).has(spelling) or words.spellings_in(@full_name).has(spelling))
+}
+
 pub data PersonIndexes { word: store.Index<Text> }
 
 pub PersonIndexes is store.Indexes<Text, Person> {
   fn add_keys(edit self, _id: Text, person: Person) {
-    for spelling in words_to_index("{person.name} {person.full_name}") { @word.add(spelling) }
+    claim every spelling: Text {
+      @word.has(spelling) == ((old @word).has(spelling) or person.has_word(spelling))
+    }
+
+    spellings = words_to_index(person.name).union(words_to_index(person.full_name)).keys()
+    prove every spelling: Text { spellings.has(spelling) == person.has_word(spelling) }
+    for done, spelling in spellings {
+      invariant every other: Text {
+        @word.has(other) == ((old @word).has(other) or spellings[..done].has(other))
+      }
+
+      @word.add(spelling)
+    }
   }
 }
 
@@ -47,6 +64,10 @@ pub PostIndexes is store.Indexes<Text, Post> {
 }
 
 fn words_to_index(text: Str) -> Set<Text> {
+  claim every spelling: Text {
+    result.has(spelling) == (words.spellings_in(text).has(spelling) and words.can_match(spelling))
+  }
+
   Set.of(words.spellings_in(text).filter(spelling => words.can_match(spelling)))
 }
 
