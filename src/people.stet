@@ -38,6 +38,11 @@ pub spec fn answers_to(state: State, id: Text, name: Phrase) -> Bool {
       or name.is_spelled_in(words.spellings_in(person.full_name)))
 }
 
+// Whether a mention with these words could mean that person, by the tables and names in `state`.
+pub spec fn may_be_meant(state: State, id: Text, spellings: [Text]) -> Bool {
+  phrases.is_phrase(spellings) and answers_to(state, id, look_up(state, state.matcher(), spellings))
+}
+
 // Returns the first `limit` ids after `after` of the people whom the name could mean.
 pub fn named(state: State, name: Phrase, limit: Size, after: Str? = none) -> List<Text> {
   claim every id in result { answers_to(state, id, name) }

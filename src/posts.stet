@@ -4,10 +4,10 @@ import format
 import json { Json }
 import server/http { Anyone, Created, Reply, Request, Response, SignedIn }
 import server/verbs { Verbs }
-import ./mentions { Mention, Notice }
+import ./mentions { Addressee, Mention, Notice }
 import ./paging { Paging }
-import ./people { PersonView }
-import ./phrases
+import ./people { may_be_meant, PersonView }
+import ./phrases { Matcher }
 import ./state { database, editor_role, Post, PostText, State }
 import ./words { Excerpt, Passage }
 
@@ -85,17 +85,47 @@ fn create(caller: SignedIn<Text>, request: Request, new: NewPost) -> Response {
   })
 }
 
+// Whether this is what should become of a new mention of the name.
+pub spec fn is_due(addressee: Addressee, state: State, name: [Text]) -> Bool {
+  opaque
+  match addressee {
+    :unknown => every id: Text { not may_be_meant(state, id, name) }
+    :ambiguous => any one: Text {
+      any other: Text {
+        one != other and may_be_meant(state, one, name) and may_be_meant(state, other, name)
+      }
+    }
+    :notified(notice) => every id: Text { may_be_meant(state, id, name) == (id == notice.person) }
+  }
+}
+
 // This runs in the post's own change, so nobody can join or be renamed in between.
 fn address(state: State, spellings: [Text], written: [Mention], post_id: Str) -> List<Mention> {
+  claim result.size == written.size
+  claim every i, mention in result {
+    mention.first == written[i].first
+      and mention.last == written[i].last
+      and mention.first <= mention.last + 1 <= spellings.size
+      and is_due(mention.addressee, state, spellings[mention.first..mention.last + 1])
+  }
+
   if written.is_empty() { return [] }
 
   matcher = state.matcher()
   written.map(mention => {
     name = spellings[mention.first..mention.last + 1]
-    if not phrases.is_phrase(name) { return mention }
-    candidates = people.named(state, people.look_up(state, matcher, name), limit: 2)
-    Mention { ..mention, addressee: mentions.addressee_among(candidates, post_id) }
+    Mention { ..mention, addressee: addressee_of(state, matcher, name, post_id) }
   })
+}
+
+// It's given the matcher, which is too slow to make again for each mention.
+fn addressee_of(state: State, matcher: Matcher, name: [Text], post_id: Str) -> Addressee {
+  claim if identical(matcher, state.matcher()) { is_due(result, state, name) }
+
+  if not phrases.is_phrase(name) { return :unknown }
+  candidates = people.named(state, people.look_up(state, matcher, name), limit: 2)
+  prove if candidates.size == 2 { candidates[0] != candidates[1] }
+  mentions.addressee_among(candidates, post_id)
 }
 
 data Choice is Json { person: Text }
@@ -109,27 +139,58 @@ fn choose(
   choice: Choice,
 ) -> Response {
   database.write(request, caller, (state, tx) => {
-    var post = error.found(state.posts.get(id))
+    post = error.found(state.posts.get(id))
     if post.writer != tx.user_id { fail error.forbidden(code: "not_the_writer") }
-    mention = error.found(post.mentions.get(number))
-    if mention.notice() is some(notice) {
-      if notice.person != choice.person { fail error.conflict(code: "already_notified") }
-    } else {
-      name = copy words.spellings_in(post.text)[mention.first..mention.last + 1]
-      if not is_candidate(state, name, choice.person) {
-        fail error.conflict(code: "not_a_candidate")
-      }
-
-      post.mentions[number].addressee =
-        :notified(Notice { person: choice.person, arrival: tx.new_id() })
-      state.posts.put(id, post)
-    }
-
-    http.json_of(200, view(state, id, post))
+    chosen =
+      with_choice(state, post, number, Notice { person: choice.person, arrival: tx.new_id() })
+    if chosen != post { state.posts.put(id, chosen) }
+    http.json_of(200, view(state, id, chosen))
   })
 }
 
+// Returns the post as it is once that mention has notified the chosen person.
+fn with_choice(state: State, post: Post, number: Size, chosen: Notice) -> Post {
+  // The person chosen is notified, and nobody else is, by this mention or any other.
+  claim if succeeds {
+    number < post.mentions.size
+      and result.mentions.size == post.mentions.size
+      and result.mentions[number].notice()?.person == some(chosen.person)
+      and (every i, mention in post.mentions { i == number or result.mentions[i] == mention })
+      and result == Post { ..post, mentions: result.mentions }
+  }
+
+  // A mention that's waiting takes any candidate, and only a candidate. One that isn't stays as it
+  // is.
+  claim if post.mentions.get(number) is some(mention)
+      and mention.first <= mention.last + 1 <= words.spellings_in(post.text).size {
+    name = words.spellings_in(post.text)[mention.first..mention.last + 1]
+    if mention.addressee is :notified(notice) {
+      succeeds == (notice.person == chosen.person) and if succeeds { result == post }
+    } else {
+      succeeds == may_be_meant(state, chosen.person, name)
+        and if succeeds {
+          result.mentions[number] == Mention { ..mention, addressee: :notified(chosen) }
+        }
+    }
+  }
+
+  mention = error.found(post.mentions.get(number))
+  if mention.notice() is some(notice) {
+    if notice.person != chosen.person { fail error.conflict(code: "already_notified") }
+    return post
+  }
+
+  name = copy words.spellings_in(post.text)[mention.first..mention.last + 1]
+  if not is_candidate(state, name, chosen.person) { fail error.conflict(code: "not_a_candidate") }
+
+  var edited = copy post
+  edited.mentions[number].addressee = :notified(chosen)
+  edited
+}
+
 fn is_candidate(state: State, name: [Text], person_id: Str) -> Bool {
+  claim result == may_be_meant(state, person_id, name)
+
   person = state.people.get(person_id) else return false
   phrases.is_phrase(name)
     and people.could_mean(people.look_up(state, state.matcher(), name), person)
