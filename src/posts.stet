@@ -73,12 +73,11 @@ const max_mentions = 20
 data NewPost is Json { text: PostText }
 
 fn create(caller: SignedIn<Text>, request: Request, new: NewPost) -> Response {
-  passage = Passage(new.text)
-  written = mentions.written_in(passage)
+  written = mentions.written_in(Passage(new.text))
   error.check(written.size <= max_mentions, "a post has at most 20 mentions")
   database.write(request, caller, (state, tx) => {
     id = tx.new_id()
-    addressed = address(state, passage.spellings(), written, id)
+    addressed = address(state, new.text, written, id)
     post = Post { writer: tx.user_id, text: new.text, posted_at: tx.now, mentions: addressed }
     state.posts.insert(id, post)
     Created(view(state, id, post)).respond()
@@ -86,8 +85,7 @@ fn create(caller: SignedIn<Text>, request: Request, new: NewPost) -> Response {
 }
 
 // Whether this is what should become of a new mention of the name.
-pub spec fn is_due(addressee: Addressee, state: State, name: [Text]) -> Bool {
-  opaque
+spec fn is_due(addressee: Addressee, state: State, name: [Text]) -> Bool {
   match addressee {
     :unknown => every id: Text { not may_be_meant(state, id, name) }
     :ambiguous => any one: Text {
@@ -100,9 +98,10 @@ pub spec fn is_due(addressee: Addressee, state: State, name: [Text]) -> Bool {
 }
 
 // This runs in the post's own change, so nobody can join or be renamed in between.
-fn address(state: State, spellings: [Text], written: [Mention], post_id: Str) -> List<Mention> {
+fn address(state: State, text: Str, written: [Mention], post_id: Str) -> List<Mention> {
   claim result.size == written.size
   claim every i, mention in result {
+    spellings = words.spellings_in(text)
     mention.first == written[i].first
       and mention.last == written[i].last
       and mention.first <= mention.last + 1 <= spellings.size
@@ -111,7 +110,7 @@ fn address(state: State, spellings: [Text], written: [Mention], post_id: Str) ->
 
   if written.is_empty() { return [] }
 
-  matcher = state.matcher()
+  (spellings, matcher) = (words.spellings_in(text), state.matcher())
   written.map(mention => {
     name = spellings[mention.first..mention.last + 1]
     Mention { ..mention, addressee: addressee_of(state, matcher, name, post_id) }
@@ -138,6 +137,11 @@ fn choose(
   number: Size,
   choice: Choice,
 ) -> Response {
+  // It's the mention and the person that the request names.
+  claim before with_choice(_, _, asked, notice) {
+    asked == number and notice.person == choice.person
+  }
+
   database.write(request, caller, (state, tx) => {
     post = error.found(state.posts.get(id))
     if post.writer != tx.user_id { fail error.forbidden(code: "not_the_writer") }

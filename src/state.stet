@@ -4,7 +4,8 @@ import server/saved_state { Tx }
 import server/store
 import ./matching { Leeway }
 import ./mentions { Mention }
-import ./phrases { Matcher }
+import ./people { could_mean, look_up }
+import ./phrases { Matcher, Phrase }
 import ./sounds { Speller }
 import ./tables { Script, Variations, WordReadings }
 import ./words
@@ -126,6 +127,29 @@ fn only_adds_notices(post: Post, edited: Post) -> Bool {
     }
 }
 
+// Whether each mention that has just notified someone could mean them, and in a new post, whose
+// writer hasn't chosen yet, nobody else.
+spec fn notifies_rightly(before: State, earlier: Post?, post: Post) -> Bool {
+  every number, mention in post.mentions {
+    if mention.addressee is :notified(notice) and earlier?.mentions.get(number) != some(mention) {
+      if name_in(before, post.text, mention) returns name {
+        before.people.row(notice.person) is not none and every id: Text {
+          if before.people.row(id) is some(person) {
+            if could_mean(name, person) returns fits {
+              if id == notice.person { fits } else { not fits or earlier is not none }
+            }
+          }
+        }
+      }
+    }
+  }
+}
+
+// How the mention's name is spelled among people's names.
+fn name_in(state: State, text: Str, mention: Mention) -> Phrase {
+  look_up(state, state.matcher(), words.spellings_in(text)[mention.first..mention.last + 1])
+}
+
 // Whether a row that's under `reader` is the user's to change, and is still theirs afterward.
 fn is_own<T: Copy>(reader: Str, row_after: Private<T>?, user_id: Str) -> Bool {
   reader == user_id and if row_after is some(row) { row.owner == user_id } else { true }
@@ -173,6 +197,13 @@ pub State is saved_state.Stored {
 
     kept_only_chosen = tx.keeps_rule("a post's text and whom it notified never change", only_chosen)
     proved require kept_only_chosen
+
+    // This rule is proved and not also guarded, which would look each name up a second time.
+    if not tx.skips_proof {
+      proved require every id: Text {
+        if posts.row(id) is some(post) { notifies_rightly(before, before.posts.row(id), post) }
+      }
+    }
 
     post_count = posts.count_by(it => it.writer, tx.user_id)
     tx.guard_rule(
