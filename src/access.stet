@@ -15,7 +15,7 @@ pub fn Viewer.id(self) -> Str { @reader.owner }
 
 // Returns none if the row is someone else's.
 pub fn Viewer.read<T: Copy>(self, stored: Private<T>) -> T? {
-  claim if result is not none { stored.owner == @reader.owner }
+  claim (result is not none) == (stored.owner == @reader.owner)
 
   stored.read(@reader)
 }

@@ -26,15 +26,28 @@ fn show(caller: SignedIn<Text>, request: Request, paging: Paging) -> Page {
   database.read(request, state => page_for(state, access.viewer_for(caller), paging))
 }
 
+// Whether it's a post on the board, with that post's highlights, of which there's at least one.
+spec fn Item.is_for(self, state: State, interests: Interests) -> Bool {
+  state.posts.row(@post.id) is some(stored)
+    and @post.text == stored.text
+    and identical(@highlights, highlights.highlights(stored.text, stored.mentions, interests))
+    and not @highlights.is_empty()
+}
+
 // A page ends early, with a `next`, once it has cost this much.
 const max_posts_tried = 500
 const max_highlights = 10_000
 
 fn page_for(state: State, viewer: Viewer, paging: Paging) -> Page {
+  // So all that `highlights` claims is true of each post that's listed.
+  claim every item in result.items { item.is_for(state, interests_of(state, viewer)) }
+
   interests = interests_of(state, viewer)
   var queue = Leads(state, interests, before: if paging.from == "" { none } else { paging.from })
   var items = List<Item>(), tried = 0, marked = 0
   while queue.next(state) is some(lead) {
+    invariant every item in items { item.is_for(state, interests) }
+
     post = state.posts.get(lead.post) else panic("an indexed post is stored")
     found = highlights.highlights(post.text, post.mentions, interests)
     tried += 1
@@ -58,6 +71,19 @@ fn arrival_of(post_id: Str, post: Post, highlight: Highlight) -> Text {
 }
 
 fn interests_of(state: State, viewer: Viewer) -> Interests {
+  claim result.reader == viewer.id()
+
+  // These are all of the reader's own rejections and searches, and nobody else's.
+  claim every spellings: List<Text> {
+    result.rejected.has(spellings) == any id: Text {
+      rejections.own(state, viewer, id) is some(rejection) and rejection.spellings == spellings
+    }
+  }
+
+  claim every id: Text {
+    result.searches.any(search => search.id == id) == (searches.own(state, viewer, id) is not none)
+  }
+
   matcher = state.matcher()
   saved = searches.saved_by(state, viewer).map(search => SavedSearch {
     id: search.id,

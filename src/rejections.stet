@@ -15,8 +15,18 @@ pub fn add_routes(edit router: http.Router<Text>) {
   router.write("DELETE /rejections/:id", delete)
 }
 
+// The reader's own rejection with this id.
+pub spec fn own(state: State, viewer: Viewer, id: Text) -> Rejection? {
+  viewer.read(try state.rejections.row((viewer.id(), id)))
+}
+
 // Returns each rejection with its id.
 pub fn made_by(state: State, viewer: Viewer) -> List<(Text, Rejection)> {
+  claim every (id, rejection) in result { own(state, viewer, id) == some(rejection) }
+  claim every id: Text {
+    if own(state, viewer, id) is some(rejection) { result.has((id, rejection)) }
+  }
+
   state.rejections.all().under(viewer.id()).to_list().map((((_, id), stored)) => {
     (id, viewer.read(stored) else panic("a rejection is stored under its owner"))
   })

@@ -16,7 +16,22 @@ pub fn add_routes(edit router: http.Router<Text>) {
 
 pub data SearchView is Json { id: Text, text: Text }
 
+// The reader's own search with this id.
+pub spec fn own(state: State, viewer: Viewer, id: Text) -> Search? {
+  viewer.read(try state.searches.row((viewer.id(), id)))
+}
+
 pub fn saved_by(state: State, viewer: Viewer) -> List<SearchView> {
+  claim every view in result {
+    own(state, viewer, view.id) is some(search) and search.text == view.text
+  }
+
+  claim every id: Text {
+    if own(state, viewer, id) is not none {
+      any view in result { view.id == id }
+    }
+  }
+
   state.searches.all().under(viewer.id()).to_list().map((((_, id), stored)) => {
     search = viewer.read(stored) else panic("a search is stored under its owner")
     SearchView { id, text: search.text }
