@@ -165,7 +165,9 @@ pub State is saved_state.Stored {
     same_tables = scripts.all_changes(before.scripts, (_, _, _) => false)
       and exceptions.all_changes(before.exceptions, (_, _, _) => false)
       and variations == before.variations
-    tx.guard_rule("only editors change the tables", same_tables or tx.role >= editor_role)
+    kept_tables =
+      tx.keeps_rule("only editors change the tables", same_tables or tx.role >= editor_role)
+    proved require kept_tables
 
     tx.guard_rule(
       "there are at most 32 scripts and 5,000 exceptions",
@@ -177,7 +179,9 @@ pub State is saved_state.Stored {
       id == tx.user_id and person is not none
     })
 
-    tx.guard_rule("a member changes only their own name, and always has one", own_name)
+    kept_own_name =
+      tx.keeps_rule("a member changes only their own name, and always has one", own_name)
+    proved require kept_own_name
 
     own_posts = posts.all_changes(before.posts, (_, earlier, later) => match (earlier, later) {
       (some(post), some(edited)) => post.writer == tx.user_id and edited.writer == tx.user_id
