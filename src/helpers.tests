@@ -46,8 +46,8 @@ pub fn publish(writer: TestClient, text: Str) -> Reply {
   reply
 }
 
-pub fn choose(writer: TestClient, post_id: Str, person_id: Str) -> Reply {
-  writer.put("/posts/{post_id}/mentions/0", json.object().put("person", person_id).finish())
+pub fn choose(writer: TestClient, post_id: Str, person_id: Str, number: Int = 0) -> Reply {
+  writer.put("/posts/{post_id}/mentions/{number}", json.object().put("person", person_id).finish())
 }
 
 // Returns the search's id.
