@@ -3,23 +3,33 @@
 // The model has no index, and reads no table. It's told how each spelling sounds, and it knows
 // where each word of a post is because it wrote the post.
 import json
-import server/scenarios { Reply, TestClient }
-import ./helpers { choose, id_of, publish, save_search, sign_up, text_body, with_tables }
+import random { Rng }
+import server/scenarios { Reply, TestClient, kill, start }
+import ./helpers { choose, id_of, log_in, publish, save_search, sign_up, text_body, with_tables }
+import ./samples
 
 // Two with the same `key` are one spelling. `sounds` has the readings that another of these shares.
-table Spelling | text: Str           | key: Str | sounds: Str {
-  ram          | "Ram"               | "ram"    | "ram raam"
-  ram_capitals | "RAM"               | "ram"    | "ram raam"
-  ram_hindi    | "राम"               | "राम"    | "raam"
-  ram_joined   | "र\u{200d}\u{93e}म" | "राम"    | "raam"
-  ram_short    | "रम"                | "रम"     | "ram"
-  ram_tamil    | "ராம்"               | "ராம்"    | "raam"
-  rampur       | "Rampur"            | "rampur" | "raampur"
-  sita         | "Seeta"             | "seeta"  | "siitaa"
-  sita_bengali | "সীতা"              | "সীতা"   | "siitaa"
-  vir          | "Vi\u{304}r"        | "vīr"    | "viir"
-  vir_hindi    | "वीर"               | "वीर"    | "viir"
-  bir          | "Bir"               | "bir"    | "biir"
+table Spelling | text: Str           | key: Str | script: Str  | sounds: Str {
+  ram          | "Ram"               | "ram"    | "latin"      | "ram raam"
+  ram_capitals | "RAM"               | "ram"    | "latin"      | "ram raam"
+  ram_hindi    | "राम"               | "राम"    | "devanagari" | "raam"
+  ram_joined   | "र\u{200d}\u{93e}म" | "राम"    | "devanagari" | "raam"
+  ram_short    | "रम"                | "रम"     | "devanagari" | "ram"
+  ram_tamil    | "ராம்"               | "ராம்"    | "tamil"      | "raam"
+  rampur       | "Rampur"            | "rampur" | "latin"      | "raampur"
+  sita         | "Seeta"             | "seeta"  | "latin"      | "siitaa"
+  sita_bengali | "সীতা"              | "সীতা"   | "bengali"    | "siitaa"
+  vir          | "Vi\u{304}r"        | "vīr"    | "latin"      | "viir"
+  vir_hindi    | "वीर"               | "वीर"    | "devanagari" | "viir"
+  bir          | "Bir"               | "bir"    | "latin"      | "biir"
+}
+
+// Latin always stays, since its letters would still name sounds without it.
+type IndianScript = devanagari | tamil | bengali
+
+table Reading | text: Str {
+  raam        | "r aa m"
+  viir        | "v ii r"
 }
 
 table Gap | text: Str {
@@ -41,6 +51,12 @@ type Step =
   | rename(Person, Name)
   | choose(u8, Person)
   | delete(u8)
+  | delete_search(Person, u8)
+  | take_back(Person, u8)
+  | toggle_script(IndianScript)
+  | toggle_variations
+  | set_exception(Spelling, Reading?)
+  | crash
 
 data Saved { id: Text, name: Name }
 
@@ -64,7 +80,13 @@ data Post {
   mentions: List<Mention> = [],
 }
 
-data Board { readers: List<Reader>, posts: List<Post> = [] }
+data Board {
+  readers: List<Reader>,
+  posts: List<Post> = [],
+  removed_scripts: Set<Text> = Set(),
+  has_variations: Bool = true,
+  exceptions: Map<Text, Reading> = Map(),
+}
 
 fn written(name: [Spelling]) -> Text { name.map(it => it.text).join(" ") }
 fn keys_of(name: [Spelling]) -> List<Text> { name.map(it => copy it.key) }
@@ -79,9 +101,15 @@ fn runs(count: Int) -> List<(Int, Int)> {
   all
 }
 
-// Of the sample variations, these two are all that these words can use.
 fn Board.readings(self, word: Spelling) -> List<Text> {
-  word.sounds.words().map(it => it.replace("aa", "a").replace("b", "v"))
+  listed = match @exceptions.get(word.key) {
+    some(reading) => reading.name
+    none => if @removed_scripts.has(word.script) { word.key } else { word.sounds }
+  }
+
+  // Of the sample variations, these two are all that these words can use.
+  listed.words()
+    .map(it => if @has_variations { it.replace("aa", "a").replace("b", "v") } else { copy it })
 }
 
 fn Board.sound_alike(self, a: [Spelling], b: [Spelling]) -> Bool {
@@ -111,10 +139,10 @@ fn Board.compose(self, pieces: [Piece], step: Int) -> Post {
         post.text += " "
       }
 
-      start = post.text.char_count()
+      place = post.text.char_count()
       post.text += word.text
       post.words.push(word)
-      post.places.push((start, post.text.char_count()))
+      post.places.push((place, post.text.char_count()))
     }
 
     post.text += piece.gap.text
@@ -137,8 +165,8 @@ fn Board.compose(self, pieces: [Piece], step: Int) -> Post {
 type Mark = (Int, Int, Text, Text)
 
 fn Post.mark(self, from: Int, to: Int, reason: Str) -> Mark {
-  (start, end) = (@places[from].0, @places[to - 1].1)
-  (start, end, @text.char_list()[start..end].map(c => "{c}").join(""), reason)
+  (begin, end) = (@places[from].0, @places[to - 1].1)
+  (begin, end, @text.char_list()[begin..end].map(c => "{c}").join(""), reason)
 }
 
 fn mark_in(sent: json.Node, reason: Str) -> Mark {
@@ -234,6 +262,56 @@ fn Board.take_step(edit self, step: Step, now: Int, writer: TestClient, clients:
     :delete(which) => if not @posts.is_empty() {
       expect writer.delete("/posts/{@posts.remove(Int(which) % @posts.size).id}").status() == 204
     }
+    :delete_search(person, which) => {
+      delete_one(clients[person], "/searches", edit @readers[person].searches, Int(which))
+    }
+    :take_back(person, which) => {
+      delete_one(clients[person], "/rejections", edit @readers[person].rejected, Int(which))
+    }
+    :toggle_script(script) => @toggle_script(script.name)
+    :toggle_variations => {
+      @has_variations = not @has_variations
+      body: Text = if @has_variations {
+        samples.variations_file.utf8_lossy()
+      } else {
+        `{"max_per_word":2,"pairs":[]}`
+      }
+
+      expect log_in("admin").put("/variations", body).status() == 204
+    }
+    :set_exception(word, reading) => @set_exception(word, reading)
+    :crash => {
+      kill()
+      start([])
+    }
+  }
+}
+
+fn delete_one(client: TestClient, path: Str, edit saved: List<Saved>, which: Int) {
+  if saved.is_empty() { return }
+  expect client.delete("{path}/{saved.remove(which % saved.size).id}").status() == 204
+}
+
+fn Board.toggle_script(edit self, name: Str) {
+  (admin, path) = (log_in("admin"), "/scripts/{name}")
+  if @removed_scripts.add(name) {
+    expect admin.delete(path).status() == 204
+  } else {
+    _ = @removed_scripts.swap_remove(name)
+    (_, contents) =
+      samples.script_files.first_where(it => it.0 == "{name}.json") else panic("it's a sample")
+    expect admin.put(path, contents.utf8_lossy()).status() == 204
+  }
+}
+
+fn Board.set_exception(edit self, word: Spelling, reading: Reading?) {
+  (admin, path) = (log_in("admin"), "/exceptions/{word.text.percent_encode()}")
+  if reading is some(new) {
+    expect admin.put(path, "\{\"readings\":[\"{new.text}\"]}").status() == 204
+    @exceptions[word.key] = new
+  } else {
+    had_one = @exceptions.swap_remove(word.key) is not none
+    expect admin.delete(path).status() == if had_one { 204 } else { 404 }
   }
 }
 
@@ -272,3 +350,41 @@ fn expect_agreement(steps: [Step]) {
 type Steps = List<Step> where it.size <= 25
 
 test "every inbox agrees with the model" (steps: Steps) with scenarios { expect_agreement(steps) }
+
+fn pick<T: Copy>(edit rng: Rng, choices: [T]) -> T { choices[rng.below(choices.size)] }
+
+fn draw_name(edit rng: Rng) -> Name {
+  first = pick(edit rng, Spelling.all)
+  if rng.below(4) == 0 { [first, pick(edit rng, Spelling.all)] } else { [first] }
+}
+
+fn draw_step(edit rng: Rng) -> Step {
+  (person, which, name) = (rng.below(3), u8(rng.below(256)), draw_name(edit rng))
+  match rng.below(24) {
+    0..=4 => :post(List.filled_by(1 + rng.below(4), _ => Piece {
+      name: draw_name(edit rng),
+      is_mention: rng.below(2) == 0,
+      gap: pick(edit rng, Gap.all),
+    }))
+    5..=6 => :search(person, name)
+    7..=8 => :reject(person, name)
+    9..=11 => :rename(person, name)
+    12..=16 => :choose(which, person)
+    17 => :delete(which)
+    18 => :delete_search(person, which)
+    19 => :take_back(person, which)
+    20 => :toggle_script(pick(edit rng, IndianScript.all))
+    21 => :toggle_variations
+    22 => :set_exception(name[0], pick<Reading?>(edit rng, [none, :raam, :viir]))
+    else => :crash
+  }
+}
+
+type Seed = Int where 0 <= it < 30
+
+// A generated list of steps is seldom long enough for them to affect each other.
+test "every inbox agrees with the model over a long, busy history" (seed: Seed) with scenarios {
+  set_time_limit(120s)
+  var rng = random.new(seed)
+  expect_agreement(List.filled_by(70, _ => draw_step(edit rng)))
+}
