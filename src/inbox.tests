@@ -1,5 +1,7 @@
-import server/scenarios { kill, start }
-import ./helpers { log_in, marked_in_inbox, publish, save_search, sign_up, with_tables }
+import server/scenarios { TestClient, kill, start }
+import ./helpers {
+  choose, id_of, log_in, marked_in_inbox, publish, save_search, sign_up, with_server, with_tables,
+}
 
 with scenarios
 
@@ -67,5 +69,53 @@ test "a page that has tried many posts ends early, and the next goes on from the
     for _ in 0..max_posts_tried { _ = publish(ann, "nagar ram") }
     expect ann.get("/inbox").int_at("items.size") == 0
     expect marked_in_inbox(ann) == ["राम नगर"]
+  })
+}
+
+// For each page, the id of each post and how many highlights it has.
+fn pages_of(reader: TestClient) -> List<List<(Text, Int)>> {
+  var pages = List<List<(Text, Int)>>(), from = ""
+  loop {
+    page = json.parse(reader.get("/inbox?from={from}").body)
+    pages.push(page.at("items").items().map(item => {
+      (item.at("post").at("id").text(), Int(item.at("highlights").items().count()))
+    }))
+
+    from = page.at("next").opt_text() else return pages
+  }
+}
+
+// Posts "a" that many times, and returns the post's id with the count.
+fn post_many(writer: TestClient, count: Int) -> (Text, Int) {
+  (publish(writer, "a ".repeat(count)).text_at("id"), count)
+}
+
+test "a page ends at 10,000 highlights, and the next ones have each other post once" {
+  with_server(() => {
+    ann = sign_up("ann")
+    _ = save_search(ann, "a")
+
+    // The first page reaches 10,000 exactly, the second stops one short and then passes it, and the
+    // third reaches it with nothing left.
+    full: List<Int> = [2_000, 2_000, 2_000, 2_000]
+    counts = [full + [2_000], full + [1_999, 2], full + [2_000]]
+    posted = counts.reversed().map(page => page.reversed().map(count => post_many(ann, count)))
+    expect pages_of(ann) == posted.reversed().map(page => page.reversed())
+  })
+}
+
+test "a post with over 10,000 highlights comes whole and once, even if a late choice moved it" {
+  with_server(() => {
+    (ann, _) = (sign_up("ann", "Ram"), sign_up("bo", "Ram"))
+    for _ in 0..6 { _ = save_search(ann, "a") }
+    oldest = post_many(ann, 1).0
+    large = publish(ann, "@Ram" + " a".repeat(1_998)).text_at("id")
+    newest = post_many(ann, 1).0
+    expect pages_of(ann) == [[(newest, 6), (large, 11_988)], [(oldest, 6)]]
+
+    // The first page now ends at the choice. The second meets the post again at its old place, and
+    // ends there without listing it.
+    expect choose(ann, large, id_of("ann")).status() == 200
+    expect pages_of(ann) == [[(large, 11_989)], [(newest, 6)], [(oldest, 6)]]
   })
 }

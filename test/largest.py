@@ -69,6 +69,15 @@ def inbox(token):
     return call("GET", "/inbox?limit=200", token=token)["items"]
 
 
+def inbox_pages(token):
+    pages, after = [], ""
+    while after is not None:
+        page = call("GET", "/inbox?limit=200&from=" + after, token=token)
+        pages.append(page["items"])
+        after = page["next"]
+    return pages
+
+
 def fill(admin):
     for file in sorted(TABLES.glob("scripts/*.json")):
         call("PUT", "/scripts/" + file.stem, json.loads(file.read_text()), admin)
@@ -90,9 +99,16 @@ def try_largest(admin):
     for text in ["Rampur", "Lakshmi", "Ujjwala Yojana", "Chennai", "Bengaluru"]:
         call("POST", "/searches", {"text": text}, ann)
     longest = ("सुनो रामपुर " * 400)[:4000]
-    in_parallel(lambda _: publish(admin, longest), range(200))
-    items = timed("an inbox of 5 searches, with the longest posts", lambda: inbox(ann))
-    for item in items:
+    earlier = [item["post"]["id"] for page in inbox_pages(ann) for item in page]
+    posted = in_parallel(lambda _: publish(admin, longest)["id"], range(200))
+    timed("an inbox of 5 searches, with the longest posts", lambda: inbox(ann))
+
+    # A page ends with the post that takes it to 10,000 highlights, which is the 31st.
+    pages = inbox_pages(ann)
+    assert [len(page) for page in pages] == [31] * 6 + [14 + len(earlier)]
+    items = [item for page in pages for item in page]
+    assert [item["post"]["id"] for item in items] == sorted(posted, reverse=True) + earlier
+    for item in items[:200]:
         assert len(item["highlights"]) == 333
         for mark in item["highlights"]:
             assert item["post"]["text"][mark["start"]:mark["end"]] == mark["text"] == "रामपुर"
