@@ -50,6 +50,16 @@ test "the inbox follows the tables, the searches and the board as they change" {
   })
 }
 
+test "a word of over 64 characters matches nothing, in a post or a name, though it sounds alike" {
+  with_tables(() => {
+    (ann, _) = (sign_up("ann"), sign_up("bo", "k".repeat(65)))
+    _ = save_search(ann, "k".repeat(64))
+    for size in [63, 64, 65] { _ = publish(ann, "k".repeat(size)) }
+    expect marked_in_inbox(ann) == ["k".repeat(64), "k".repeat(63)]
+    expect publish(ann, "@" + "k".repeat(64)).text_at("mentions.0.status") == "unknown"
+  })
+}
+
 test "pages list every post once, newest first" {
   with_tables(() => {
     ann = sign_up("ann")

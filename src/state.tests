@@ -6,11 +6,15 @@ import ./mentions { Addressee, Notice }
 fn notice_to(person: Str) -> Addressee { :notified(Notice { person, arrival: "0" }) }
 
 // Returns whether the rules let `user_id` make this edit, starting from a State in which Ann has
-// one post.
+// a name, a post, a search and a rejection. The user "editor" is one.
 fn is_allowed(user_id: Str, make_edit: fn(edit State)) -> Bool {
   var before = State {}
+  before.people.put("ann", Person { name: "ann", full_name: "Ann Rao" })
   add_post(edit before, "ann", 0)
-  var after = copy before, tx = saved_state.fake_tx(user_id, Moment.epoch())
+  before.searches.put(("ann", "0"), Private("ann", Search { text: "rampur" }))
+  add_rejection(edit before, "ann", 0)
+  role = if user_id == "editor" { editor_role } else { 0 }
+  var after = copy before, tx = saved_state.fake_tx(user_id, Moment.epoch(), role)
   make_edit(edit after)
   saved_state.run_rules(before, after, edit tx)
   tx.broken_rule is none
@@ -76,11 +80,28 @@ fn add_rejection(edit state: State, reader: Str, number: Int) {
 test "a reader changes only their own rejections, and has at most 1,000" {
   expect is_allowed("ann", state => for i in 0..1_000 { add_rejection(edit state, "ann", i) })
   expect not is_allowed("ann", state => for i in 0..1_001 { add_rejection(edit state, "ann", i) })
-  expect not is_allowed("bo", state => add_rejection(edit state, "ann", 0))
+  expect not is_allowed("bo", state => add_rejection(edit state, "ann", 1))
 }
 
 test "a member changes only their own name" {
   person = Person { name: "ann", full_name: "" }
   expect is_allowed("ann", state => state.people.put("ann", person))
   expect not is_allowed("bo", state => state.people.put("ann", person))
+}
+
+test "an editor may take a post down and change the tables, but nothing else of a member's" {
+  expect is_allowed("editor", state => state.posts.remove("0"))
+  expect is_allowed("editor", state => state.scripts.put("latin", Script {}))
+  expect not may_edit("editor", post => { post.mentions[1].addressee = notice_to("cy") })
+  expect not is_allowed("editor", state => state.people.put("ann", Person {
+    name: "ann",
+    full_name: "",
+  }))
+}
+
+test "only its reader removes a search or a rejection, and nobody removes a person" {
+  user_id = each("ann", "bo", "editor", "")
+  expect is_allowed(user_id, state => state.searches.remove(("ann", "0"))) == (user_id == "ann")
+  expect is_allowed(user_id, state => state.rejections.remove(("ann", "0"))) == (user_id == "ann")
+  expect not is_allowed(user_id, state => state.people.remove("ann"))
 }
