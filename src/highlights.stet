@@ -30,22 +30,14 @@ pub fn Interests.rejects_part_of(self, spellings: [Text]) -> Bool {
     if @rejected.has([spellings[at]]) { result }
   }
 
-  prove every at in 0..spellings.size { is_run_at(spellings, [spellings[at]], at) }
   if @rejected.has(spellings) { return true }
   for start in 0..spellings.size {
-    invariant every run in @rejected {
-      every at in 0..start { not is_run_at(spellings, run, at) }
-    }
-
     for last in start..spellings.size {
       invariant every run in @rejected {
         if start + run.size <= last { not is_run_at(spellings, run, start) }
       }
 
-      if @rejected.has(spellings[start..last + 1]) {
-        prove is_run_at(spellings, spellings[start..last + 1], start)
-        return true
-      }
+      if @rejected.has(spellings[start..last + 1]) { return true }
     }
   }
 
@@ -89,26 +81,10 @@ fn search_matches(spellings: [Text], searches: [SavedSearch]) -> List<Match> {
   }
 
   var found = List<Match>()
-  for done, search in searches {
-    invariant every one in found {
-      any its in searches { one.is_of_search(spellings, its) }
-    }
-
-    invariant every i in 0..done {
-      every one: Match {
-        if one.is_of_search(spellings, searches[i]) { found.has(one) }
-      }
-    }
-
+  for search in searches {
     for first in 0..spellings.size {
       invariant every one in found {
         any its in searches { one.is_of_search(spellings, its) }
-      }
-
-      invariant every i in 0..done {
-        every one: Match {
-          if one.is_of_search(spellings, searches[i]) { found.has(one) }
-        }
       }
 
       invariant every one: Match {
@@ -130,11 +106,6 @@ fn mention_matches(written: [Mention], reader: Str) -> List<Match> {
 
   var found = List<Match>()
   for number, mention in written {
-    invariant every one: Match {
-      found.has(one)
-        == (one.is_of_mention(written, reader) and one.reason is :mention(n) and n < number)
-    }
-
     if mention.notice() is some(notice) and notice.person == reader {
       found.push(Match { first: mention.first, last: mention.last, reason: :mention(number) })
     }
@@ -226,20 +197,10 @@ pub fn highlights(text: Str, written: [Mention], interests: Interests) -> List<H
   spellings = passage.spellings()
   all = matches(spellings, written, interests)
   marked = all.map(found => highlight_of(passage, found))
-  prove every i, found in all { marked[i].shows(passage, found) }
   prove every i, found in all {
     words.spellings_in(marked[i].excerpt.value.text) == spellings[found.first..found.last + 1]
   } by {
     words.excerpt_keeps_its_spellings(text, found.first, found.last)
-  }
-
-  prove every i, found in all {
-    every search in interests.searches {
-      if found.is_of_search(spellings, search) {
-        marked[i].search == some(search.id)
-          and search.phrase.is_spelled_by(words.spellings_in(marked[i].excerpt.value.text))
-      }
-    }
   }
 
   prove every search in interests.searches {

@@ -94,15 +94,6 @@ proof fn index_has_everyone(state: State, id: Text, name: Phrase, word: Set<Text
   claim if answers_to(state, id, name) {
     any spelling in word { is_indexed(state, id, spelling) }
   }
-
-  if state.people.row(id) is some(person) and answers_to(state, id, name) {
-    prove any spelling in word {
-      words.spellings_in(person.name).has(spelling)
-        or words.spellings_in(person.full_name).has(spelling)
-    }
-
-    prove every spelling in word { words.can_match(spelling) }
-  }
 }
 
 // The same among those whose names have this spelling.
@@ -117,7 +108,6 @@ fn named_with(state: State, name: Phrase, spelling: Text, limit: Size, after: St
   var ids = Set<Text>(), rows = state.people.all_with_key(it => it.word, spelling)
   if after is some(id) { rows = rows.after(id) }
   for row in take rows {
-    invariant every id in ids { answers_to(state, id, name) }
     invariant if after is none {
       every id: Text {
         if is_indexed(state, id, spelling) and answers_to(state, id, name) {

@@ -112,21 +112,7 @@ pub fn Passage.new(text: Str) -> Passage {
   chars = text.char_list()
   var words = List<Word>(), at = 0
   while at < chars.size {
-    invariant 0 <= at <= chars.size
     invariant every word in words { word.is_in(chars) and word.end <= at }
-    invariant every word in words {
-      word.spelling == spelling_of(text_of(chars[word.start..word.end]))
-    }
-
-    invariant every i in 0..words.size {
-      every j in i + 1..words.size { words[i].end < words[j].start }
-    }
-
-    invariant every i in 0..at {
-      if is_letter_or_digit(chars[i]) {
-        any word in words { word.start <= i < word.end }
-      }
-    }
 
     start = at
     at += 1
@@ -193,10 +179,6 @@ pub proof fn excerpt_keeps_its_spellings(text: Str, first: Size, last: Size) {
   }
 
   prove cut.words.size == last - first + 1 by { same_word(whole, cut, first, last, last - first) }
-  prove every k in 0..cut.words.size {
-    cut.chars[cut.words[k].start..cut.words[k].end]
-      == whole.chars[whole.words[first + k].start..whole.words[first + k].end]
-  }
 
   prove every k in 0..cut.words.size { cut.words[k].spelling == whole.words[first + k].spelling }
 }
@@ -214,16 +196,8 @@ proof fn same_word(whole: Passage, cut: Passage, first: Int, last: Int, k: Int) 
   offset = whole.words[first].start
   word = whole.words[first + k]
   if k > 0 { same_word(whole, cut, first, last, k - 1) }
-  prove offset <= word.start and word.end <= whole.words[last].end
+
+  // The word's first letter is in some word of the excerpt, and not in one of those before.
   prove is_letter_or_digit(cut.chars[word.start - offset])
   prove k < cut.words.size and cut.words[k].start <= word.start - offset
-  prove is_letter_or_digit(whole.chars[cut.words[k].start + offset])
-  prove cut.words[k].start + offset == word.start
-  prove if cut.words[k].end + offset < word.end {
-    is_word_part(whole.chars[cut.words[k].end + offset])
-  }
-
-  prove if word.end < cut.words[k].end + offset { is_word_part(cut.chars[word.end - offset]) }
-
-  prove if k + 1 < cut.words.size { cut.words[k].end < cut.words[k + 1].start < cut.chars.size }
 }
