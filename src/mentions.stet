@@ -31,9 +31,31 @@ pub fn addressee_among(candidates: [Text], arrival: Str) -> Addressee {
   }
 }
 
+// Whether word `at` comes straight after the word before it and the sign.
+spec fn is_tied_by(passage: Passage, at: Int, sign: Char) -> Bool {
+  0 < at < passage.words.size
+    and passage.words[at].start == passage.words[at - 1].end + 1
+    and passage.chars[passage.words[at - 1].end] == sign
+}
+
+spec fn begins_mention(passage: Passage, at: Int) -> Bool {
+  passage.words[at].start > 0
+    and passage.chars[passage.words[at].start - 1] == '@'
+    and not is_tied_by(passage, at, '@')
+}
+
 // Finds each name such as "@Ram" or "@राम_कुमार", without deciding whom it means.
 pub fn written_in(passage: Passage) -> List<Mention> {
   claim every mention in result { mention.first <= mention.last < passage.words.size }
+  claim every at in 0..passage.words.size {
+    begins_mention(passage, at) == result.any(mention => mention.first == at)
+  }
+
+  // It's the whole name, since a part of one could mean someone else.
+  claim every mention in result {
+    (every at in mention.first + 1..mention.last + 1 { is_tied_by(passage, at, '_') })
+      and not is_tied_by(passage, mention.last + 1, '_')
+  }
 
   var found = List<Mention>()
   for first in 0..passage.words.size {
