@@ -349,7 +349,21 @@ fn expect_agreement(steps: [Step]) {
 
 type Steps = List<Step> where it.size <= 25
 
-test "every inbox agrees with the model" (steps: Steps) with scenarios { expect_agreement(steps) }
+test "every inbox agrees with the model" (starts_empty: Bool, steps: Steps) with scenarios {
+  // After these, a few steps are enough to meet a match, a rejection or an ambiguous mention.
+  name: Name = [:ram_hindi]
+  piece = Piece { name, is_mention: true, gap: :emoji }
+  opening: List<Step> = [
+    :rename(0, [:ram]),
+    :rename(1, name),
+    :search(0, name),
+    :search(2, name),
+    :reject(2, [:ram]),
+    :post([piece, Piece { ..piece, name: [:ram_capitals] }]),
+  ]
+
+  expect_agreement(if starts_empty { steps } else { opening + steps })
+}
 
 fn pick<T: Copy>(edit rng: Rng, choices: [T]) -> T { choices[rng.below(choices.size)] }
 
