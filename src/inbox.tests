@@ -23,6 +23,21 @@ test "a search finds its name in every script, marked as it was written" {
   })
 }
 
+test "a zero-width space doesn't part a letter from its vowel sign, or from the rest of a name" {
+  with_tables(() => {
+    (ann, bo) = (sign_up("ann"), sign_up("bo", "Ram"))
+    for text in ["Ram", "Sita"] { _ = save_search(ann, text) }
+    for text in ["सीत\u{200b}\u{93e}", "राम\u{200b}\u{942}", "राम\u{200b}पुर"] {
+      _ = publish(ann, text)
+    }
+
+    expect marked_in_inbox(ann) == ["सीत\u{200b}\u{93e}"]
+
+    _ = publish(ann, "@राम\u{200b}\u{942}")
+    expect marked_in_inbox(bo).is_empty()
+  })
+}
+
 test "a post that matches several searches comes once" {
   with_tables(() => {
     ann = sign_up("ann")
