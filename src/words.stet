@@ -59,9 +59,9 @@ spec fn is_sign(c: Char) -> Bool {
   unicode.category(c) is :nonspacing_mark | :spacing_mark | :enclosing_mark
 }
 
-// The two joiners, and whatever else isn't drawn, but for the zero-width space.
+// The two joiners, and whatever else isn't drawn.
 spec fn is_joiner(c: Char) -> Bool {
-  c is '\u{200c}' | '\u{200d}' or (unicode.is_default_ignorable(c) and c != '\u{200b}')
+  c is '\u{200c}' | '\u{200d}' or unicode.is_default_ignorable(c)
 }
 
 spec fn is_word_part(c: Char) -> Bool { is_letter_or_digit(c) or is_sign(c) or is_joiner(c) }

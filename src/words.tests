@@ -20,6 +20,23 @@ test "neither a joiner nor a virama ends a word" {
   expect written_words("({word})") == [word]
 }
 
+test "no character that isn't drawn changes a word, wherever in it that's typed" {
+  chars = "सीता".char_list()
+  var wrong = Set<Char>()
+  for code in 0..0xe1000 {
+    c = Char.of(u32(code)) else continue
+
+    // Korean's fillers aren't drawn either, but they're letters.
+    if not unicode.is_default_ignorable(c) or unicode.is_letter(c) { continue }
+    for at in 1..=chars.size {
+      word = "{text_of(chars[..at])}{c}{text_of(chars[at..])}"
+      if written_words(word) != [word] or spellings_in(word) != ["सीता"] { _ = wrong.add(c) }
+    }
+  }
+
+  expect wrong.map(c => Int(c).hex(4)) == []
+}
+
 test "a sign with no letter starts no word" { expect written_words("ाि राम") == ["राम"] }
 
 test "positions count code points" {
