@@ -14,7 +14,7 @@
 6. Only editors change the tables, and only its writer changes a post, though an editor may take one down.
 
 ## Other rules
-- A word is a run of letters and digits with their marks and joiners. A zero-width space ends it, as any space does, and a mark after that is in no word. A spelling ignores case, joiners and Unicode's equivalent encodings, and nothing else.
+- A word is a run of letters and digits with their marks and joiners. Any character that isn't drawn counts as a joiner, even a zero-width space. A spelling ignores case, joiners and Unicode's equivalent encodings, and nothing else.
 - A search of several words matches those words in order, whatever spaces or punctuation are between them. Highlights of different searches may overlap.
 - A character that's in no table stands for a sound named after itself, so a word matches its own spelling even with no tables.
 - No two scripts may list the same letter.

@@ -8,7 +8,7 @@ import ./people { could_mean, look_up }
 import ./phrases { Matcher, Phrase }
 import ./sounds { Speller }
 import ./tables { Script, Variations, WordReadings }
-import ./words
+import ./words { Passage }
 
 pub const editor_role = 1
 pub const admin_role = 2
@@ -47,6 +47,33 @@ pub type PostText = Text where 1 <= it.char_count() <= 4_000, "must have 1 to 4,
 
 // The text is kept exactly as it was sent, since highlights count its characters.
 pub data Post { writer: Text, text: PostText, posted_at: Moment, mentions: List<Mention> = [] }
+
+pub Post is store.Row {
+  version = 2
+  fn upgrade(take old: PostV1) -> Post {
+    mentions = renumbered(old.mentions, old.text)
+    Post { writer: old.writer, text: old.text, posted_at: old.posted_at, mentions }
+  }
+}
+
+// Its mentions count words as if a zero-width space ended one.
+data PostV1 { writer: Text, text: PostText, posted_at: Moment, mentions: List<Mention> = [] }
+pub PostV1 is store.Row
+
+fn renumbered(mentions: [Mention], text: Str) -> List<Mention> {
+  (split, whole) = (Passage(text.replace("\u{200b}", " ")), Passage(text))
+  mentions.map(mention => Mention {
+    ..mention,
+    first: word_holding(whole, split, mention.first),
+    last: word_holding(whole, split, mention.last),
+  })
+}
+
+// Returns the number of the word in `whole` that contains word `number` of `split`.
+fn word_holding(whole: Passage, split: Passage, number: Size) -> Size {
+  part = split.words.get(number) else return number  // No row has that, but an upgrade can't panic.
+  whole.words.count(word => word.end <= part.start)
+}
 
 pub data PostIndexes {
   writer: store.Index<Text>,

@@ -16,12 +16,8 @@ fn starts_word(c: Char) -> Bool {
     | :modifier_letter | :other_letter | :decimal_number
 }
 
-const zero_width_space: Char = '\u{200b}'
-
-// Joiners, soft hyphens and the like only change how a word is drawn.
-fn is_invisible(c: Char) -> Bool {
-  c != zero_width_space and unicode.is_default_ignorable(c) and not starts_word(c)
-}
+// Joiners, soft hyphens, zero-width spaces and the like only change how a word is drawn.
+fn is_invisible(c: Char) -> Bool { unicode.is_default_ignorable(c) and not starts_word(c) }
 
 pub fn continues_word(c: Char) -> Bool {
   claim result == is_word_part(c)

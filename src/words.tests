@@ -6,7 +6,7 @@ fn written_words(text: Str) -> List<Text> {
 test "words end at spaces and punctuation, and keep their signs" {
   expect written_words("रामपुर में मेला। Ward-12") == ["रामपुर", "में", "मेला", "Ward", "12"]
   expect written_words("(சென்னை), ಬೆಂಗಳೂರು!") == ["சென்னை", "ಬೆಂಗಳೂರು"]
-  expect written_words("राम\u{200b}पुर") == ["राम", "पुर"]
+  expect written_words("राम\u{200b} \u{200b}पुर") == ["राम\u{200b}", "पुर"]
   expect written_words(" 🙂 … ").is_empty()
 }
 
