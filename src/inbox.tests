@@ -144,3 +144,12 @@ test "a post with over 10,000 highlights comes whole and once, even if a late ch
     expect pages_of(ann) == [[(large, 11_989)], [(newest, 6)], [(oldest, 6)]]
   })
 }
+
+test "a page isn't huge when its few highlights are long" {
+  with_server(() => {
+    ann = sign_up("ann")
+    for _ in 0..50 { _ = save_search(ann, "a a") }
+    for _ in 0..50 { _ = publish(ann, "a{"🙂".repeat(3_998)}a") }
+    expect ann.get("/inbox").body.size < 3_000_000
+  })
+}
