@@ -34,6 +34,10 @@ spec fn Item.is_for(self, state: State, interests: Interests) -> Bool {
     and not @highlights.is_empty()
 }
 
+spec fn quoted_bytes(items: [Item]) -> Int {
+  items.sum(item => item.highlights.sum(highlight => highlight.excerpt.value.text.size))
+}
+
 // A page ends early, with a `next`, once it has cost this much.
 const max_posts_tried = 500
 const max_highlights = 10_000
@@ -41,6 +45,9 @@ const max_highlights = 10_000
 fn page_for(state: State, viewer: Viewer, paging: Paging) -> Page {
   // So all that `highlights` claims is true of each post that's listed.
   claim every item in result.items { item.is_for(state, interests_of(state, viewer)) }
+
+  // However its reader's searches overlap, a page quotes under a megabyte before its last post.
+  claim result.items.is_empty() or quoted_bytes(result.items[..result.items.size - 1]) < 1_000_000
 
   interests = interests_of(state, viewer)
   var queue = Leads(state, interests, before: if paging.from == "" { none } else { paging.from })
