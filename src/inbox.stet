@@ -41,6 +41,7 @@ spec fn quoted_bytes(items: [Item]) -> Int {
 // A page ends early, with a `next`, once it has cost this much.
 const max_posts_tried = 500
 const max_highlights = 10_000
+const max_quoted_bytes = 1_000_000
 
 fn page_for(state: State, viewer: Viewer, paging: Paging) -> Page {
   // So all that `highlights` claims is true of each post that's listed.
@@ -51,22 +52,27 @@ fn page_for(state: State, viewer: Viewer, paging: Paging) -> Page {
 
   interests = interests_of(state, viewer)
   var queue = Leads(state, interests, before: if paging.from == "" { none } else { paging.from })
-  var items = List<Item>(), tried = 0, marked = 0
+  var items = List<Item>(), tried = 0, marked = 0, quoted = 0
   while queue.next(state) is some(lead) {
     invariant every item in items { item.is_for(state, interests) }
+    invariant quoted_bytes(items) <= quoted < max_quoted_bytes
+    invariant items.is_empty() or quoted_bytes(items[..items.size - 1]) < max_quoted_bytes
 
     post = state.posts.get(lead.post) else panic("an indexed post is stored")
     found = highlights.highlights(post.text, post.mentions, interests)
     tried += 1
     marked += found.size
+    quoted += found.sum(it => it.excerpt.value.text.size)
 
     // A post may have arrived more than once, and is listed at the latest.
     if found.map(it => arrival_of(lead.post, post, it)).max() == some(lead.arrival) {
       items.push(Item { post: posts.view(state, lead.post, post), highlights: found })
     }
 
-    is_full = items.size == paging.limit or tried == max_posts_tried or marked >= max_highlights
-    if is_full and not queue.is_empty() { return Page { items, next: lead.arrival } }
+    is_costly = tried == max_posts_tried or marked >= max_highlights or quoted >= max_quoted_bytes
+    if is_costly or items.size == paging.limit {
+      return Page { items, next: if queue.is_empty() { none } else { lead.arrival } }
+    }
   }
 
   Page { items, next: none }

@@ -151,5 +151,6 @@ test "a page isn't huge when its few highlights are long" {
     for _ in 0..50 { _ = save_search(ann, "a a") }
     for _ in 0..50 { _ = publish(ann, "a{"🙂".repeat(3_998)}a") }
     expect ann.get("/inbox").body.size < 3_000_000
+    expect pages_of(ann).map(page => page.map(it => it.1)) == List.filled(25, [50, 50])
   })
 }
