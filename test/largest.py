@@ -3,47 +3,12 @@
 
 POSTS sets the number of ordinary posts, for timing a larger board by hand.
 """
-import http.client, json, os, pathlib, random, subprocess, time, urllib.parse
-from concurrent.futures import ThreadPoolExecutor
+import json, os, random
+from board import (
+    TABLES, call, in_parallel, inbox_pages, join, load_tables, log_in, publish, start, timed)
 
-TABLES = pathlib.Path(__file__).resolve().parent.parent / "tables"
 SCRIPTS = [json.loads(file.read_text()) for file in sorted(TABLES.glob("scripts/*.json"))]
-PASSWORD = "a long password"
 rng = random.Random(1)
-
-
-def call(method, path, body=None, token=None, status=None):
-    connection = http.client.HTTPConnection("127.0.0.1", int(os.environ["PORT"]), timeout=60)
-    headers = {"content-type": "application/json"}
-    if token:
-        headers["authorization"] = "Bearer " + token
-    sent = None if body is None else json.dumps(body)
-    connection.request(method, urllib.parse.quote(path, safe="/?=&"), sent, headers)
-    reply = connection.getresponse()
-    text = reply.read()
-    connection.close()
-    assert reply.status == status if status else reply.status < 300, (path, reply.status, text)
-    return json.loads(text) if text else None
-
-
-def timed(label, work):
-    began = time.monotonic()
-    result = work()
-    print(f"{label}: {(time.monotonic() - began) * 1000:.0f} ms", flush=True)
-    return result
-
-
-def in_parallel(work, items):
-    with ThreadPoolExecutor(4) as pool:
-        return list(pool.map(work, items))
-
-
-def start():
-    settings = dict(os.environ, ADMIN_NAME="admin", ADMIN_PASSWORD=PASSWORD)
-    server = subprocess.Popen(
-        [os.environ["PROGRAM"]], env=settings, stdout=subprocess.PIPE, stderr=open("log", "a"))
-    assert server.stdout.readline(), "the server didn't start"
-    return server
 
 
 def word(syllables):
@@ -57,32 +22,12 @@ def phrase(words, syllables, gap=" "):
     return gap.join(word(syllables) for _ in range(words))
 
 
-def join(name, full_name=""):
-    return call("POST", "/join", {"name": name, "password": PASSWORD, "full_name": full_name})
-
-
-def publish(token, text):
-    return call("POST", "/posts", {"text": text}, token)
-
-
 def inbox(token):
     return call("GET", "/inbox?limit=200", token=token)["items"]
 
 
-def inbox_pages(token):
-    pages, after = [], ""
-    while after is not None:
-        page = call("GET", "/inbox?limit=200&from=" + after, token=token)
-        pages.append(page["items"])
-        after = page["next"]
-    return pages
-
-
 def fill(admin):
-    for file in sorted(TABLES.glob("scripts/*.json")):
-        call("PUT", "/scripts/" + file.stem, json.loads(file.read_text()), admin)
-    call("PUT", "/variations", json.loads((TABLES / "variations.json").read_text()), admin)
-
+    load_tables(admin)
     exceptions = [(f"x{i}", " ".join(rng.choices("kmprsaiu", k=12))) for i in range(5000)]
     in_parallel(lambda it: call("PUT", "/exceptions/" + it[0], {"readings": [it[1]]}, admin), exceptions)
     call("PUT", "/exceptions/more", {"readings": ["m"]}, admin, status=409)
@@ -143,7 +88,7 @@ def try_largest(admin):
 
 server = start()
 try:
-    admin = call("POST", "/login", {"name": "admin", "password": PASSWORD})["token"]
+    admin = log_in("admin")
     timed("filling the board", lambda: fill(admin))
     try_largest(admin)
     newest = call("GET", "/posts")

@@ -1,0 +1,67 @@
+"""What the scripts share: starting the built server, and calling it."""
+import http.client, json, os, pathlib, subprocess, time, urllib.parse
+from concurrent.futures import ThreadPoolExecutor
+
+TABLES = pathlib.Path(__file__).resolve().parent.parent / "tables"
+PASSWORD = "a long password"
+
+
+def call(method, path, body=None, token=None, status=None):
+    connection = http.client.HTTPConnection("127.0.0.1", int(os.environ["PORT"]), timeout=60)
+    headers = {"content-type": "application/json"}
+    if token:
+        headers["authorization"] = "Bearer " + token
+    sent = None if body is None else json.dumps(body)
+    connection.request(method, urllib.parse.quote(path, safe="/?=&"), sent, headers)
+    reply = connection.getresponse()
+    text = reply.read()
+    connection.close()
+    assert reply.status == status if status else reply.status < 300, (path, reply.status, text)
+    return json.loads(text) if text else None
+
+
+def timed(label, work):
+    began = time.monotonic()
+    result = work()
+    print(f"{label}: {(time.monotonic() - began) * 1000:.0f} ms", flush=True)
+    return result
+
+
+def in_parallel(work, items):
+    with ThreadPoolExecutor(4) as pool:
+        return list(pool.map(work, items))
+
+
+def start():
+    settings = dict(os.environ, ADMIN_NAME="admin", ADMIN_PASSWORD=PASSWORD)
+    server = subprocess.Popen(
+        [os.environ["PROGRAM"]], env=settings, stdout=subprocess.PIPE, stderr=open("log", "a"))
+    assert server.stdout.readline(), "the server didn't start"
+    return server
+
+
+def log_in(name):
+    return call("POST", "/login", {"name": name, "password": PASSWORD})["token"]
+
+
+def join(name, full_name=""):
+    return call("POST", "/join", {"name": name, "password": PASSWORD, "full_name": full_name})
+
+
+def publish(token, text):
+    return call("POST", "/posts", {"text": text}, token)
+
+
+def inbox_pages(token):
+    pages, after = [], ""
+    while after is not None:
+        page = call("GET", "/inbox?limit=200&from=" + after, token=token)
+        pages.append(page["items"])
+        after = page["next"]
+    return pages
+
+
+def load_tables(admin):
+    for file in sorted(TABLES.glob("scripts/*.json")):
+        call("PUT", "/scripts/" + file.stem, json.loads(file.read_text()), admin)
+    call("PUT", "/variations", json.loads((TABLES / "variations.json").read_text()), admin)
