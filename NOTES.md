@@ -20,6 +20,7 @@
 - No two scripts may list the same letter.
 - A change to the tables applies at once to every inbox, but never changes whom a mention has notified.
 - A reader's own posts can be in their inbox. It keeps no record of what's been read.
+- No flood of posts makes an inbox fail. If a reader's searches have over 50,000 spellings on the board, or take more than a second or two to look up, their pages go through the board's posts in turn, so many may be empty.
 - Rejecting a word also stops every phrase that contains it. Rejecting a phrase leaves its words alone. Both apply to older posts, and can be undone.
 - A mention is `@` and a name, with `_` between its words, as in `@Ram_Kumar`. An `@` straight after a word, as in an e-mail address, isn't one.
 - A mention could mean anyone, its writer included, whose login name or full name has words that sound like it. An exact spelling doesn't win over a similar one, and nobody's rejections narrow the candidates.

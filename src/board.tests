@@ -6,6 +6,7 @@ import json
 import random { Rng }
 import server/scenarios { Reply, TestClient, kill, start }
 import ./helpers { choose, id_of, log_in, publish, save_search, sign_up, text_body, with_tables }
+import ./plans
 import ./samples
 
 // Two with the same `key` are one spelling. `sounds` has the readings that another of these shares.
@@ -202,8 +203,8 @@ fn Board.inbox(self, person: Int) -> List<(Text, List<Mark>)> {
   items.sorted().reversed().map(it => (it.1, it.2))
 }
 
-fn inbox_of(client: TestClient) -> List<(Text, List<Mark>)> {
-  var items = List<(Text, List<Mark>)>(), from = ""
+fn inbox_of(client: TestClient, first_cursor: Str) -> List<(Text, List<Mark>)> {
+  var items = List<(Text, List<Mark>)>(), from = copy first_cursor
   loop {
     page = json.parse(client.get("/inbox?limit=2&from={from}").body)
     for item in page.at("items").items() {
@@ -342,7 +343,11 @@ fn expect_agreement(steps: [Step]) {
     var board = Board { readers: names.map(name => Reader { id: id_of(name) }) }
     for now, step in steps {
       board.take_step(step, now, writer, clients)
-      for person, client in clients { expect inbox_of(client) == board.inbox(person) }
+      for person, client in clients {
+        expected = board.inbox(person)
+        expect inbox_of(client, "") == expected
+        expect inbox_of(client, plans.scan_mark) == expected  // as it's read during a flood
+      }
     }
   })
 }

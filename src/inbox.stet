@@ -4,17 +4,15 @@ import json { Json }
 import server/http { Request, SignedIn }
 import server/verbs { Verbs }
 import ./access { Viewer }
-import ./highlights { Highlight, Interests, SavedSearch }
-import ./leads { Leads }
+import ./highlights { Highlight, Interests }
 import ./paging { Paging }
+import ./plans { plan_for }
 import ./posts { PostView }
-import ./rejections
-import ./searches
 import ./state { database, Post, State }
-import ./words
 
 pub fn add_routes(edit router: http.Router<Text>) {
-  // The costliest searches that a reader can save take about 4 s.
+  // A flood of posts can make a page take a few seconds. Only its reader's own searches, if they're
+  // of long runs of silent signs, can take it to this limit.
   router.with(http.Options { cpu: 20s }, group => group.read("GET /inbox", show))
 }
 
@@ -38,20 +36,22 @@ spec fn quoted_bytes(items: [Item]) -> Int {
   items.sum(item => item.highlights.sum(highlight => highlight.excerpt.value.text.size))
 }
 
-// A page ends early, with a `next`, once it has cost this much.
-const max_posts_tried = 500
+// A page ends early, with a `next`, once it has this much or has tried all that its plan allows.
 const max_highlights = 10_000
 const max_quoted_bytes = 1_000_000
 
 fn page_for(state: State, viewer: Viewer, paging: Paging) -> Page {
   // So all that `highlights` claims is true of each post that's listed.
-  claim every item in result.items { item.is_for(state, interests_of(state, viewer)) }
+  claim every item in result.items {
+    item.is_for(state, plan_for(state, viewer, paging.from).interests)
+  }
 
   // However its reader's searches overlap, a page quotes under a megabyte before its last post.
   claim result.items.is_empty() or quoted_bytes(result.items[..result.items.size - 1]) < 1_000_000
 
-  interests = interests_of(state, viewer)
-  var queue = Leads(state, interests, before: if paging.from == "" { none } else { paging.from })
+  plan = plan_for(state, viewer, paging.from)
+  interests = plan.interests
+  var queue = copy plan.leads
   var items = List<Item>(), tried = 0, marked = 0, quoted = 0
   while queue.next(state) is some(lead) {
     invariant every item in items { item.is_for(state, interests) }
@@ -69,9 +69,12 @@ fn page_for(state: State, viewer: Viewer, paging: Paging) -> Page {
       items.push(Item { post: posts.view(state, lead.post, post), highlights: found })
     }
 
-    is_costly = tried == max_posts_tried or marked >= max_highlights or quoted >= max_quoted_bytes
+    is_costly = tried == plan.max_leads or marked >= max_highlights or quoted >= max_quoted_bytes
     if is_costly or items.size == paging.limit {
-      return Page { items, next: if queue.is_empty() { none } else { lead.arrival } }
+      return Page {
+        items,
+        next: if queue.is_empty() { none } else { plan.cursor_after(lead.arrival) },
+      }
     }
   }
 
@@ -81,28 +84,4 @@ fn page_for(state: State, viewer: Viewer, paging: Paging) -> Page {
 fn arrival_of(post_id: Str, post: Post, highlight: Highlight) -> Text {
   number = highlight.mention else return post_id
   (post.mentions[number].notice() else panic("a highlighted mention has notified")).arrival
-}
-
-fn interests_of(state: State, viewer: Viewer) -> Interests {
-  claim result.reader == viewer.id()
-
-  // These are all of the reader's own rejections and searches, and nobody else's.
-  claim every spellings: List<Text> {
-    result.rejected.has(spellings) == any id: Text {
-      rejections.own(state, viewer, id) is some(rejection) and rejection.spellings == spellings
-    }
-  }
-
-  claim every id: Text {
-    result.searches.any(search => search.id == id) == (searches.own(state, viewer, id) is not none)
-  }
-
-  matcher = state.matcher()
-  saved = searches.saved_by(state, viewer).map(search => SavedSearch {
-    id: search.id,
-    phrase: matcher.look_up(words.spellings_in(search.text), from => state.first_posted_word(from)),
-  })
-
-  rejected = rejections.made_by(state, viewer).map(((_, rejection)) => rejection.spellings)
-  Interests { reader: viewer.id(), searches: saved, rejected: Set.of(rejected) }
 }

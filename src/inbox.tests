@@ -91,7 +91,7 @@ test "a page that has tried many posts ends early, and the next goes on from the
     ann = sign_up("ann")
     _ = save_search(ann, "Ram Nagar")
     _ = publish(ann, "राम नगर")
-    for _ in 0..max_posts_tried { _ = publish(ann, "nagar ram") }
+    for _ in 0..plans.max_leads { _ = publish(ann, "nagar ram") }
     expect ann.get("/inbox").int_at("items.size") == 0
     expect marked_in_inbox(ann) == ["राम नगर"]
   })

@@ -1,10 +1,10 @@
-// Finds the posts that might be in a reader's inbox, newest first, without walking the board.
+// Finds the posts that might be in a reader's inbox, newest first.
 import ./highlights { Interests }
 import ./state { State }
 
-type Source = spelling(Text) | mentions_of(Text)
+type Source = spelling(Text) | every_post | mentions_of(Text)
 
-// A post arrives by a spelling at its own id, and by a mention when that notifies.
+// A post arrives at its own id, and again when a mention in it notifies.
 pub data Lead { arrival: Text, post: Text, source: Source }
 
 fn is_newer(a: Lead, b: Lead) -> Bool { a.arrival > b.arrival }
@@ -12,7 +12,8 @@ fn is_newer(a: Lead, b: Lead) -> Bool { a.arrival > b.arrival }
 // Holds each source's newest lead that hasn't been given out.
 pub type Leads { heap: Heap<Lead> }
 
-pub fn Leads.new(state: State, interests: Interests, before: Str?) -> Leads {
+// Only visits the posts that the index lists under one of the interests' spellings.
+pub fn Leads.by_spelling(state: State, interests: Interests, before: Str?) -> Leads {
   var spellings = Set<Text>(), leads = Leads { heap: Heap() }
   for search in interests.searches {
     spellings.add_all(search.phrase.rarest_word(word => state.posts.count_by(it => it.word, word)))
@@ -25,6 +26,13 @@ pub fn Leads.new(state: State, interests: Interests, before: Str?) -> Leads {
   }
 
   leads.follow(state, :mentions_of(interests.reader), before)
+  leads
+}
+
+pub fn Leads.to_every_post(state: State, reader: Str, before: Str?) -> Leads {
+  var leads = Leads { heap: Heap() }
+  leads.follow(state, :every_post, before)
+  leads.follow(state, :mentions_of(reader), before)
   leads
 }
 
@@ -49,6 +57,11 @@ fn newest_from(state: State, source: Source, before: Str?) -> Lead? {
   match source {
     :spelling(spelling) => {
       for row in state.posts.all_with_key(it => it.word, spelling).before(before).reversed() {
+        return Lead { arrival: row.key(), post: row.key(), source }
+      }
+    }
+    :every_post => {
+      for row in state.posts.all().before(before).reversed() {
         return Lead { arrival: row.key(), post: row.key(), source }
       }
     }
