@@ -27,13 +27,13 @@ def timed(label, work):
     return result
 
 
-def in_parallel(work, items):
-    with ThreadPoolExecutor(4) as pool:
+def in_parallel(work, items, at_once=4):
+    with ThreadPoolExecutor(at_once) as pool:
         return list(pool.map(work, items))
 
 
-def start():
-    settings = dict(os.environ, ADMIN_NAME="admin", ADMIN_PASSWORD=PASSWORD)
+def start(**more_settings):
+    settings = dict(os.environ, ADMIN_NAME="admin", ADMIN_PASSWORD=PASSWORD, **more_settings)
     server = subprocess.Popen(
         [os.environ["PROGRAM"]], env=settings, stdout=subprocess.PIPE, stderr=open("log", "a"))
     assert server.stdout.readline(), "the server didn't start"
