@@ -1,5 +1,5 @@
 #!/usr/bin/env python3
-"""Fills the built server's table of exceptions, and has many people ask for a word at once."""
+"""Fills the built server's table of exceptions, and crowds each route that reads words."""
 import random
 from board import call, in_parallel, join, load_tables, log_in, publish, start, timed
 
@@ -14,12 +14,20 @@ def add_longest_exception(number):
 server = start(STET_MEMORY="512M")
 try:
     admin, ann = log_in("admin"), join("ann", "Ram")["token"]
+    bo = join("bo", "Ram")["id"]
     load_tables(admin)
+    call("POST", "/searches", {"text": "Ram"}, ann)
+    waiting = [publish(ann, "@Ram")["id"] for _ in range(200)]
     in_parallel(add_longest_exception, range(5000))
 
-    def ask(number):
-        return call("GET", "/sounds/ram") if number % 10 else publish(ann, "mela")
-
-    timed("400 requests, 64 at a time", lambda: in_parallel(ask, range(400), at_once=64))
+    routes = {
+        "a word's sounds": lambda _: call("GET", "/sounds/ram"),
+        "finding people": lambda _: call("GET", "/people?name=ram", token=ann),
+        "an inbox": lambda _: call("GET", "/inbox", token=ann),
+        "a new mention": lambda _: publish(ann, "@Ram"),
+        "a choice": lambda post: call("PUT", f"/posts/{post}/mentions/0", {"person": bo}, ann),
+    }
+    for label, ask in routes.items():
+        timed(f"{label}, 200 times and 64 at once", lambda: in_parallel(ask, waiting, at_once=64))
 finally:
     server.kill()
