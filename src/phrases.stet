@@ -2,7 +2,7 @@
 //
 // The index holds spellings, and not sounds, so a change to the tables never makes it stale.
 import ./matching { Leeway, Pattern }
-import ./sounds { Sounds, Speller }
+import ./sounds { Speller }
 import ./words { can_match }
 
 pub const max_words = 6
@@ -20,7 +20,6 @@ pub type PhraseText = Text
 pub type Matcher {
   speller: Speller,
   leeway: Leeway,
-  exceptions: List<(Sounds, Text)>,
   alphabet: List<Char>,  // Any other character can only match itself.
 }
 
@@ -29,7 +28,7 @@ const sound_names = "0123456789abcdefghijklmnopqrstuvwxyz"
 
 pub fn Matcher.new(take speller: Speller, take leeway: Leeway) -> Matcher {
   alphabet = Set.of(speller.characters() + sound_names.char_list()).keys().sorted()
-  Matcher { exceptions: speller.exceptions_by_sound(), alphabet, speller, leeway }
+  Matcher { alphabet, speller, leeway }
 }
 
 // For each word of a phrase, the spellings in the index that sound like it.
@@ -56,7 +55,7 @@ fn Matcher.alike_spellings(self, wanted: Str, first_from: fn(Str) -> Text?) -> S
   var found = Set<Text>(), from = ""
   while first_from(from) is some(spelling) {
     verdict = pattern.judge(@speller.pronounce_by_tables(spelling))
-    if verdict is :alike and not @speller.is_exception(spelling) { _ = found.add(spelling) }
+    if verdict is :alike and not @speller.exceptions.has(spelling) { _ = found.add(spelling) }
     from = match verdict {
       :no_word_starting(size) => past(spelling[..size], usable)
       :alike | :unlike => spelling + lowest
@@ -81,19 +80,27 @@ fn past(start: Str, usable: [Char]) -> Text {
 
 // How an exception is spelled says nothing about how it sounds, so these are walked by sound.
 fn Matcher.alike_exceptions(self, pattern: Pattern) -> List<Text> {
-  var found = List<Text>(), at = 0
-  while @exceptions.get(at) is some((heard, spelling)) {
+  var found = List<Text>(), from = ""
+  while @first_reading(from) is some(reading) {
+    heard = sounds.sounds_in(reading)
     verdict = pattern.judge_sounds(heard)
-    if verdict is :alike { found.push(spelling) }
-    at += match verdict {
-      :no_word_starting(size) => {
-        @exceptions[at..].partition_point(((other, _)) => other.first_items(size) == heard[..size])
-      }
-      :alike | :unlike => 1
+    if verdict is :alike {
+      found += @speller.exceptions.all_with_key(it => it.reading, reading).keys()
+    }
+
+    // A space comes between two sounds, and "!" sorts after that but before any sound's letters.
+    from = match verdict {
+      :no_word_starting(size) => heard[..size].join(" ") + "!"
+      :alike | :unlike => reading + lowest
     }
   }
 
   found
+}
+
+fn Matcher.first_reading(self, from: Str) -> Text? {
+  for row in @speller.exceptions.all_by(it => it.reading).from(from) { return row.walk_key() }
+  none
 }
 
 // Whether these words, and no more, are a way to spell the phrase.

@@ -1,10 +1,12 @@
+import server/store
 import ./samples
+import ./tables { Exceptions }
 
 // Takes each exception's spelling and reading.
 fn sample_matcher(exceptions: [(Text, Text)] = []) -> Matcher {
-  var speller = samples.speller()
-  for (spelling, reading) in exceptions { speller.add_exception(spelling, [reading]) }
-  Matcher(speller, samples.leeway())
+  var listed: Exceptions = store.Table()
+  for (spelling, reading) in exceptions { listed.put(spelling, [reading]) }
+  Matcher(samples.speller(listed), samples.leeway())
 }
 
 fn first_in(index: [Text], from: Str) -> Text? { index.get(index.partition_point(it => it < from)) }
@@ -29,6 +31,16 @@ test "an exception is found by its own reading, and not by the tables'" {
   matcher = sample_matcher([("lucknow", "l a kh n a uu")])
   expect found_in(matcher, "लखनऊ", text).words == [Set.of(["लखनऊ", "lucknow"])]
   expect found_in(matcher, "लुकनोव", text).words == [Set.of(["लुकनोव"])]
+}
+
+test "an exception is found by any of its readings, among others that share or begin with them" {
+  var listed: Exceptions = store.Table()
+  listed.put("w", ["k", "k h", "kh"])
+  listed.put("x", ["", "k aa", "kh aa", "kh aa"])
+  listed.put("y", ["kh aa"])
+  listed.put("z", ["kh aa m", "khaa"])
+  matcher = Matcher(samples.speller(listed), samples.leeway())
+  expect found_in(matcher, "खा", "w x y z").words == [Set.of(["x", "y"])]
 }
 
 test "a lookup visits few of the index's words" {

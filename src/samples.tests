@@ -1,15 +1,16 @@
 // The sample tables in tables/, tried on real names.
 import json
+import server/store
 import ./matching { Leeway, Pattern }
 import ./sounds { Speller }
-import ./tables { Script, Variations }
+import ./tables { Exceptions, Script, Variations }
 import ./words
 
 pub const script_files = embed "../tables/scripts/"
 pub const variations_file: [u8] = embed "../tables/variations.json"
 
-pub fn speller() -> Speller {
-  var speller = Speller()
+pub fn speller(take exceptions: Exceptions = store.Table()) -> Speller {
+  var speller = Speller(exceptions)
   for (_, contents) in script_files { speller.add_script(json.decode<Script>(contents)) }
   speller
 }

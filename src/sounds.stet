@@ -1,6 +1,6 @@
 // Turns a spelling into the sequences of sounds that it could stand for.
 import unicode
-import ./tables { Letters, Reading, Script }
+import ./tables { Exceptions, Letters, Reading, Script }
 import ./words
 
 pub type Sounds = List<Text>
@@ -18,11 +18,11 @@ type Letter { kind: Kind, choices: Choices }
 // The scripts' tables and the exceptions, arranged for reading words.
 pub type Speller {
   letters: Map<Text, Letter> = Map(),
-  beginnings: Set<Text> = Set(),  // Each of these begins a longer key of `letters`.
-  exceptions: Map<Text, Choices> = Map(),
+  beginnings: Set<Text> = Set(),        // Each of these begins a longer key of `letters`.
+  pub readonly exceptions: Exceptions,  // This shares the store's rows, which are too many to copy.
 }
 
-pub fn Speller.new() -> Speller { Speller {} }
+pub fn Speller.new(take exceptions: Exceptions) -> Speller { Speller { exceptions } }
 
 pub fn Speller.add_script(edit self, script: Script) {
   @add_letters(script.consonants, :consonant(choices_in(script.inherent_vowel)))
@@ -41,26 +41,8 @@ fn Speller.add_letters(edit self, letters: Letters, kind: Kind) {
   }
 }
 
-// The readings take the place of those that the tables would give this word.
-pub fn Speller.add_exception(edit self, spelling: Str, readings: [Reading]) {
-  @exceptions[spelling] = choices_in(readings)
-}
-
 // Every character that's part of some table's letter.
 pub fn Speller.characters(self) -> List<Char> { @letters.keys().flat_map(it => it.char_list()) }
-
-pub fn Speller.is_exception(self, spelling: Str) -> Bool { @exceptions.has(spelling) }
-
-// Each way to say each exception, with its spelling, in the order of the sounds.
-pub fn Speller.exceptions_by_sound(self) -> List<(Sounds, Text)> {
-  var all = List<(Sounds, Text)>()
-  for spelling, choices in @exceptions {
-    for choice in choices.value { all.push((choice, spelling)) }
-  }
-
-  all.sort()
-  all
-}
 
 // A word's possible sound sequences are all the ways to take one choice from each of its parts.
 pub data Part {
@@ -70,9 +52,10 @@ pub data Part {
   decided_by: Size?,
 }
 
+// An exception's readings take the place of those that the tables would give.
 pub fn Speller.pronounce(self, spelling: Str) -> List<Part> {
-  if @exceptions.get(spelling) is some(choices) { return [Part { choices, decided_by: none }] }
-  @pronounce_by_tables(spelling)
+  readings = @exceptions.get(spelling) else return @pronounce_by_tables(spelling)
+  [Part { choices: choices_in(readings), decided_by: none }]
 }
 
 pub fn Speller.pronounce_by_tables(self, spelling: Str) -> List<Part> {

@@ -1,7 +1,10 @@
 import json
+import server/store
 
 fn speller() -> Speller {
-  var speller = Speller()
+  var exceptions: Exceptions = store.Table()
+  exceptions.put("shs", ["z", "s s"])
+  var speller = Speller(exceptions)
   speller.add_script(json.decode<Script>("""
     \{
       "inherent_vowel": ["a", ""],
@@ -11,7 +14,6 @@ fn speller() -> Speller {
     }
     """))
   speller.add_script(Script { letters: Map.of_pairs([("S", ["s"]), ("sh", ["sh"])]) })
-  speller.add_exception("shs", ["z", "s s"])
   speller
 }
 

@@ -7,7 +7,7 @@ import ./mentions { Mention }
 import ./people { could_mean, look_up }
 import ./phrases { Matcher, Phrase }
 import ./sounds { Speller }
-import ./tables { Script, Variations, WordReadings }
+import ./tables { Exceptions, Script, Variations }
 import ./words { Passage }
 
 pub const editor_role = 1
@@ -117,7 +117,7 @@ pub type State {
   pub searches: store.Table<(Text, Text), Private<Search>> = store.Table(),
   pub rejections: store.Table<(Text, Text), Private<Rejection>> = store.Table(),
   pub scripts: store.Table<Text, Script, store.InMemory, ScriptIndexes> = store.Table(),
-  pub exceptions: store.Table<Text, WordReadings> = store.Table(),  // by spelling
+  pub exceptions: Exceptions = store.Table(),
   pub variations: Frozen<Variations> = Frozen.of(Variations.none_listed()),
 }
 
@@ -126,9 +126,8 @@ pub State is store.Tables
 pub const database = saved_state.Database<State>.new()
 
 pub fn State.speller(self) -> Speller {
-  var speller = Speller()
+  var speller = Speller(copy @exceptions)
   for row in @scripts.all() { speller.add_script(row.value()) }
-  for row in @exceptions.all() { speller.add_exception(row.key(), row.value()) }
   speller
 }
 

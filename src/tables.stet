@@ -1,5 +1,6 @@
 // What editors supply: a table for each script, the exceptions and the variations.
 import json { Json }
+import server/store
 import ./words
 
 fn is_reading(text: Str) -> Bool {
@@ -48,6 +49,17 @@ pub data Script is Json {
 pub fn Script.spellings(self) -> List<Text> {
   written = @consonants.keys() + @vowel_signs.keys() + @letters.keys()
   written.map(letter => words.spelling_of(letter))
+}
+
+// Words that are read in ways of their own, by spelling.
+pub type Exceptions = store.Table<Text, WordReadings, store.InMemory, ExceptionIndexes>
+
+pub data ExceptionIndexes { reading: store.Index<Text> }
+
+pub ExceptionIndexes is store.Indexes<Text, WordReadings> {
+  fn add_keys(edit self, _spelling: Text, readings: WordReadings) {
+    for reading in readings { @reading.add(reading) }
+  }
 }
 
 // Either side may stand in for the other, as with "v" and "b", or "k k" and "k".
