@@ -4,6 +4,9 @@
 - **Should a name match inside a longer word?** Today only whole words match, one for one. So "Rampur" misses "Ram Pur", and misses रामपुरात or சென்னையில், where a case ending is attached. Matching the starts of words would also make "Ram" find Rampur. An editor can add an exception for a common form.
 - **Is a rejection for one search, or for all of them?** Today it covers all of that reader's searches, and mentions of them too, even one that its writer chose. The writer still sees `notified`.
 - **Should a new search find older posts?** Today it does, so the reader can see at once which spellings to reject.
+- **Where should a mention end?** Today only `_` joins its words, though a login name may have a dot, a hyphen, an apostrophe or a space. So `@Gopal-Rao` is a mention of Gopal, and notifies Gopal Singh if he's the only one. So does a link such as `example.com/@gopal`. Joining at those signs would lose `@Gopal-ji`.
+- **Should a zero-width space ever part two words?** Today it never does, since a reader can't see it. Thai and Khmer use it between words, and would need that.
+- **Should posting be limited by the hour, and may an editor suspend a member?** Today anyone may join, and post 10,000 times in half a minute, which can take 250 MB or more. Inboxes go on working, but those with searches like the flood's words are slower until an editor has taken its posts down, one at a time.
 
 ## Rules that must always hold
 1. A highlight points to exactly the characters that were written, and never separates a letter from its vowel sign.
@@ -20,7 +23,7 @@
 - No two scripts may list the same letter.
 - A change to the tables applies at once to every inbox, but never changes whom a mention has notified.
 - A reader's own posts can be in their inbox. It keeps no record of what's been read.
-- No flood of posts makes an inbox fail. If a reader's searches have over 50,000 spellings on the board, or take more than a second or two to look up, their pages go through the board's posts in turn, so many may be empty.
+- If a reader's searches have over 50,000 spellings on the board, or take more than a second or two to look up, their pages go through the board's posts in turn, so many may be empty. Searches that are long runs of silent signs can make their own reader's inbox time out.
 - Rejecting a word also stops every phrase that contains it. Rejecting a phrase leaves its words alone. Both apply to older posts, and can be undone.
 - A mention is `@` and a name, with `_` between its words, as in `@Ram_Kumar`. An `@` straight after a word, as in an e-mail address, isn't one.
 - A mention could mean anyone, its writer included, whose login name or full name has words that sound like it. An exact spelling doesn't win over a similar one, and nobody's rejections narrow the candidates.
