@@ -56,7 +56,6 @@ fn page_for(state: State, viewer: Viewer, paging: Paging) -> Page {
   while queue.next(state) is some(lead) {
     invariant every item in items { item.is_for(state, interests) }
     invariant quoted_bytes(items) <= quoted < max_quoted_bytes
-    invariant items.is_empty() or quoted_bytes(items[..items.size - 1]) < max_quoted_bytes
 
     post = state.posts.get(lead.post) else panic("an indexed post is stored")
     found = highlights.highlights(post.text, post.mentions, interests)
