@@ -1,5 +1,6 @@
+import json
 import tasks
-import server/scenarios { Reply }
+import server/scenarios { Reply, TestClient }
 import ./helpers {
   choose, id_of, log_in, marked_in_inbox, publish, reject, save_search, sign_up, text_body,
   with_server, with_tables,
@@ -147,5 +148,51 @@ test "whatever fails, two choices at once notify at most one person, and the one
     for i, reply in replies {
       if reply.end is :status(200) { expect notified[i] }
     }
+  })
+}
+
+// Only `gs` is called Gopal, and both `ram.kumar` and `ann` are called Ram. The scene is given a
+// member who is none of those.
+fn with_members(scene: fn(TestClient)) {
+  with_tables(() => {
+    for name in ["ram.kumar", "sita"] { _ = sign_up(name) }
+    for (name, full) in [("gs", "Gopal Singh"), ("ann", "Ram Rao"), ("maria", "Maria D'Costa")] {
+      _ = sign_up(name, full)
+    }
+
+    scene(sign_up("writer"))
+  })
+}
+
+// Each mention's text and positions, and then whom it has notified, or else its status.
+fn outcomes(post: Reply) -> List<Text> {
+  json.parse(post.body).at("mentions").items().map(it => {
+    outcome = it.at("person").at("name").opt_text() else it.at("status").text()
+    "{it.at("text").text()} {it.at("start").int()}-{it.at("end").int()} {outcome}"
+  })
+}
+
+test "the first part of a joined name notifies nobody" with scenarios {
+  with_members(writer => {
+    post = publish(writer, "@Gopal-Rao")
+    expect outcomes(post) == ["Gopal-Rao 1-10 unknown"]
+    expect marked_in_inbox(log_in("gs")).is_empty()
+    expect choose(writer, post.text_at("id"), id_of("gs")).status() == 409
+
+    gr = sign_up("gr", "गोपाल Rao")
+    expect choose(writer, post.text_at("id"), id_of("gr")).status() == 200
+    expect gr.get("/inbox").json_at("items.0.highlights")
+      == `[{"start":1,"end":10,"text":"Gopal-Rao","mention":0}]`
+  })
+}
+
+test "a name goes on across one joining sign that has a word after it" with scenarios {
+  with_members(writer => {
+    expect outcomes(publish(writer, "@ram.kumar, @Ram-Rao."))
+      == ["ram.kumar 1-10 ram.kumar", "Ram-Rao 13-20 ann"]
+    expect outcomes(publish(writer, "@Maria_D'Souza @D’Costa @Sita-ji"))
+      == ["Maria_D'Souza 1-14 unknown", "D’Costa 16-23 maria", "Sita-ji 25-32 unknown"]
+    expect outcomes(publish(writer, "@Sita-@Maria... @Sita--ji"))
+      == ["Sita 1-5 sita", "Maria 7-12 maria", "Sita 17-21 sita"]
   })
 }
