@@ -39,9 +39,17 @@ table Gap | text: Str {
   emoji   | ", 🙂 "
 }
 
+table Tie    | text: Str {
+  underscore | "_"
+  hyphen     | "-"
+  dot        | "."
+  apostrophe | "'"
+  curly      | "’"
+}
+
 type Name = List<Spelling> where 1 <= it.size <= 2
 type Person = Int where 0 <= it <= 2
-data Piece { name: Name, is_mention: Bool, gap: Gap }
+data Piece { name: Name, is_mention: Bool, tie: Tie, gap: Gap }
 type Pieces = List<Piece> where 1 <= it.size <= 4
 
 // A u8 picks one of the things that there are at the time.
@@ -135,7 +143,7 @@ fn Board.compose(self, pieces: [Piece], step: Int) -> Post {
     from = post.words.size
     for i, word in piece.name {
       if piece.is_mention {
-        post.text += if i == 0 { "@" } else { "_" }
+        post.text += if i == 0 { "@" } else { piece.tie.text }
       } else if i > 0 {
         post.text += " "
       }
@@ -357,7 +365,7 @@ type Steps = List<Step> where it.size <= 25
 test "every inbox agrees with the model" (starts_empty: Bool, steps: Steps) with scenarios {
   // After these, a few steps are enough to meet a match, a rejection or an ambiguous mention.
   name: Name = [:ram_hindi]
-  piece = Piece { name, is_mention: true, gap: :emoji }
+  piece = Piece { name, is_mention: true, tie: :hyphen, gap: :emoji }
   opening: List<Step> = [
     :rename(0, [:ram]),
     :rename(1, name),
@@ -383,6 +391,7 @@ fn draw_step(edit rng: Rng) -> Step {
     0..=4 => :post(List.filled_by(1 + rng.below(4), _ => Piece {
       name: draw_name(edit rng),
       is_mention: rng.below(2) == 0,
+      tie: pick(edit rng, Tie.all),
       gap: pick(edit rng, Gap.all),
     }))
     5..=6 => :search(person, name)

@@ -38,23 +38,31 @@ spec fn is_tied_by(passage: Passage, at: Int, sign: Char) -> Bool {
     and passage.chars[passage.words[at - 1].end] == sign
 }
 
+// Whether word `at` goes on with a name that the word before it is in.
+spec fn continues_name(passage: Passage, at: Int) -> Bool {
+  any sign in ['_', '-', '.', '\'', '’'] { is_tied_by(passage, at, sign) }
+}
+
 spec fn begins_mention(passage: Passage, at: Int) -> Bool {
   passage.words[at].start > 0
     and passage.chars[passage.words[at].start - 1] == '@'
     and not is_tied_by(passage, at, '@')
 }
 
+// Whether a writer meant these words as a mention. It has the whole name, since a part of one could
+// mean someone else.
+pub spec fn Mention.is_written_in(self, passage: Passage) -> Bool {
+  @first <= @last < passage.words.size
+    and begins_mention(passage, @first)
+    and (every at in @first + 1..@last + 1 { continues_name(passage, at) })
+    and not continues_name(passage, @last + 1)
+}
+
 // Finds each name such as "@Ram" or "@राम_कुमार", without deciding whom it means.
 pub fn written_in(passage: Passage) -> List<Mention> {
-  claim every mention in result { mention.first <= mention.last < passage.words.size }
+  claim every mention in result { mention.is_written_in(passage) }
   claim every at in 0..passage.words.size {
     begins_mention(passage, at) == result.any(mention => mention.first == at)
-  }
-
-  // It's the whole name, since a part of one could mean someone else.
-  claim every mention in result {
-    (every at in mention.first + 1..mention.last + 1 { is_tied_by(passage, at, '_') })
-      and not is_tied_by(passage, mention.last + 1, '_')
   }
 
   var found = List<Mention>()

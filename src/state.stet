@@ -228,8 +228,15 @@ pub State is saved_state.Stored {
     kept_only_chosen = tx.keeps_rule("a post's text and whom it notified never change", only_chosen)
     proved require kept_only_chosen
 
-    // This rule is proved and not also guarded, which would look each name up a second time.
+    // These rules are proved and not also guarded, which would read each name a second time.
     if not tx.skips_proof {
+      // Older posts keep their mentions, wherever those ended at the time.
+      proved require every id: Text {
+        if before.posts.row(id) is none and posts.row(id) is some(post) {
+          every mention in post.mentions { mention.is_written_in(Passage(post.text)) }
+        }
+      }
+
       proved require every id: Text {
         if posts.row(id) is some(post) { notifies_rightly(before, before.posts.row(id), post) }
       }
