@@ -4,7 +4,6 @@
 - **Should a name match inside a longer word?** Today only whole words match, one for one. So "Rampur" misses "Ram Pur", and misses रामपुरात or சென்னையில், where a case ending is attached. Matching the starts of words would also make "Ram" find Rampur. An editor can add an exception for a common form.
 - **Is a rejection for one search, or for all of them?** Today it covers all of that reader's searches, and mentions of them too, even one that its writer chose. The writer still sees `notified`.
 - **Should a new search find older posts?** Today it does, so the reader can see at once which spellings to reject.
-- **Where should a mention end?** Today only `_` joins its words, though a login name may have a dot, a hyphen, an apostrophe or a space. So `@Gopal-Rao` is a mention of Gopal, and notifies Gopal Singh if he's the only one. So does a link such as `example.com/@gopal`. Joining at those signs would lose `@Gopal-ji`.
 - **Should a zero-width space ever part two words?** Today it never does, since a reader can't see it. Thai and Khmer use it between words, and would need that.
 - **Should posting be limited by the hour, and may an editor suspend a member?** Today anyone may join, and post 10,000 times in half a minute, which can take 250 MB or more. Inboxes go on working, but those with searches like the flood's words are slower until an editor has taken its posts down, one at a time.
 
@@ -15,6 +14,7 @@
 4. A mention that could mean several people notifies nobody until its writer chooses, and then only the person chosen.
 5. Nobody else can see or change my searches, my rejections or my inbox.
 6. Only editors change the tables, and only its writer changes a post, though an editor may take one down.
+7. Nobody is notified by just the first part of a joined name.
 
 ## Other rules
 - A word is a run of letters and digits with their marks and joiners. Any character that isn't drawn counts as a joiner, even a zero-width space. A spelling ignores case, joiners and Unicode's equivalent encodings, and nothing else.
@@ -25,7 +25,6 @@
 - A reader's own posts can be in their inbox. It keeps no record of what's been read.
 - If a reader's searches have over 50,000 spellings on the board, or take more than a second or two to look up, their pages go through the board's posts in turn, so many may be empty. Searches that are long runs of silent signs can make their own reader's inbox time out.
 - Rejecting a word also stops every phrase that contains it. Rejecting a phrase leaves its words alone. Both apply to older posts, and can be undone.
-- A mention is `@` and a name, with `_` between its words, as in `@Ram_Kumar`. An `@` straight after a word, as in an e-mail address, isn't one.
 - A mention could mean anyone, its writer included, whose login name or full name has words that sound like it. An exact spelling doesn't win over a similar one, and nobody's rejections narrow the candidates.
 - An `ambiguous` or `unknown` mention never notifies by itself later. Its writer may choose anyone whom it could mean at that time. The choice is final, and puts the post at the top of that person's inbox.
 - Login names and full names are public. Posts can't be edited, and accounts can't be deleted.

@@ -58,7 +58,9 @@ pub spec fn Mention.is_written_in(self, passage: Passage) -> Bool {
     and not continues_name(passage, @last + 1)
 }
 
-// Finds each name such as "@Ram" or "@राम_कुमार", without deciding whom it means.
+const joining_signs = ['_', '-', '.', '\'', '’']
+
+// Finds each name such as "@Ram", "@ram.kumar" or "@राम_कुमार", without deciding whom it means.
 pub fn written_in(passage: Passage) -> List<Mention> {
   claim every mention in result { mention.is_written_in(passage) }
   claim every at in 0..passage.words.size {
@@ -71,7 +73,11 @@ pub fn written_in(passage: Passage) -> List<Mention> {
     if not follows(passage, first, '@') or is_joined(passage, first, '@') { continue }
 
     var last = first
-    while last + 1 < passage.words.size and is_joined(passage, last + 1, '_') { last += 1 }
+    while last + 1 < passage.words.size
+        and joining_signs.any(sign => is_joined(passage, last + 1, sign)) {
+      last += 1
+    }
+
     found.push(Mention { first, last, addressee: :unknown })
   }
 

@@ -11,9 +11,10 @@ fn names_in(text: Str) -> List<Text> {
   written_in(passage).map(mention => passage.excerpt(mention.first, mention.last).text)
 }
 
-test "a mention is an @ and a name, whose words are joined by underscores" {
+test "a mention is an @ and a name, whose words are joined by single signs" {
   expect names_in("@राम_कुमार, (@Sita) ❤\u{fe0f}@Gita_ ji") == ["राम_कुमार", "Sita", "Gita"]
   expect names_in("@Ram Kumar @Ram__Kumar") == ["Ram", "Ram"]
+  expect names_in("@a_b-c.d'e’f. @Ram-.Kumar @Ram,Kumar") == ["a_b-c.d'e’f", "Ram", "Ram"]
   expect names_in("ram@example.com @ Ram @").is_empty()
 }
 
@@ -92,6 +93,7 @@ test "a post has at most 20 mentions, and one that's too long means nobody" with
     expect statuses(publish(ann, "@ann ".repeat(20))).size == 20
     expect ann.post("/posts", text_body("@ann ".repeat(21))).status() == 400
     expect statuses(publish(ann, "@a_b_c_d_e_f @a_b_c_d_e_f_g")) == ["notified", "unknown"]
+    expect statuses(publish(ann, "@a_b-c.d'e’f @a_b-c.d'e’f-g")) == ["notified", "unknown"]
   })
 }
 

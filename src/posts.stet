@@ -73,9 +73,9 @@ const max_mentions = 20
 data NewPost is Json { text: PostText }
 
 fn create(caller: SignedIn<Text>, request: Request, new: NewPost) -> Response {
-  written = mentions.written_in(Passage(new.text))
-  error.check(written.size <= max_mentions, "a post has at most 20 mentions")
   database.write(request, caller, (state, tx) => {
+    written = mentions.written_in(Passage(new.text))
+    error.check(written.size <= max_mentions, "a post has at most 20 mentions")
     id = tx.new_id()
     addressed = address(state, new.text, written, id)
     post = Post { writer: tx.user_id, text: new.text, posted_at: tx.now, mentions: addressed }
