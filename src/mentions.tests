@@ -198,3 +198,13 @@ test "a name goes on across one joining sign that has a word after it" with scen
       == ["Sita 1-5 sita", "Maria 7-12 maria", "Sita 17-21 sita"]
   })
 }
+
+test "an @ straight after a slash, as in a link, mentions nobody" with scenarios {
+  with_members(writer => {
+    expect outcomes(publish(writer, "https://example.com/@gopal")) == []
+    expect outcomes(publish(writer, "https://example.com/@sita")) == []
+    expect outcomes(publish(writer, "@Maria/@Sita")) == ["Maria 1-6 maria"]
+    expect marked_in_inbox(log_in("gs")).is_empty() and marked_in_inbox(log_in("sita")).is_empty()
+    expect outcomes(publish(writer, "cc:@Sita")) == ["Sita 4-8 sita"]
+  })
+}
