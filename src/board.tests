@@ -37,6 +37,7 @@ table Gap | text: Str {
   space   | " "
   danda   | "।\n"
   emoji   | ", 🙂 "
+  slash   | "/"
 }
 
 table Tie    | text: Str {
@@ -140,7 +141,7 @@ fn Reader.accepts(self, words: [Spelling]) -> Bool {
 fn Board.compose(self, pieces: [Piece], step: Int) -> Post {
   var post = Post { step }
   for piece in pieces {
-    from = post.words.size
+    (from, is_in_link) = (post.words.size, post.text.ends_with("/"))
     for i, word in piece.name {
       if piece.is_mention {
         post.text += if i == 0 { "@" } else { piece.tie.text }
@@ -155,7 +156,7 @@ fn Board.compose(self, pieces: [Piece], step: Int) -> Post {
     }
 
     post.text += piece.gap.text
-    if piece.is_mention {
+    if piece.is_mention and not is_in_link {
       meant = @candidates(piece.name)
       notified: (Int, Int)? = if meant is [only] { (only, step) } else { none }
       post.mentions.push(Mention {

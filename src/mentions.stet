@@ -47,6 +47,7 @@ spec fn begins_mention(passage: Passage, at: Int) -> Bool {
   passage.words[at].start > 0
     and passage.chars[passage.words[at].start - 1] == '@'
     and not is_tied_by(passage, at, '@')
+    and passage.chars.get(passage.words[at].start - 2) != some('/')
 }
 
 // Whether a writer meant these words as a mention. It has the whole name, since a part of one could
