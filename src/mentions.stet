@@ -73,6 +73,9 @@ pub fn written_in(passage: Passage) -> List<Mention> {
     // In "ram@example.com", the @ joins two words.
     if not follows(passage, first, '@') or is_joined(passage, first, '@') { continue }
 
+    // In "example.com/@ram", it's part of a link.
+    if passage.chars.get(passage.words[first].start - 2) == some('/') { continue }
+
     var last = first
     while last + 1 < passage.words.size
         and joining_signs.any(sign => is_joined(passage, last + 1, sign)) {
