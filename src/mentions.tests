@@ -208,3 +208,12 @@ test "an @ straight after a slash, as in a link, mentions nobody" with scenarios
     expect outcomes(publish(writer, "cc:@Sita")) == ["Sita 4-8 sita"]
   })
 }
+
+test "a zero-width space beside a sign doesn't change who is told" with scenarios {
+  with_members(writer => {
+    _ = sign_up("gr", "गोपाल Rao")
+    expect outcomes(publish(writer, "@Gopal_\u{200b}Rao")) == ["Gopal_\u{200b}Rao 1-11 gr"]
+    expect outcomes(publish(writer, "@\u{200b}Sita")) == ["Sita 2-6 sita"]
+    expect outcomes(publish(writer, "example.com/\u{200b}@sita")) == []
+  })
+}
