@@ -1,4 +1,5 @@
 // What a mention is, and whom it notifies.
+import unicode
 import ./words { Passage }
 
 // `arrival` is an id from the change that notified them, and places the post in their inbox.
@@ -31,11 +32,18 @@ pub fn addressee_among(candidates: [Text], arrival: Str) -> Addressee {
   }
 }
 
-// Whether word `at` comes straight after the word before it and the sign.
+// Whether the sign is at `at`, and nothing else is drawn between there and `end`.
+spec fn is_last_seen(passage: Passage, sign: Char, at: Int, end: Int) -> Bool {
+  0 <= at < end <= passage.chars.size
+    and passage.chars[at] == sign
+    and every i in at + 1..end { unicode.is_default_ignorable(passage.chars[i]) }
+}
+
+// Whether the sign is all that a reader sees between word `at` and the word before it. Whatever is
+// unseen before the sign is part of that word.
 spec fn is_tied_by(passage: Passage, at: Int, sign: Char) -> Bool {
   0 < at < passage.words.size
-    and passage.words[at].start == passage.words[at - 1].end + 1
-    and passage.chars[passage.words[at - 1].end] == sign
+    and is_last_seen(passage, sign, passage.words[at - 1].end, passage.words[at].start)
 }
 
 // Whether word `at` goes on with a name that the word before it is in.
@@ -43,11 +51,12 @@ spec fn continues_name(passage: Passage, at: Int) -> Bool {
   any sign in ['_', '-', '.', '\'', '’'] { is_tied_by(passage, at, sign) }
 }
 
+// Whether a reader sees word `at` straight after an @, and that after neither a word nor a slash.
 spec fn begins_mention(passage: Passage, at: Int) -> Bool {
-  passage.words[at].start > 0
-    and passage.chars[passage.words[at].start - 1] == '@'
-    and not is_tied_by(passage, at, '@')
-    and passage.chars.get(passage.words[at].start - 2) != some('/')
+  not is_tied_by(passage, at, '@') and any at_sign in 0..passage.words[at].start {
+    is_last_seen(passage, '@', at_sign, passage.words[at].start)
+      and not any slash in 0..at_sign { is_last_seen(passage, '/', slash, at_sign) }
+  }
 }
 
 // Whether a writer meant these words as a mention. It has the whole name, since a part of one could

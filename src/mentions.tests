@@ -18,6 +18,45 @@ test "a mention is an @ and a name, whose words are joined by single signs" {
   expect names_in("ram@example.com @ Ram @").is_empty()
 }
 
+// Each mention as the spellings that decide whom it means.
+fn names_meant_in(text: Str) -> List<List<Text>> {
+  passage = Passage(text)
+  written_in(passage).map(mention => copy passage.spellings()[mention.first..mention.last + 1])
+}
+
+test "no character that isn't drawn changes a mention, wherever it's typed" {
+  text = "@a_b-c.d'e’f. x@y /@z @g--h @i-@j (@k) @ l"
+  (chars, expected) = (text.char_list().map(c => "{c}"), names_meant_in(text))
+  expect expected.map(name => name.join("")) == ["abcdef", "g", "i", "j", "k"]
+
+  var wrong = Set<Char>()
+  for code in 0..0xe1000 {
+    c = Char.of(u32(code)) else continue
+
+    // Korean's fillers aren't drawn either, but they're letters.
+    if not unicode.is_default_ignorable(c) or unicode.is_letter(c) { continue }
+    for run in ["{c}", "{c}\u{200b}{c}"] {
+      if names_meant_in(run + chars.join(run) + run) != expected { _ = wrong.add(c) }
+    }
+  }
+
+  expect wrong.size == 0
+}
+
+table Key | text: Str {
+  letter  | "a"
+  at      | "@"
+  slash   | "/"
+  hyphen  | "-"
+  space   | " "
+  unseen  | "\u{200b}"
+}
+
+test "any text has the mentions that it would have without what isn't drawn" (keys: List<Key>) {
+  text = keys.map(key => key.text).join("")
+  expect names_meant_in(text) == names_meant_in(text.replace("\u{200b}", ""))
+}
+
 fn statuses(post: Reply) -> List<Text> {
   List.filled_by(post.int_at("mentions.size"), i => post.text_at("mentions.{i}.status"))
 }
