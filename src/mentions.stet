@@ -79,11 +79,10 @@ pub fn written_in(passage: Passage) -> List<Mention> {
 
   var found = List<Mention>()
   for first in 0..passage.words.size {
-    // In "ram@example.com", the @ joins two words.
-    if not follows(passage, first, '@') or is_joined(passage, first, '@') { continue }
+    at_sign = sign_before(passage, passage.words[first].start, '@') else continue
 
-    // In "example.com/@ram", it's part of a link.
-    if passage.chars.get(passage.words[first].start - 2) == some('/') { continue }
+    // In "ram@example.com" the @ joins two words, and in "example.com/@ram" it's part of a link.
+    if is_joined(passage, first, '@') or sign_before(passage, at_sign, '/') is not none { continue }
 
     var last = first
     while last + 1 < passage.words.size
@@ -97,13 +96,14 @@ pub fn written_in(passage: Passage) -> List<Mention> {
   found
 }
 
-fn follows(passage: Passage, word: Size, sign: Char) -> Bool {
-  passage.chars.get(passage.words[word].start - 1) == some(sign)
+// Returns where the sign is, if it's the last character before `end` that's drawn.
+fn sign_before(passage: Passage, end: Size, sign: Char) -> Size? {
+  at = try passage.chars[..end].find_last_where(c => not unicode.is_default_ignorable(c))
+  if passage.chars[at] == sign { at } else { none }
 }
 
-// Whether the sign is all that's between this word and the one before.
+// Whether the sign is all that's drawn between this word and the one before.
 fn is_joined(passage: Passage, word: Size, sign: Char) -> Bool {
   word > 0
-    and follows(passage, word, sign)
-    and passage.words[word - 1].end + 1 == passage.words[word].start
+    and sign_before(passage, passage.words[word].start, sign) == some(passage.words[word - 1].end)
 }
