@@ -26,6 +26,7 @@
 - If a reader's searches have over 50,000 spellings on the board, or take more than a second or two to look up, their pages go through the board's posts in turn, so many may be empty. Searches that are long runs of silent signs can make their own reader's inbox time out.
 - Rejecting a word also stops every phrase that contains it. Rejecting a phrase leaves its words alone. Both apply to older posts, and can be undone.
 - A mention could mean anyone, its writer included, whose login name or full name has words that sound like it. An exact spelling doesn't win over a similar one, and nobody's rejections narrow the candidates.
+- A saved post keeps the mentions that it was given, even if the same text would now get others. Its writer may still choose for one that's waiting.
 - An `ambiguous` or `unknown` mention never notifies by itself later. Its writer may choose anyone whom it could mean at that time. The choice is final, and puts the post at the top of that person's inbox.
 - Login names and full names are public. Posts can't be edited, and accounts can't be deleted.
 - A member may have 10,000 posts, 50 searches and 1,000 rejections. A post has up to 4,000 characters and 20 mentions, and a full name up to 100 characters.
