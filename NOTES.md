@@ -15,6 +15,7 @@
 5. Nobody else can see or change my searches, my rejections or my inbox.
 6. Only editors change the tables, and only its writer changes a post, though an editor may take one down.
 7. Nobody is notified by a link's `/@`, or by just the first part of a joined name.
+8. Once I've changed my password, neither the old one nor an earlier token gets anyone in.
 
 ## Other rules
 - A word is a run of letters and digits with their marks and joiners. Any character that isn't drawn counts as a joiner, even a zero-width space. A spelling ignores case, joiners and Unicode's equivalent encodings, and nothing else.

@@ -58,8 +58,8 @@ test "a new password is refused just when joining would refuse it" {
       ("k7#qzpwx", true),
       ("password", false),
       ("कखगघचछज", false),
-      ("कखग".repeat(1_365) + "घ", true),
-      ("कखग".repeat(1_365) + "घच", false),
+      ("कखग".repeat(455) + "x", true),  // 4,096 bytes
+      ("कखग".repeat(455) + "xy", false),
     )
 
     expect send_login("/join", "gita", password).status() == if is_good { 201 } else { 400 }

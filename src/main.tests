@@ -33,7 +33,10 @@ test "whatever fails, an acknowledged post is kept and a retry doesn't save it t
 // The tests below find each route by themselves. If one can't make a request work, send that route
 // one here.
 fn set_up_customer(name: Str) -> Customer {
-  (owner, spare) = (sign_up(name), log_in(name))
+  same = "{name} password"
+  change = json.object().put("old_password", same).put("new_password", same).finish()
+  _ = sign_up(name).put("/me/password", change)
+  (owner, spare) = (log_in(name), log_in(name))
   _ = publish(owner, "mela")
   mention = publish(owner, "@nick_{name}").text_at("id")
   _ = owner.put("/me", json.object().put("full_name", "nick {name}").finish())
