@@ -256,3 +256,50 @@ test "a zero-width space beside a sign doesn't change who is told" with scenario
     expect outcomes(publish(writer, "example.com/\u{200b}@sita")) == []
   })
 }
+
+test "a writer's change of name doesn't settle their mention" with scenarios {
+  with_members(_ => {
+    (ann, other) = (log_in("ann"), log_in("ram.kumar"))
+    id = publish(ann, "@Ram").text_at("id")
+    for name in ["Ram Verma", "Ann Verma"] {
+      expect ann.put("/me", json.object().put("full_name", name).finish()).status() == 200
+      expect statuses(ann.get("/posts/{id}")) == ["ambiguous"]
+      expect marked_in_inbox(ann).is_empty() and marked_in_inbox(other).is_empty()
+    }
+  })
+}
+
+test "nor does any other request of theirs, even a choice for another mention" with scenarios {
+  with_server(() => {
+    // The admin may use every route. "Ram" could mean them or Bo, and "Sita" comes to mean them.
+    (writer, bo, _) = (log_in("admin"), sign_up("bo", "Ram"), sign_up("cy", "Ram"))
+    _ = writer.put("/me", `{"full_name":"Ram"}`)
+    waiting = publish(writer, "@Ram @Sita").text_at("id")
+    (other, cy) = (publish(writer, "@Ram").text_at("id"), id_of("cy"))
+    requests: List<(Text, Text, Text)> = [
+      ("PUT", "/me", `{"full_name":"Ram Sita"}`),
+      ("POST", "/posts", text_body("@Ram")),
+      ("PUT", "/posts/{other}/mentions/0", json.object().put("person", cy).finish()),
+      ("DELETE", "/posts/{other}", ""),
+      ("DELETE", "/searches/{save_search(writer, "mela")}", ""),
+      ("POST", "/searches", text_body("mela")),
+      ("DELETE", "/rejections/{reject(writer, "mela")}", ""),
+      ("POST", "/rejections", text_body("mela")),
+      ("PUT", "/scripts/latin", `{"letters":{"w":["v"]}}`),
+      ("DELETE", "/scripts/latin", ""),
+      ("PUT", "/variations", `{"max_per_word":1,"pairs":[]}`),
+      ("PUT", "/exceptions/fair", `{"readings":["m e l a"]}`),
+      ("DELETE", "/exceptions/fair", ""),
+      ("PUT", "/editors/bo", ""),
+      ("DELETE", "/editors/bo", ""),
+      ("POST", "/logout", ""),
+      ("PUT", "/me/password", `{"old_password":"admin password","new_password":"admin password"}`),
+    ]
+
+    for (method, path, body) in requests {
+      expect log_in("admin").call(method, path, body).status() < 300
+      expect statuses(bo.get("/posts/{waiting}")) == ["ambiguous", "unknown"]
+      expect marked_in_inbox(log_in("admin")).is_empty() and marked_in_inbox(bo).is_empty()
+    }
+  })
+}
