@@ -11,6 +11,7 @@ import server/private_rows
 import server/saved_state
 import ./access
 import ./accounts
+import ./choices
 import ./editing
 import ./inbox
 import ./people
@@ -25,6 +26,7 @@ claim never uses private_rows.read_as except [access.viewer_for]
 
 fn add_routes(edit router: http.Router<Text>) {
   accounts.add_routes(edit router)
+  choices.add_routes(edit router)
   editing.add_routes(edit router)
   inbox.add_routes(edit router)
   people.add_routes(edit router)

@@ -4,7 +4,7 @@ import format
 import json { Json }
 import server/http { Anyone, Created, Reply, Request, Response, SignedIn }
 import server/verbs { Verbs }
-import ./mentions { Addressee, Mention, Notice }
+import ./mentions { Addressee, Mention }
 import ./paging { Paging }
 import ./people { may_be_meant, PersonView }
 import ./phrases { Matcher }
@@ -16,7 +16,6 @@ pub fn add_routes(edit router: http.Router<Text>) {
   router.read("GET /posts/:id", show)
   router.with(http.Options { cpu: 1s }, group => group.write("POST /posts", create))
   router.write("DELETE /posts/:id", delete)
-  router.write("PUT /posts/:id/mentions/:number", choose)
 }
 
 type MentionStatus = unknown | ambiguous | notified
@@ -125,79 +124,6 @@ fn addressee_of(state: State, matcher: Matcher, name: [Text], post_id: Str) -> A
   candidates = people.named(state, people.look_up(state, matcher, name), limit: 2)
   prove if candidates.size == 2 { candidates[0] != candidates[1] }
   mentions.addressee_among(candidates, post_id)
-}
-
-data Choice is Json { person: Text }
-
-// The writer says whom a mention means. That's final, since the person is notified at once.
-fn choose(
-  caller: SignedIn<Text>,
-  request: Request,
-  id: Str,
-  number: Size,
-  choice: Choice,
-) -> Response {
-  // It's the mention and the person that the request names.
-  claim before with_choice(_, _, asked, notice) {
-    asked == number and notice.person == choice.person
-  }
-
-  database.write(request, caller, (state, tx) => {
-    post = error.found(state.posts.get(id))
-    if post.writer != tx.user_id { fail error.forbidden(code: "not_the_writer") }
-    chosen =
-      with_choice(state, post, number, Notice { person: choice.person, arrival: tx.new_id() })
-    if chosen != post { state.posts.put(id, chosen) }
-    http.json_of(200, view(state, id, chosen))
-  })
-}
-
-// Returns the post as it is once that mention has notified the chosen person.
-fn with_choice(state: State, post: Post, number: Size, chosen: Notice) -> Post {
-  // The person chosen is notified, and nobody else is, by this mention or any other.
-  claim if succeeds {
-    number < post.mentions.size
-      and result.mentions.size == post.mentions.size
-      and result.mentions[number].notice()?.person == some(chosen.person)
-      and (every i, mention in post.mentions { i == number or result.mentions[i] == mention })
-      and result == Post { ..post, mentions: result.mentions }
-  }
-
-  // A mention that's waiting takes any candidate, and only a candidate. One that isn't stays as it
-  // is.
-  claim if post.mentions.get(number) is some(mention)
-      and mention.first <= mention.last + 1 <= words.spellings_in(post.text).size {
-    name = words.spellings_in(post.text)[mention.first..mention.last + 1]
-    if mention.addressee is :notified(notice) {
-      succeeds == (notice.person == chosen.person) and if succeeds { result == post }
-    } else {
-      succeeds == may_be_meant(state, chosen.person, name)
-        and if succeeds {
-          result.mentions[number] == Mention { ..mention, addressee: :notified(chosen) }
-        }
-    }
-  }
-
-  mention = error.found(post.mentions.get(number))
-  if mention.notice() is some(notice) {
-    if notice.person != chosen.person { fail error.conflict(code: "already_notified") }
-    return post
-  }
-
-  name = copy words.spellings_in(post.text)[mention.first..mention.last + 1]
-  if not is_candidate(state, name, chosen.person) { fail error.conflict(code: "not_a_candidate") }
-
-  var edited = copy post
-  edited.mentions[number].addressee = :notified(chosen)
-  edited
-}
-
-fn is_candidate(state: State, name: [Text], person_id: Str) -> Bool {
-  claim result == may_be_meant(state, person_id, name)
-
-  person = state.people.get(person_id) else return false
-  phrases.is_phrase(name)
-    and people.could_mean(people.look_up(state, state.matcher(), name), person)
 }
 
 // Editors may too, since a flood of posts would otherwise fill or slow readers' inboxes for good.
