@@ -11,7 +11,7 @@
 1. A highlight points to exactly the characters that were written, and never separates a letter from its vowel sign.
 2. A post that has the name I'm searching for is in my inbox, once, whichever script it's in. A name that differs by more than the editors' listed variations isn't.
 3. A spelling that I reject stops matching for me, and nothing changes for anybody else.
-4. A mention that could mean several people notifies nobody until its writer chooses, and then only the person chosen.
+4. A mention that could mean several people notifies nobody until its writer chooses, whatever else the writer does, and then only the person chosen. The same goes for one that's `unknown`.
 5. Nobody else can see or change my searches, my rejections or my inbox.
 6. Only editors change the tables, and only its writer changes a post, though an editor may take one down.
 7. Nobody is notified by a link's `/@`, or by just the first part of a joined name.
@@ -28,7 +28,7 @@
 - Rejecting a word also stops every phrase that contains it. Rejecting a phrase leaves its words alone. Both apply to older posts, and can be undone.
 - A mention could mean anyone, its writer included, whose login name or full name has words that sound like it. An exact spelling doesn't win over a similar one, and nobody's rejections narrow the candidates.
 - A saved post keeps the mentions that it was given, even if the same text would now get others. Its writer may still choose for one that's waiting.
-- An `ambiguous` or `unknown` mention never notifies by itself later. Its writer may choose anyone whom it could mean at that time. The choice is final, and puts the post at the top of that person's inbox.
+- The writer of an `ambiguous` or `unknown` mention may choose anyone whom it could mean at that time. The choice is final, and puts the post at the top of that person's inbox.
 - Login names and full names are public. Posts can't be edited, and accounts can't be deleted.
 - A member may have 10,000 posts, 50 searches and 1,000 rejections. A post has up to 4,000 characters and 20 mentions, and a full name up to 100 characters.
 - A search, a rejection or a mention has up to 6 words of up to 64 characters. A longer mention is `unknown`, and a longer word in a post matches nothing.

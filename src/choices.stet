@@ -2,6 +2,7 @@
 import error
 import json { Json }
 import server/http { Request, Response, SignedIn }
+import server/store
 import server/verbs { Verbs }
 import ./mentions { Mention, Notice }
 import ./people { may_be_meant }
@@ -13,6 +14,23 @@ import ./words
 pub fn add_routes(edit router: http.Router<Text>) {
   router.write("PUT /posts/:id/mentions/:number", choose)
 }
+
+data Chosen { post: Text, number: Size, notice: Notice }
+
+// Each writer's latest choice, by which `State.rules` tells a choice from any other change. Only
+// this module can record one. It's needed for just the change that records it, so it isn't saved.
+pub type Choices { latest: store.Table<Text, Chosen, store.Unsaved> = store.Table() }
+
+pub Choices is store.Tables { may edit }
+
+pub fn Choices.new() -> Choices { Choices {} }
+
+// Whether the writer chose that this mention of that post should send this notice.
+pub fn Choices.has(self, writer: Str, post: Str, number: Size, notice: Notice) -> Bool {
+  @latest.get(writer) == some(Chosen { post, number, notice })
+}
+
+fn Choices.record(edit self, writer: Str, chosen: Chosen) { @latest.put(writer, chosen) }
 
 data Choice is Json { person: Text }
 
@@ -29,12 +47,20 @@ fn choose(
     asked == number and notice.person == choice.person
   }
 
+  claim before Choices.record(_, _, chosen) {
+    chosen.post == id and chosen.number == number and chosen.notice.person == choice.person
+  }
+
   database.write(request, caller, (state, tx) => {
     post = error.found(state.posts.get(id))
     if post.writer != tx.user_id { fail error.forbidden(code: "not_the_writer") }
-    chosen =
-      with_choice(state, post, number, Notice { person: choice.person, arrival: tx.new_id() })
-    if chosen != post { state.posts.put(id, chosen) }
+    notice = Notice { person: choice.person, arrival: tx.new_id() }
+    chosen = with_choice(state, post, number, notice)
+    if chosen != post {
+      state.choices.record(tx.user_id, Chosen { post: id, number, notice })
+      state.posts.put(id, chosen)
+    }
+
     http.json_of(200, posts.view(state, id, chosen))
   })
 }

@@ -39,6 +39,7 @@ fn set_up_customer(name: Str) -> Customer {
   (owner, spare) = (log_in(name), log_in(name))
   _ = publish(owner, "mela")
   mention = publish(owner, "@nick_{name}").text_at("id")
+  _ = publish(owner, "@nick_{name}")  // This one is left waiting.
   _ = owner.put("/me", json.object().put("full_name", "nick {name}").finish())
   _ = choose(owner, mention, id_of(name))
   _ = save_search(owner, "mela {name}")
@@ -52,6 +53,8 @@ fn set_up_customer(name: Str) -> Customer {
   )
   _ = admin.put("/variations", `{"max_per_word":1,"pairs":[{"one":"v","other":"b"}]}`)
   _ = admin.put("/exceptions/fair", `{"readings":["m e l a"]}`)
+  _ = admin.put("/editors/{name}", "")
+  _ = admin.delete("/editors/{name}")
   _ = admin.get("/sounds/mela")
   Customer {
     people: [owner],

@@ -2,6 +2,7 @@
 import server/private_rows { Private }
 import server/saved_state { Tx }
 import server/store
+import ./choices { Choices }
 import ./matching { Leeway }
 import ./mentions { Mention }
 import ./people { could_mean, look_up }
@@ -113,6 +114,7 @@ pub ScriptIndexes is store.Indexes<Text, Script> {
 pub type State {
   pub people: store.Table<Text, Person, store.InMemory, PersonIndexes> = store.Table(),
   pub posts: store.Table<Text, Post, store.InMemory, PostIndexes> = store.Table(),
+  pub choices: Choices = Choices.new(),
   // These two are by reader and id.
   pub searches: store.Table<(Text, Text), Private<Search>> = store.Table(),
   pub rejections: store.Table<(Text, Text), Private<Rejection>> = store.Table(),
@@ -153,6 +155,18 @@ fn only_adds_notices(post: Post, edited: Post) -> Bool {
     }
 }
 
+// Whether each mention that differs has the same words, and the notice that its writer chose.
+fn follows_choice(choices: Choices, id: Str, post: Post, edited: Post) -> Bool {
+  every number, mention in edited.mentions {
+    earlier = post.mentions.get(number)
+    earlier == some(mention)
+      or (mention.addressee is :notified(notice)
+        and earlier is some(waiting)
+        and mention == Mention { ..waiting, addressee: mention.addressee }
+        and choices.has(post.writer, id, number, notice))
+  }
+}
+
 // Whether each mention that has just notified someone could mean them, and in a new post, whose
 // writer hasn't chosen yet, nobody else.
 spec fn notifies_rightly(before: State, earlier: Post?, post: Post) -> Bool {
@@ -186,7 +200,7 @@ pub State is saved_state.Stored {
 
   fn rules(before: State, after: State, edit tx: Tx) {
     // A new table won't compile until it's listed here.
-    State { people, posts, searches, rejections, scripts, exceptions, variations } = after
+    State { people, posts, choices, searches, rejections, scripts, exceptions, variations } = after
 
     same_tables = scripts.all_changes(before.scripts, (_, _, _) => false)
       and exceptions.all_changes(before.exceptions, (_, _, _) => false)
@@ -227,6 +241,14 @@ pub State is saved_state.Stored {
 
     kept_only_chosen = tx.keeps_rule("a post's text and whom it notified never change", only_chosen)
     proved require kept_only_chosen
+
+    by_choice = posts.all_changes(before.posts, (id, earlier, later) => match (earlier, later) {
+      (some(post), some(edited)) => follows_choice(choices, id, post, edited)
+      else => true
+    })
+
+    kept_by_choice = tx.keeps_rule("a mention waits until its writer chooses", by_choice)
+    proved require kept_by_choice
 
     // These rules are proved and not also guarded, which would read each name a second time.
     if not tx.skips_proof {

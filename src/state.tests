@@ -1,6 +1,7 @@
 // These tests break each rule in `State.rules` on purpose. The routes never do, so nothing else
 // would notice if a rule were weakened or removed.
 
+import ./choices
 import ./mentions { Addressee, Notice }
 
 fn notice_to(person: Str) -> Addressee { :notified(Notice { person, arrival: "0" }) }
@@ -41,14 +42,36 @@ test "only its writer changes a post" {
   expect not is_allowed("bo", state => add_post(edit state, "ann", 1))
 }
 
-fn may_edit(user_id: Str, make_edit: fn(edit Post)) -> Bool {
-  is_allowed(user_id, state => _ = state.posts.update("0", make_edit))
+// The change also has Ann choosing Cy for that mention of her post.
+fn may_edit(user_id: Str, make_edit: fn(edit Post), chosen: Size = 1) -> Bool {
+  is_allowed(user_id, state => {
+    choices.record(edit state.choices, "ann", "0", chosen, Notice { person: "cy", arrival: "0" })
+    _ = state.posts.update("0", make_edit)
+  })
+}
+
+test "a mention waits until its writer chooses" {
+  expect not is_allowed("ann", state => {
+    _ = state.posts.update("0", post => { post.mentions[1].addressee = notice_to("cy") })
+  })
+
+  (writer, id, number, person) = (each("ann", "bo"), each("0", "1"), each(0, 1), each("cy", "di"))
+  is_kept = is_allowed("ann", state => {
+    choices.record(edit state.choices, writer, id, number, Notice { person, arrival: "0" })
+    _ = state.posts.update("0", post => { post.mentions[1].addressee = notice_to("cy") })
+  })
+
+  expect is_kept == (writer == "ann" and id == "0" and number == 1 and person == "cy")
+  expect not may_edit("ann", post => { post.mentions[1].addressee = :unknown })
+  expect not may_edit("ann", post => {
+    post.mentions[1] = Mention { first: 0, last: 1, addressee: notice_to("cy") }
+  })
 }
 
 test "a post's text and whom it notified never change" {
   expect may_edit("ann", post => { post.mentions[1].addressee = notice_to("cy") })
   expect not may_edit("cy", post => { post.mentions[1].addressee = notice_to("cy") })
-  expect not may_edit("ann", post => { post.mentions[0].addressee = notice_to("cy") })
+  expect not may_edit("ann", post => { post.mentions[0].addressee = notice_to("cy") }, chosen: 0)
   expect not may_edit("ann", post => post.mentions.clear())
   expect not may_edit("ann", post => { post.text = "@cy @ram" })
 }
