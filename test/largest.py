@@ -5,9 +5,10 @@ POSTS sets the number of ordinary posts, for timing a larger board by hand.
 """
 import json, os, random
 from board import (
-    TABLES, call, in_parallel, inbox_pages, join, load_tables, log_in, publish, start, timed)
+    PASSWORD, TABLES, call, in_parallel, inbox_pages, join, load_tables, log_in, publish, start, timed)
 
 SCRIPTS = [json.loads(file.read_text()) for file in sorted(TABLES.glob("scripts/*.json"))]
+LONGEST_PASSWORD = "k7#q" * 1024
 rng = random.Random(1)
 
 
@@ -71,6 +72,12 @@ def try_largest(admin):
         post = timed(f"a post of 20 mentions of 6 words of {syllables}", lambda: publish(bo, text))
         assert len(post["mentions"]) == 20
 
+    unseen = "\u200b" * 1998
+    for label, text in [("2,000 joined words", "@a" + "-a" * 1999),
+                        ("unseen characters", f"@{unseen}a-{unseen}a")]:
+        post = timed(f"a mention of {label}", lambda: publish(bo, text))
+        assert [(it["end"], it["status"]) for it in post["mentions"]] == [(4000, "unknown")]
+
     # Each of these signs may be silent, which keeps the most paths open.
     vague = "क" + "\u0901" * 62 + "म"
     timed("a post of vague mentions", lambda: publish(bo, f"@{vague}_{vague}_{vague} " * 20))
@@ -84,6 +91,8 @@ def try_largest(admin):
     assert page["posts"] and page["next"]  # Posts this long end a page before its limit.
     timed("finding people", lambda: call("GET", "/people?name=" + phrase(6, 32), token=bo))
     timed("a word's sounds", lambda: call("GET", "/sounds/" + word(32)))
+    change = {"old_password": PASSWORD, "new_password": LONGEST_PASSWORD}
+    timed("the longest password", lambda: call("PUT", "/me/password", change, admin))
 
 
 server = start()
@@ -96,5 +105,7 @@ try:
     server.wait()
     server = timed("starting again", start)
     assert call("GET", "/posts") == newest
+    call("POST", "/login", {"name": "admin", "password": PASSWORD}, status=401)
+    call("POST", "/login", {"name": "admin", "password": LONGEST_PASSWORD})
 finally:
     server.kill()
