@@ -1,11 +1,7 @@
 # Notes
 
 ## Open questions
-- **Should a name match inside a longer word?** Today only whole words match, one for one. So "Rampur" misses "Ram Pur", and misses रामपुरात or சென்னையில், where a case ending is attached. Matching the starts of words would also make "Ram" find Rampur. An editor can add an exception for a common form.
-- **Is a rejection for one search, or for all of them?** Today it covers all of that reader's searches, and mentions of them too, even one that its writer chose. The writer still sees `notified`.
-- **Should a new search find older posts?** Today it does, so the reader can see at once which spellings to reject.
-- **Should a zero-width space ever part two words?** Today it never does, since a reader can't see it. Thai and Khmer use it between words, and would need that.
-- **Should posting be limited by the hour, and may an editor suspend a member?** Today anyone may join, and post 10,000 times in half a minute, which can take 250 MB or more. Inboxes go on working, but those with searches like the flood's words are slower until an editor has taken its posts down, one at a time.
+- **Are Korean's four filler letters, such as U+3164, "characters that aren't drawn"?** They show as a blank, but Unicode makes them letters, and so does the board. With one beside its `_`, `@Gopal_Rao` is still one mention, but is `unknown`, and an `@` straight after one isn't a mention. Ignoring them would change what a word is, and so what searches find.
 
 ## Rules that must always hold
 1. A highlight points to exactly the characters that were written, and never separates a letter from its vowel sign.
@@ -18,18 +14,23 @@
 8. Once I've changed my password, neither the old one nor an earlier token gets anyone in.
 
 ## Other rules
-- A word is a run of letters and digits with their marks and joiners. Any character that isn't drawn counts as a joiner, even a zero-width space. A spelling ignores case, joiners and Unicode's equivalent encodings, and nothing else.
+- A word is a run of letters and digits with their marks and joiners. Any character that isn't drawn counts as a joiner, unless it's a letter, so a zero-width space never parts words. A spelling ignores case, joiners and Unicode's equivalent encodings, and nothing else.
+- Only whole words match, one for one. So "Rampur" misses "Ram Pur", and misses रामपुरात, where a case ending is attached, unless an editor adds an exception.
+- A new search finds older posts.
 - A search of several words matches those words in order, whatever spaces or punctuation are between them. Highlights of different searches may overlap.
 - A character that's in no table stands for a sound named after itself, so a word matches its own spelling even with no tables.
 - No two scripts may list the same letter.
 - A change to the tables applies at once to every inbox, but never changes whom a mention has notified.
 - A reader's own posts can be in their inbox. It keeps no record of what's been read.
 - If a reader's searches have over 50,000 spellings on the board, or take more than a second or two to look up, their pages go through the board's posts in turn, so many may be empty. Searches that are long runs of silent signs can make their own reader's inbox time out.
+- A rejection covers all of its reader's searches, and mentions of them, even one that its writer chose. The writer still sees `notified`, since rejections are private.
 - Rejecting a word also stops every phrase that contains it. Rejecting a phrase leaves its words alone. Both apply to older posts, and can be undone.
+- A mention goes on across a single `_`, `-`, `.`, `'` or `’` that has a word straight after it, and ends at anything else that's drawn, or at a space.
 - A mention could mean anyone, its writer included, whose login name or full name has words that sound like it. An exact spelling doesn't win over a similar one, and nobody's rejections narrow the candidates.
 - A saved post keeps the mentions that it was given, even if the same text would now get others. Its writer may still choose for one that's waiting.
 - The writer of an `ambiguous` or `unknown` mention may choose anyone whom it could mean at that time. The choice is final, and puts the post at the top of that person's inbox.
 - Login names and full names are public. Posts can't be edited, and accounts can't be deleted.
+- There's no hourly limit on posts, and members can't be suspended.
 - A member may have 10,000 posts, 50 searches and 1,000 rejections. A post has up to 4,000 characters and 20 mentions, and a full name up to 100 characters.
 - A search, a rejection or a mention has up to 6 words of up to 64 characters. A longer mention is `unknown`, and a longer word in a post matches nothing.
 - There may be 32 scripts, 5,000 exceptions and 200 variations, of which a word may use up to 3. A script has up to 500 keys in each section, and must fit in a request of 64 KiB.
