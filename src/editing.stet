@@ -5,7 +5,7 @@ import server/http { Anyone, Request, Response, Staff }
 import server/verbs { Verbs }
 import ./paging { Paging }
 import ./state { database }
-import ./tables { Script, ScriptName, Variations, WordReadings }
+import ./tables { EndingList, Script, TableName, Variations, WordReadings }
 import ./words
 
 pub fn add_routes(edit router: http.Router<Text>) {
@@ -22,6 +22,16 @@ pub fn add_routes(edit router: http.Router<Text>) {
   router.read("GET /exceptions", list_exceptions)
   router.write("PUT /exceptions/:word", put_exception)
   router.write("DELETE /exceptions/:word", delete_exception)
+  router.read("GET /endings", list_languages)
+  router.read("GET /endings/:language", show_endings)
+
+  // The largest list takes 180 KB if its letters are sent as JSON's escapes.
+  router.with(http.Options { max_body: 256 << 10 }, group => {
+    // allow(mass-assignment): an editor supplies the whole list
+    group.write("PUT /endings/:language", put_endings)
+  })
+
+  router.write("DELETE /endings/:language", delete_endings)
   router.read("GET /sounds/:word", show_sounds)
 }
 
@@ -31,11 +41,11 @@ fn list_scripts(_: Anyone, request: Request) -> ScriptNames {
   database.read(request, state => ScriptNames { scripts: state.scripts.all().keys() })
 }
 
-fn show_script(_: Anyone, request: Request, name: ScriptName) -> Script {
+fn show_script(_: Anyone, request: Request, name: TableName) -> Script {
   database.read(request, state => error.found(state.scripts.get(name)))
 }
 
-fn put_script(editor: Staff<Text>, request: Request, name: ScriptName, script: Script) -> Response {
+fn put_script(editor: Staff<Text>, request: Request, name: TableName, script: Script) -> Response {
   letters = script.spellings()
   error.check(Set.of(letters).size == letters.size, "a letter is listed twice", code: "repeated")
   database.write(request, editor, (state, _) => {
@@ -48,7 +58,7 @@ fn put_script(editor: Staff<Text>, request: Request, name: ScriptName, script: S
   })
 }
 
-fn delete_script(editor: Staff<Text>, request: Request, name: ScriptName) -> Response {
+fn delete_script(editor: Staff<Text>, request: Request, name: TableName) -> Response {
   database.write(request, editor, (state, _) => {
     if not state.scripts.has(name) { fail error.not_found() }
     state.scripts.remove(name)
@@ -101,6 +111,36 @@ fn delete_exception(editor: Staff<Text>, request: Request, word: Str) -> Respons
   database.write(request, editor, (state, _) => {
     if not state.exceptions.has(spelling) { fail error.not_found() }
     state.exceptions.remove(spelling)
+    http.empty(204)
+  })
+}
+
+data Languages is Json { languages: List<Text> }
+
+fn list_languages(_: Anyone, request: Request) -> Languages {
+  database.read(request, state => Languages { languages: state.endings.all().keys() })
+}
+
+fn show_endings(_: Anyone, request: Request, language: TableName) -> EndingList {
+  database.read(request, state => error.found(state.endings.get(language)))
+}
+
+fn put_endings(
+  editor: Staff<Text>,
+  request: Request,
+  language: TableName,
+  list: EndingList,
+) -> Response {
+  database.write(request, editor, (state, _) => {
+    state.endings.put(language, list)
+    http.empty(204)
+  })
+}
+
+fn delete_endings(editor: Staff<Text>, request: Request, language: TableName) -> Response {
+  database.write(request, editor, (state, _) => {
+    if not state.endings.has(language) { fail error.not_found() }
+    state.endings.remove(language)
     http.empty(204)
   })
 }

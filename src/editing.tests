@@ -77,3 +77,65 @@ test "the sample tables are accepted" {
     expect parts_of("राम") == `[["r"],["aa"],["m"],["a",""]]`
   })
 }
+
+const tamil = `{"endings":{"யில்":[""],"த்தில்":["ம்"]}}`
+
+test "editors keep a list of endings for each language, which anyone may read" {
+  with_server(() => {
+    (admin, reader) = (log_in("admin"), sign_up("reader"))
+    expect reader.put("/endings/tamil", tamil).status() == 403
+    expect anonymous().put("/endings/tamil", tamil).status() == 401
+    expect anonymous().get("/endings/tamil").status() == 404
+    expect admin.delete("/endings/tamil").status() == 404
+
+    for body in [`{"endings":{"இல்":[""]}}`, tamil] {
+      expect admin.put("/endings/tamil", body).status() == 204
+      expect anonymous().get("/endings/tamil").body == body
+    }
+
+    expect anonymous().get("/endings").body == `{"languages":["tamil"]}`
+    expect reader.delete("/endings/tamil").status() == 403
+    expect admin.delete("/endings/tamil").status() == 204
+    expect anonymous().get("/endings").body == `{"languages":[]}`
+  })
+}
+
+fn numbered_endings(count: Int) -> Text { List.filled_by(count, i => "\"a{i}\":[\"\"]").join(",") }
+
+test "a malformed list of endings is refused, and the list is as it was" {
+  with_server(() => {
+    admin = log_in("admin")
+    expect admin.put("/endings/tamil", tamil).status() == 204
+    malformed: List<Text> = [
+      `"":[""]`,
+      "\"\u{200c}\":[\"\"]",
+      `"ला ची":[""]`,
+      `"abcdefghijklmnopq":[""]`,
+      `"ला":[]`,
+      `"ला":["a","b","c","d","e"]`,
+      `"ला":["abcdefghi"]`,
+      `"ला":["a-b"]`,
+      `"ला":""`,
+      numbered_endings(301),
+    ]
+
+    for endings in malformed {
+      expect admin.put("/endings/tamil", "\{\"endings\":\{{endings}}}").status() == 400
+      expect anonymous().get("/endings/tamil").body == tamil
+    }
+
+    longest = `"abcdefghijklmnop":["abcdefgh","b","c",""]`
+    expect admin.put("/endings/tamil", "\{\"endings\":\{{longest},{numbered_endings(299)}}}")
+        .status()
+      == 204
+  })
+}
+
+test "there are at most 32 lists of endings" {
+  with_server(() => {
+    admin = log_in("admin")
+    for i in 0..32 { expect admin.put("/endings/l{i}", tamil).status() == 204 }
+    expect admin.put("/endings/more", tamil).status() == 409
+    expect admin.put("/endings/l0", tamil).status() == 204
+  })
+}

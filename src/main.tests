@@ -53,6 +53,7 @@ fn set_up_customer(name: Str) -> Customer {
   )
   _ = admin.put("/variations", `{"max_per_word":1,"pairs":[{"one":"v","other":"b"}]}`)
   _ = admin.put("/exceptions/fair", `{"readings":["m e l a"]}`)
+  _ = admin.put("/endings/tamil", `{"endings":{"யில்":[""]}}`)
   _ = admin.put("/editors/{name}", "")
   _ = admin.delete("/editors/{name}")
   _ = admin.get("/sounds/mela")
@@ -64,6 +65,7 @@ fn set_up_customer(name: Str) -> Customer {
       "PUT DELETE /scripts/*",
       "PUT /variations",
       "PUT DELETE /exceptions/*",
+      "PUT DELETE /endings/*",
     ],
     leavers: [(spare, spare.new_request("POST", "/logout", ""))],
   }
@@ -80,6 +82,7 @@ test "each route keeps members apart" with scenarios {
     :shared("GET /scripts/*"),
     :shared("GET /variations"),
     :shared("GET /exceptions"),
+    :shared("GET /endings/*"),
     :shared("GET /sounds/*"),
   ])
 }

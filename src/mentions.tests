@@ -290,6 +290,8 @@ test "nor does any other request of theirs, even a choice for another mention" w
       ("PUT", "/variations", `{"max_per_word":1,"pairs":[]}`),
       ("PUT", "/exceptions/fair", `{"readings":["m e l a"]}`),
       ("DELETE", "/exceptions/fair", ""),
+      ("PUT", "/endings/latin", `{"endings":{"ta":[""]}}`),
+      ("DELETE", "/endings/latin", ""),
       ("PUT", "/editors/bo", ""),
       ("DELETE", "/editors/bo", ""),
       ("POST", "/logout", ""),

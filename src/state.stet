@@ -8,7 +8,7 @@ import ./mentions { Mention }
 import ./people { could_mean, look_up }
 import ./phrases { Matcher, Phrase }
 import ./sounds { Speller }
-import ./tables { Exceptions, Script, Variations }
+import ./tables { EndingLists, Exceptions, Script, Variations }
 import ./words { Passage }
 
 pub const editor_role = 1
@@ -121,6 +121,7 @@ pub type State {
   pub scripts: store.Table<Text, Script, store.InMemory, ScriptIndexes> = store.Table(),
   pub exceptions: Exceptions = store.Table(),
   pub variations: Frozen<Variations> = Frozen.of(Variations.none_listed()),
+  pub endings: EndingLists = store.Table(),
 }
 
 pub State is store.Tables
@@ -200,11 +201,22 @@ pub State is saved_state.Stored {
 
   fn rules(before: State, after: State, edit tx: Tx) {
     // A new table won't compile until it's listed here.
-    State { people, posts, choices, searches, rejections, scripts, exceptions, variations } = after
+    State {
+      people,
+      posts,
+      choices,
+      searches,
+      rejections,
+      scripts,
+      exceptions,
+      variations,
+      endings,
+    } = after
 
     same_tables = scripts.all_changes(before.scripts, (_, _, _) => false)
       and exceptions.all_changes(before.exceptions, (_, _, _) => false)
       and variations == before.variations
+      and endings.all_changes(before.endings, (_, _, _) => false)
     kept_tables =
       tx.keeps_rule("only editors change the tables", same_tables or tx.role >= editor_role)
     proved require kept_tables
@@ -213,6 +225,12 @@ pub State is saved_state.Stored {
       "there are at most 32 scripts and 5,000 exceptions",
       scripts.size() <= 32 and exceptions.size() <= 5_000,
       message: "There can be at most 32 scripts and 5,000 exceptions.",
+    )
+
+    tx.guard_rule(
+      "there are at most 32 lists of endings",
+      endings.size() <= 32,
+      message: "There can be at most 32 lists of endings.",
     )
 
     own_name = people.all_changes(before.people, (id, _, person) => {

@@ -3,6 +3,7 @@
 
 import ./choices
 import ./mentions { Addressee, Notice }
+import ./tables { EndingList }
 
 fn notice_to(person: Str) -> Addressee { :notified(Notice { person, arrival: "0" }) }
 
@@ -84,6 +85,7 @@ test "a member has at most 10,000 posts" {
 test "only editors change the tables" {
   expect not is_allowed("ann", state => state.scripts.put("latin", Script {}))
   expect not is_allowed("ann", state => state.exceptions.put("lucknow", ["l a kh n au"]))
+  expect not is_allowed("ann", state => state.endings.put("tamil", EndingList { endings: Map() }))
   expect not is_allowed("ann", state => {
     state.variations = Frozen.of(Variations { max_per_word: 1, pairs: [] })
   })

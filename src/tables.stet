@@ -1,4 +1,4 @@
-// What editors supply: a table for each script, the exceptions and the variations.
+// What editors supply: a table for each script, the exceptions, the variations and the endings.
 import json { Json }
 import server/store
 import ./words
@@ -23,17 +23,18 @@ pub type ShortReading = Reading where it.words().count() <= 4, "must have at mos
 pub type LetterReadings = List<ShortReading> where 1 <= it.size <= 8, "must have 1 to 8 readings"
 pub type WordReadings = List<Reading> where 1 <= it.size <= 8, "must have 1 to 8 readings"
 
-fn is_letter_run(written: Str) -> Bool {
-  1 <= words.spelling_of(written).char_count() <= 8
+fn is_letter_run(written: Str, fewest: Size, most: Size) -> Bool {
+  fewest <= words.spelling_of(written).char_count() <= most
     and written.char_list().all(c => words.continues_word(c))
 }
 
 // Each key is a letter, or a run of them that's read as one, such as "क्ष" or "sh".
 pub type Letters = Map<Text, LetterReadings>
-  where it.size <= 500 and it.all((written, _) => is_letter_run(written)),
+  where it.size <= 500 and it.all((written, _) => is_letter_run(written, 1, 8)),
     "must have at most 500 keys, each of 1 to 8 letters or signs"
 
-pub type ScriptName = Text where 1 <= it.char_count() <= 40
+// The name of a script, or of a language.
+pub type TableName = Text where 1 <= it.char_count() <= 40
 
 pub data Script is Json {
   // A consonant is followed by the inherent vowel, unless the next letter is a vowel sign.
@@ -73,3 +74,16 @@ pub type VariationList = List<Variation> where it.size <= 200, "must have at mos
 pub data Variations is Json { max_per_word: VariationCount, pairs: VariationList }
 
 pub fn Variations.none_listed() -> Variations { Variations { max_per_word: 0, pairs: [] } }
+
+pub type Replacement = Text where is_letter_run(it, 0, 8), "must have at most 8 letters or signs"
+pub type Replacements = List<Replacement> where 1 <= it.size <= 4, "must have 1 to 4 replacements"
+
+// Each key is an ending, such as "த்தில்", and has what may take its place, such as "ம்".
+pub type Endings = Map<Text, Replacements>
+  where it.size <= 300 and it.all((written, _) => is_letter_run(written, 1, 16)),
+    "must have at most 300 endings, each of 1 to 16 letters or signs"
+
+pub data EndingList is Json { endings: Endings }
+
+// The lists, by language.
+pub type EndingLists = store.Table<Text, EndingList>
