@@ -145,13 +145,17 @@ fn delete_endings(editor: Staff<Text>, request: Request, language: TableName) ->
   })
 }
 
-data SoundsView is Json { spelling: Text, parts: List<List<Text>> }
+data SoundsView is Json { spelling: Text, parts: List<List<Text>>, bases: List<Text> }
 
 // Shows how the tables read a word, which is how an editor finds out why it does or doesn't match.
 fn show_sounds(_: Anyone, request: Request, word: Str) -> SoundsView {
   spelling = one_spelling(word)
   database.read(request, state => {
     parts = state.speller().pronounce(spelling)
-    SoundsView { spelling, parts: parts.map(part => part.choices.map(choice => choice.join(" "))) }
+    SoundsView {
+      spelling,
+      parts: parts.map(part => part.choices.map(choice => choice.join(" "))),
+      bases: state.shortener().bases_of(spelling),
+    }
   })
 }

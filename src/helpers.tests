@@ -22,6 +22,26 @@ pub fn with_tables(scene: fn()) {
   })
 }
 
+// Two short lists. A sign that starts an ending or a replacement is written as an escape.
+pub fn put_endings() {
+  marathi = """
+    \{"endings": \{
+      "मध्ये": [""], "त": [""], "\u{93e}त": [""], "ला": [""], "ची": [""],
+      "\u{94d}यात": ["\u{947}", "\u{93e}"]
+    }}
+    """
+  admin = log_in("admin")
+  expect admin.put("/endings/marathi", marathi).status() == 204
+  expect admin.put("/endings/tamil", `{"endings":{"யில்":[""],"த்தில்":["ம்"]}}`).status() == 204
+}
+
+pub fn with_endings(scene: fn()) {
+  with_tables(() => {
+    put_endings()
+    scene()
+  })
+}
+
 fn login(name: Str) -> Text {
   json.object().put("name", name).put("password", "{name} password").finish()
 }

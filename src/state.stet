@@ -3,6 +3,7 @@ import server/private_rows { Private }
 import server/saved_state { Tx }
 import server/store
 import ./choices { Choices }
+import ./endings { Shortener }
 import ./matching { Leeway }
 import ./mentions { Mention }
 import ./people { could_mean, look_up }
@@ -132,6 +133,10 @@ pub fn State.speller(self) -> Speller {
   var speller = Speller(copy @exceptions)
   for row in @scripts.all() { speller.add_script(row.value()) }
   speller
+}
+
+pub fn State.shortener(self) -> Shortener {
+  Shortener { lists: copy @endings, exceptions: copy @exceptions }
 }
 
 pub fn State.matcher(self) -> Matcher { Matcher(@speller(), Leeway(@variations.value)) }

@@ -78,12 +78,27 @@ pub fn Variations.none_listed() -> Variations { Variations { max_per_word: 0, pa
 pub type Replacement = Text where is_letter_run(it, 0, 8), "must have at most 8 letters or signs"
 pub type Replacements = List<Replacement> where 1 <= it.size <= 4, "must have 1 to 4 replacements"
 
+pub const longest_ending = 16
+
 // Each key is an ending, such as "த்தில்", and has what may take its place, such as "ம்".
 pub type Endings = Map<Text, Replacements>
-  where it.size <= 300 and it.all((written, _) => is_letter_run(written, 1, 16)),
+  where it.size <= 300 and it.all((written, _) => is_letter_run(written, 1, longest_ending)),
     "must have at most 300 endings, each of 1 to 16 letters or signs"
 
 pub data EndingList is Json { endings: Endings }
 
 // The lists, by language.
-pub type EndingLists = store.Table<Text, EndingList>
+pub type EndingLists = store.Table<Text, EndingList, store.InMemory, EndingIndexes>
+
+// `ending` has the spellings of an ending and of one of its replacements.
+pub data EndingIndexes { ending: store.Index<(Text, Text)> }
+
+pub EndingIndexes is store.Indexes<Text, EndingList> {
+  fn add_keys(edit self, _language: Text, list: EndingList) {
+    for ending, replacements in list.endings {
+      for replacement in replacements {
+        @ending.add((words.spelling_of(ending), words.spelling_of(replacement)))
+      }
+    }
+  }
+}
