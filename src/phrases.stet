@@ -1,7 +1,9 @@
 // Finds how a phrase is spelled in an index of words, such as those of all the posts.
 //
 // The index holds spellings, and not sounds, so a change to the tables never makes it stale.
-import ./matching { Leeway, Pattern }
+import unicode
+import ./endings { Shortener }
+import ./matching { Leeway, Pattern, Verdict }
 import ./sounds { Speller }
 import ./words { can_match }
 
@@ -20,15 +22,20 @@ pub type PhraseText = Text
 pub type Matcher {
   speller: Speller,
   leeway: Leeway,
+  shortener: Shortener,
   alphabet: List<Char>,  // Any other character can only match itself.
 }
 
 // Even if no table has one of these, it stands for a sound that a reading can name.
 const sound_names = "0123456789abcdefghijklmnopqrstuvwxyz"
 
-pub fn Matcher.new(take speller: Speller, take leeway: Leeway) -> Matcher {
+pub fn Matcher.new(
+  take speller: Speller,
+  take leeway: Leeway,
+  take shortener: Shortener,
+) -> Matcher {
   alphabet = Set.of(speller.characters() + sound_names.char_list()).keys().sorted()
-  Matcher { alphabet, speller, leeway }
+  Matcher { alphabet, speller, leeway, shortener }
 }
 
 // For each word of a phrase, the spellings in the index that sound like it.
@@ -67,6 +74,57 @@ fn Matcher.alike_spellings(self, wanted: Str, first_from: fn(Str) -> Text?) -> S
   }
 
   found
+}
+
+// A word's forms are the spellings that have a base that sounds like it. Each has those bases.
+pub type Forms = Map<Text, List<Text>>
+
+// Walks the index as `alike_spellings` does, but a jump stops wherever an ending could start.
+// `first_from` is also given the bases that have just been compared, so that it can count the cost.
+pub fn Matcher.forms_of(self, wanted: Str, first_from: fn(Str, [Text]) -> Text?) -> Forms {
+  if not @shortener.has_lists() { return Forms() }
+
+  pattern = Pattern(@speller.pronounce(wanted), @leeway)
+  (exceptions, merged) = (@alike_exceptions(pattern).sorted(), @shortener.merged_characters())
+  usable =
+    Set.of(@alphabet + (wanted + exceptions.join("")).char_list()).union(merged).keys().sorted()
+  var forms = Forms(), from = "", bases = List<Text>()
+  while first_from(from, bases) is some(spelling) {
+    verdict = pattern.judge(@speller.pronounce_by_tables(spelling))
+    ruled_out = no_base_starting(spelling, verdict, exceptions, merged)
+    bases = @shortener.bases_cut_in(spelling, ruled_out else spelling.size)
+    alike =
+      bases.filter(base => can_match(base) and pattern.judge(@speller.pronounce(base)) is :alike)
+    if not alike.is_empty() { forms[spelling] = alike }
+
+    from = spelling + lowest
+    if ruled_out is some(size) {
+      from = past(spelling[..size], usable)
+      if @shortener.next_cut_in(spelling, size) is some(form) and form < from { from = form }
+    }
+  }
+
+  forms
+}
+
+// Returns a size such that no word's base can match if its ending comes after that much of this
+// spelling. That start has to be one that the tables rule out, that none of the alike `exceptions`
+// has, and that no replacement can change.
+fn no_base_starting(
+  spelling: Str,
+  verdict: Verdict,
+  exceptions: [Text],
+  merged: Set<Char>,
+) -> Size? {
+  :no_word_starting(by_tables) = verdict else return none
+  for (at, c) in unicode.char_indices(spelling) {
+    start = spelling[..at + c.utf8_size()]
+    if start.size < by_tables or merged.has(c) or words.is_sorted_sign(c) { continue }
+    nearest = exceptions.get(exceptions.partition_point(it => it < start)) else return start.size
+    if not nearest.starts_with(start) { return start.size }
+  }
+
+  none
 }
 
 // Returns where to go on from, when no word with this start can match. If it ends in a character

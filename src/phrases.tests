@@ -1,12 +1,22 @@
+import random { Rng }
 import server/store
 import ./samples
-import ./tables { Exceptions }
+import ./tables { EndingList, Exceptions }
 
-// Takes each exception's spelling and reading.
-fn sample_matcher(exceptions: [(Text, Text)] = []) -> Matcher {
+// Takes each exception's spelling and reading, and each ending and its replacement.
+fn sample_matcher(exceptions: [(Text, Text)] = [], endings: [(Text, Text)] = []) -> Matcher {
   var listed: Exceptions = store.Table()
   for (spelling, reading) in exceptions { listed.put(spelling, [reading]) }
-  Matcher(samples.speller(listed), samples.leeway())
+  matcher_with(listed, endings)
+}
+
+fn matcher_with(exceptions: Exceptions, endings: [(Text, Text)] = []) -> Matcher {
+  var shortener = Shortener { lists: store.Table(), exceptions: copy exceptions }
+  for i, (ending, replacement) in endings {
+    shortener.lists.put("{i}", EndingList { endings: Map.of_pairs([(ending, [replacement])]) })
+  }
+
+  Matcher(samples.speller(copy exceptions), samples.leeway(), shortener)
 }
 
 fn first_in(index: [Text], from: Str) -> Text? { index.get(index.partition_point(it => it < from)) }
@@ -39,7 +49,7 @@ test "an exception is found by any of its readings, among others that share or b
   listed.put("x", ["", "k aa", "kh aa", "kh aa"])
   listed.put("y", ["kh aa"])
   listed.put("z", ["kh aa m", "khaa"])
-  matcher = Matcher(samples.speller(listed), samples.leeway())
+  matcher = matcher_with(listed)
   expect found_in(matcher, "खा", "w x y z").words == [Set.of(["x", "y"])]
 }
 
@@ -105,4 +115,100 @@ test "jumping ahead finds just what trying every word would" (
   expected = index.filter(word => pattern.judge(matcher.speller.pronounce(word)) is :alike)
   found = matcher.look_up([spelled(wanted)], from => first_in(index, from))
   expect found.words == [Set.of(expected)] and expected.has(spelled(wanted))
+}
+
+fn forms_in(matcher: Matcher, wanted: Str, text: Str) -> List<Text> {
+  index = words.spellings_in(text).sorted()
+  matcher.forms_of(words.spelling_of(wanted), (from, _) => first_in(index, from)).keys()
+}
+
+test "a form is found behind words that start as it does, even if its base is an exception" {
+  matcher = sample_matcher([("lucknow", "l a kh n a uu")], [("xyz", ""), ("ppp", "ow")])
+  expect forms_in(matcher, "राम", "ram ramxa ramxya ramxyz ramxyzxyz ramxz") == ["ramxyz"]
+  expect forms_in(matcher, "लखनऊ", "lua lucka luckna lucknppp lucknowxyz")
+    == ["lucknowxyz", "lucknppp"]
+}
+
+test "a base of over 64 characters matches nothing" {
+  matcher = sample_matcher(endings: [("x", "kk")])
+  text = "{"k".repeat(62)}x {"k".repeat(63)}x"
+  expect forms_in(matcher, "k".repeat(64), text) == ["{"k".repeat(62)}x"]
+}
+
+test "a form is found when its replacement merges with a letter, or moves before a sign" {
+  (wanted, replacement, others, form) = each<(Text, Text, Text, Text)>(
+    ("க\u{bca}", "\u{bbe}", "க\u{bc6}a", "க\u{bc6}x"),
+    ("서울", "\u{11af}", "서가 서우a", "서우x"),
+    ("\u{1ead}", "\u{323}", "\u{e0} \u{e2}a", "\u{e2}x"),
+    ("क\u{94d}\u{951}", "\u{94d}", "क\u{951}a", "क\u{951}x"),
+  )
+
+  matcher = sample_matcher(endings: [("x", replacement)])
+  expect forms_in(matcher, wanted, "{others} {form}") == [form]
+}
+
+test "a lookup of forms visits few of the index's words too" {
+  var index: List<Text> = [""], visits = 0
+  for _ in 0..6 {
+    index = index.flat_map(start => ["a", "k", "m", "p", "r", "u"].map(it => start + it))
+  }
+
+  index += List.filled_by(10_000, i => "{Char.of(u32(0x4e00 + i)) else panic("it's Chinese")}")
+
+  matcher = sample_matcher(endings: [("pur", ""), ("kkk", "m"), ("\u{9be}র", "\u{9be}")])
+  forms = matcher.forms_of("राम", (from, _) => {
+    visits += 1
+    first_in(index, from)
+  })
+
+  expect forms.keys() == ["raakkk", "ramkkk", "rampur", "rrakkk"] and visits < 400
+}
+
+// In each of these, some characters merge or change places, or are in no table.
+const awkward = [
+  "achj村",
+  "ac\u{304}\u{323}\u{302}",
+  "नक\u{93c}\u{94d}\u{951}",
+  "a우가\u{11af}\u{1100}",
+  "கம\u{bc6}\u{bbe}\u{bcd}",
+]
+
+fn draw(edit rng: Rng, chars: Str, fewest: Int, most: Int) -> Text {
+  all = chars.char_list()
+  List.filled_by(fewest + rng.below(most - fewest + 1), _ => "{all[rng.below(all.size)]}").join("")
+}
+
+fn forms_by_trying(matcher: Matcher, wanted: Str, index: [Text]) -> Forms {
+  pattern = Pattern(matcher.speller.pronounce(wanted), matcher.leeway)
+  var forms = Forms()
+  for word in index {
+    alike = matcher.shortener.bases_of(word)
+      .filter(base => pattern.judge(matcher.speller.pronounce(base)) is :alike)
+    if not alike.is_empty() { forms[word] = alike }
+  }
+
+  forms
+}
+
+// Generated lists seldom have a word with an ending, so this draws its own.
+test "jumping ahead finds just the forms that trying every word would" {
+  set_time_limit(120s)
+  var rng = random.new(1)
+  for round in 0..200 {
+    chars = awkward[round % awkward.size]
+    endings = List.filled_by(4, _ => (draw(edit rng, chars, 1, 3), draw(edit rng, chars, 0, 2)))
+    text = List.filled_by(
+      200,
+      _ => draw(edit rng, chars, 1, 3) + endings[rng.below(4)].0 + draw(edit rng, chars, 0, 1),
+    )
+    index = words.spellings_in(text.join(" ")).sorted()
+    shortener = sample_matcher([], endings).shortener
+    bases = index.flat_map(word => shortener.bases_of(word)) + index
+    some_bases = List.filled_by(8, _ => bases[rng.below(bases.size)])
+    matcher = sample_matcher(some_bases[..3].map(base => (base, "a")), endings)
+    for wanted in some_bases {
+      expect matcher.forms_of(wanted, (from, _) => first_in(index, from))
+        == forms_by_trying(matcher, wanted, index)
+    }
+  }
 }

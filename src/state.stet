@@ -139,7 +139,9 @@ pub fn State.shortener(self) -> Shortener {
   Shortener { lists: copy @endings, exceptions: copy @exceptions }
 }
 
-pub fn State.matcher(self) -> Matcher { Matcher(@speller(), Leeway(@variations.value)) }
+pub fn State.matcher(self) -> Matcher {
+  Matcher(@speller(), Leeway(@variations.value), @shortener())
+}
 
 // Returns the first spelling in any post that doesn't sort before `from`.
 pub fn State.first_posted_word(self, from: Str) -> Text? {

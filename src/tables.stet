@@ -90,15 +90,21 @@ pub data EndingList is Json { endings: Endings }
 // The lists, by language.
 pub type EndingLists = store.Table<Text, EndingList, store.InMemory, EndingIndexes>
 
-// `ending` has the spellings of an ending and of one of its replacements.
-pub data EndingIndexes { ending: store.Index<(Text, Text)> }
+pub data EndingIndexes {
+  ending: store.Index<(Text, Text)>,  // the spellings of an ending and of one of its replacements
+  merged: store.Index<Text>,          // each character that a replacement may merge with
+}
 
 pub EndingIndexes is store.Indexes<Text, EndingList> {
   fn add_keys(edit self, _language: Text, list: EndingList) {
+    var added = List<Text>()
     for ending, replacements in list.endings {
       for replacement in replacements {
         @ending.add((words.spelling_of(ending), words.spelling_of(replacement)))
+        added.push(words.spelling_of(replacement))
       }
     }
+
+    for c in words.merged_by(added) { @merged.add("{c}") }
   }
 }
