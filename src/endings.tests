@@ -1,7 +1,10 @@
 import json
-import server/scenarios { anonymous }
+import server/scenarios { TestClient, anonymous, kill, start }
 import server/store
-import ./helpers { log_in, with_endings }
+import ./helpers {
+  log_in, publish, put_endings, reject, save_search, sign_up, with_endings, with_tables,
+}
+import ./plans
 import ./tables { EndingList }
 
 fn shortener(lists: [Str]) -> Shortener {
@@ -31,6 +34,11 @@ test "a base is a spelling, even if its replacement merges with the letter befor
   expect shortener([`{"x":["\u0bbe"]}`]).bases_of("க\u{bc6}x") == ["க\u{bca}"]
 }
 
+fn put_exception(word: Str, readings: List<Text>) {
+  body = json.object().put("readings", readings).finish()
+  expect log_in("admin").put("/exceptions/{word.percent_encode()}", body).status() == 204
+}
+
 fn bases_shown(word: Str) -> Text {
   anonymous().get("/sounds/{word.percent_encode()}").json_at("bases")
 }
@@ -42,8 +50,143 @@ test "a word's sounds come with its bases, unless it has an exception" with scen
     expect bases_shown("नाशिकलाची") == `["नाशिकला"]`
     expect bases_shown("भारत") == `["भार"]`
 
-    path = "/exceptions/{"भारत".percent_encode()}"
-    expect log_in("admin").put(path, `{"readings":["bh aa r a t"]}`).status() == 204
+    put_exception("भारत", ["bh aa r a t"])
     expect bases_shown("भारत") == "[]"
+  })
+}
+
+// For each post in the inbox, each highlight's text and positions, and then any base.
+fn marks(reader: TestClient) -> List<Text> {
+  json.parse(reader.get("/inbox").body).at("items").items().map(item => {
+    item.at("highlights")
+      .items()
+      .map(it => {
+        base = it.at("base").opt_text().map(text => " {text}") else ""
+        "{it.at("text").text()} {it.at("start").int()}-{it.at("end").int()}{base}"
+      })
+      .join(", ")
+  })
+}
+
+// A new member who has saved these searches.
+fn searcher(name: Str, texts: [Str]) -> TestClient {
+  member = sign_up(name)
+  for text in texts { _ = save_search(member, text) }
+  member
+}
+
+fn publish_all(texts: [Str]) {
+  writer = sign_up("writer")
+  for text in texts { _ = publish(writer, text) }
+}
+
+test "a change to the lists applies at once to older posts, and outlasts a restart" with scenarios {
+  with_tables(() => {
+    reader = searcher("reader", ["Pune", "Rameshwaram"])
+    publish_all(["पुण्यात आणि ராமேஸ்வரத்தில்"])
+    expect marks(reader).is_empty()
+
+    put_endings()
+    both: List<Text> = ["पुण्यात 0-7 पुणे, ராமேஸ்வரத்தில் 12-26 ராமேஸ்வரம்"]
+    expect marks(reader) == both
+    kill()
+    start([])
+    expect marks(reader) == both
+
+    expect log_in("admin").delete("/endings/tamil").status() == 204
+    expect marks(reader) == ["पुण्यात 0-7 पुणे"]
+    expect anonymous().get("/endings").json_at("languages") == `["marathi"]`
+  })
+}
+
+test "a post's word is shortened once, and a search's never" with scenarios {
+  with_endings(() => {
+    reader = searcher("reader", ["Nashik", "पुण्यात"])
+    publish_all(["नाशिक", "नाशिक\u{200c}मध्ये", "नाशिकलाची", "नाशिकरोड", "पुणे"])
+    expect marks(reader) == ["नाशिक\u{200c}मध्ये 0-11 नाशिक", "नाशिक 0-5"]
+    expect not reader.get("/inbox").json_at("items.1.highlights").contains("base")
+  })
+}
+
+test "only a search's last word matches through a base" with scenarios {
+  with_endings(() => {
+    reader = searcher("reader", ["Navi Mumbai"])
+    publish_all(["नवी मुंबईत", "नवीत मुंबई", "नवीत मुंबईत", "मुंबईत नवी"])
+    expect marks(reader) == ["नवी मुंबईत 0-10 नवी मुंबई"]
+    _ = reject(reader, each("नवी मुंबई", "नवी", "मुंबई", "मुंबईत"))
+    expect marks(reader).is_empty()
+  })
+}
+
+test "a base is read by its exception" with scenarios {
+  with_endings(() => {
+    reader = searcher("reader", ["Bombay"])
+    publish_all(["मुंबईत"])
+    expect marks(reader).is_empty()
+    put_exception("मुंबई", ["m u m b a ii", "b o m b a y"])
+    expect marks(reader) == ["मुंबईत 0-6 मुंबई"]
+  })
+}
+
+test "an ending uses up no variation" with scenarios {
+  with_endings(() => {
+    reader = searcher("reader", ["विकास"])
+    publish_all(["बिकाशला", "बीकाशला"])
+    expect marks(reader) == ["बिकाशला 0-7 बिकाश"]
+  })
+}
+
+test "rejecting a base hides its forms, and rejecting a form hides just that" with scenarios {
+  with_endings(() => {
+    (reader, writer) = (searcher("reader", ["Kamal"]), searcher("writer", ["Kamal"]))
+    _ = publish(writer, "कमाल कमालची कमलची कमलला")
+    all: List<Text> = ["कमाल 0-4, कमालची 5-11 कमाल, कमलची 12-17 कमल, कमलला 18-23 कमल"]
+    expect marks(reader) == all and marks(writer) == all
+    _ = reject(reader, "कमाल")
+    expect marks(reader) == ["कमलची 12-17 कमल, कमलला 18-23 कमल"] and marks(writer) == all
+    _ = reject(reader, "कमलची")
+    expect marks(reader) == ["कमलला 18-23 कमल"] and marks(writer) == all
+  })
+}
+
+test "a highlight shows the first base that isn't rejected" with scenarios {
+  with_endings(() => {
+    reader = searcher("reader", ["Rama"])
+    publish_all(["रामात"])
+    expect marks(reader) == ["रामात 0-5 राम"]
+    _ = reject(reader, "राम")
+    expect marks(reader) == ["रामात 0-5 रामा"]
+    _ = reject(reader, "रामा")
+    expect marks(reader).is_empty()
+  })
+}
+
+test "a rejection or an exception stops a word that only seems to have an ending" with scenarios {
+  with_endings(() => {
+    (reader, writer) = (searcher("reader", ["Bhar"]), sign_up("writer"))
+    bharat = save_search(reader, "Bharat")
+    _ = publish(writer, "भारत")
+    expect marks(reader) == ["भारत 0-4 भार, भारत 0-4"]
+    expect reader.get("/inbox").text_at("items.0.highlights.1.search") == bharat
+
+    rejection = reject(reader, "भार")
+    expect marks(reader) == ["भारत 0-4"]
+    expect reader.delete("/rejections/{rejection}").status() == 204
+    put_exception("भारत", ["bh aa r a t"])
+    expect marks(reader) == ["भारत 0-4"]
+
+    _ = publish(writer, "भारतात")
+    expect marks(reader) == ["भारतात 0-6 भारत", "भारत 0-4"]
+    expect reader.get("/inbox").text_at("items.0.highlights.0.search") == bharat
+  })
+}
+
+test "posts whose only base is rejected don't use up a page" with scenarios {
+  with_endings(() => {
+    reader = searcher("reader", ["Bhar"])
+    _ = publish(reader, "Bhar")
+    for _ in 0..plans.max_leads { _ = publish(reader, "भारत") }
+    _ = reject(reader, "भार")
+    expect marks(reader) == ["Bhar 0-4"]
   })
 }

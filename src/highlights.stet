@@ -2,10 +2,11 @@
 import format
 import json { Json }
 import ./mentions { Mention }
-import ./phrases { Phrase }
+import ./phrases { Forms, Phrase }
 import ./words { Excerpt, Passage }
 
-pub data SavedSearch { id: Text, phrase: Phrase }
+// `forms` are those of its last word.
+pub data SavedSearch { id: Text, phrase: Phrase, forms: Forms }
 
 // What a reader is looking for. Each of `rejected` is the spelling of one word or several.
 pub data Interests { reader: Text, searches: List<SavedSearch>, rejected: Set<List<Text>> }
@@ -44,6 +45,39 @@ pub fn Interests.rejects_part_of(self, spellings: [Text]) -> Bool {
   false
 }
 
+spec fn with_base(run: [Text], base: Text) -> [Text] {
+  if run.is_empty() { run } else { run[..run.size - 1] + [base] }
+}
+
+// Whether these words spell the search with that base in place of the last, and then contain none
+// of the reader's rejections.
+spec fn Interests.counts_base(self, search: SavedSearch, run: [Text], base: Text) -> Bool {
+  run.size == search.phrase.words.size
+    and (every i in 0..run.size - 1 { search.phrase.words[i].has(run[i]) })
+    and search.forms.get(run[run.size - 1]) is some(bases)
+    and bases.has(base)
+    and not @has_rejected_part_of(with_base(run, base))
+}
+
+spec fn Interests.is_first_base(self, search: SavedSearch, run: [Text], base: Text) -> Bool {
+  @counts_base(search, run, base) and every other: Text {
+    if @counts_base(search, run, other) { base <= other }
+  }
+}
+
+fn Interests.first_base(self, search: SavedSearch, run: [Text]) -> Text? {
+  require run.size == search.phrase.words.size
+  claim if result is some(base) { @is_first_base(search, run, base) }
+  claim if result is none {
+    every base: Text { not @counts_base(search, run, base) }
+  }
+
+  last = run.size - 1
+  bases = try search.forms.get(run[last])
+  if not every i in 0..last { search.phrase.words[i].has(run[i]) } { return none }
+  bases.filter(base => not @rejects_part_of(run[..last] + [base])).min()
+}
+
 spec fn notifies(mention: Mention, reader: Str) -> Bool {
   mention.addressee is :notified(notice) and notice.person == reader
 }
@@ -51,14 +85,23 @@ spec fn notifies(mention: Mention, reader: Str) -> Bool {
 // A search is given by its id, and a mention by its place among the post's.
 type Reason = search(Text) | mention(Size)
 
-// Words `first` to `last` of a post, and why they concern the reader.
-data Match { first: Size, last: Size, reason: Reason }
+// Words `first` to `last` of a post, and why they concern the reader. It has a `base` if they don't
+// match as written.
+data Match { first: Size, last: Size, reason: Reason, base: Text? = none }
 
-spec fn Match.is_of_search(self, spellings: [Text], search: SavedSearch) -> Bool {
+spec fn Match.is_of_search(
+  self,
+  spellings: [Text],
+  search: SavedSearch,
+  interests: Interests,
+) -> Bool {
   @reason is :search(id)
     and id == search.id
     and @first <= @last < spellings.size
-    and search.phrase.is_spelled_by(spellings[@first..@last + 1])
+    and search.phrase.is_spelled_by(spellings[@first..@last + 1]) == (@base is none)
+    and if @base is some(base) {
+      interests.is_first_base(search, spellings[@first..@last + 1], base)
+    }
 }
 
 spec fn Match.is_of_mention(self, written: [Mention], reader: Str) -> Bool {
@@ -67,33 +110,37 @@ spec fn Match.is_of_mention(self, written: [Mention], reader: Str) -> Bool {
     and notifies(written[number], reader)
     and @first == written[number].first
     and @last == written[number].last
+    and @base is none
 }
 
-fn search_matches(spellings: [Text], searches: [SavedSearch]) -> List<Match> {
+fn search_matches(spellings: [Text], interests: Interests) -> List<Match> {
   claim every found in result {
-    any search in searches { found.is_of_search(spellings, search) }
+    any search in interests.searches { found.is_of_search(spellings, search, interests) }
   }
 
-  claim every search in searches {
+  claim every search in interests.searches {
     every found: Match {
-      if found.is_of_search(spellings, search) { result.has(found) }
+      if found.is_of_search(spellings, search, interests) { result.has(found) }
     }
   }
 
   var found = List<Match>()
-  for search in searches {
+  for search in interests.searches {
     for first in 0..spellings.size {
       invariant every one in found {
-        any its in searches { one.is_of_search(spellings, its) }
+        any its in interests.searches { one.is_of_search(spellings, its, interests) }
       }
 
       invariant every one: Match {
-        if one.first < first and one.is_of_search(spellings, search) { found.has(one) }
+        if one.first < first and one.is_of_search(spellings, search, interests) { found.has(one) }
       }
 
+      last = first + search.phrase.words.size - 1
       if search.phrase.is_at(spellings, first) {
-        last = first + search.phrase.words.size - 1
         found.push(Match { first, last, reason: :search(search.id) })
+      } else if last < spellings.size
+          and interests.first_base(search, spellings[first..last + 1]) is some(base) {
+        found.push(Match { first, last, reason: :search(search.id), base })
       }
     }
   }
@@ -117,7 +164,7 @@ fn mention_matches(written: [Mention], reader: Str) -> List<Match> {
 // Whether these words are ones that the reader is looking for, and hasn't rejected.
 spec fn Match.is_wanted(self, spellings: [Text], written: [Mention], interests: Interests) -> Bool {
   (@is_of_mention(written, interests.reader)
-      or any search in interests.searches { @is_of_search(spellings, search) })
+      or any search in interests.searches { @is_of_search(spellings, search, interests) })
     and @first <= @last + 1 <= spellings.size
     and not interests.has_rejected_part_of(spellings[@first..@last + 1])
 }
@@ -129,13 +176,19 @@ fn matches(spellings: [Text], written: [Mention], interests: Interests) -> List<
     if found.is_wanted(spellings, written, interests) { result.has(found) }
   }
 
-  all = search_matches(spellings, interests.searches) + mention_matches(written, interests.reader)
+  all = search_matches(spellings, interests) + mention_matches(written, interests.reader)
   kept = all.filter(found => not interests.rejects_part_of(spellings[found.first..found.last + 1]))
   kept.sorted_by(found => found.first)
 }
 
-// It has either a `search` or a `mention`.
-pub data Highlight is Json { excerpt: format.Flat<Excerpt>, search: Text?, mention: Size? }
+// It has either a `search` or a `mention`. A search's has a `base` if it doesn't match as written,
+// which is its words' spellings, with the base in place of the last.
+pub data Highlight is Json {
+  excerpt: format.Flat<Excerpt>,
+  search: Text?,
+  mention: Size?,
+  base: Text?,
+}
 
 // Whether it marks words `first` to `last`.
 spec fn Highlight.covers(self, passage: Passage, first: Int, last: Int) -> Bool {
@@ -152,11 +205,20 @@ pub fn highlights(text: Str, written: [Mention], interests: Interests) -> List<H
     not interests.has_rejected_part_of(words.spellings_in(highlight.excerpt.value.text))
   }
 
-  // Whatever isn't a mention spells one of the reader's searches.
+  // Whatever isn't a mention spells one of the reader's searches. It does so as written, or else
+  // through the first base that the reader hasn't rejected, which it shows.
   claim every highlight in result {
     spelled = words.spellings_in(highlight.excerpt.value.text)
     highlight.mention is not none or any search in interests.searches {
-      highlight.search == some(search.id) and search.phrase.is_spelled_by(spelled)
+      highlight.search == some(search.id)
+        and if search.phrase.is_spelled_by(spelled) {
+          highlight.base is none
+        } else {
+          any base: Text {
+            interests.is_first_base(search, spelled, base)
+              and highlight.base == some(shown_with(spelled, base))
+          }
+        }
     }
   }
 
@@ -165,16 +227,20 @@ pub fn highlights(text: Str, written: [Mention], interests: Interests) -> List<H
     if highlight.mention is some(number) {
       number < written.size
         and notifies(written[number], interests.reader)
+        and highlight.base is none
         and highlight.covers(Passage(text), written[number].first, written[number].last)
     }
   }
 
-  // A rejection hides nothing but the matches that contain it, whether of a search or a mention.
+  // A rejection hides nothing but the matches that contain it, whether of a search or a mention,
+  // and what matches as written is marked whatever forms there are.
   claim every search in interests.searches {
     every first in 0..words.spellings_in(text).size {
       every last in first..words.spellings_in(text).size {
         run = words.spellings_in(text)[first..last + 1]
-        if search.phrase.is_spelled_by(run) and not interests.has_rejected_part_of(run) {
+        if (search.phrase.is_spelled_by(run)
+              or any base: Text { interests.counts_base(search, run, base) })
+            and not interests.has_rejected_part_of(run) {
           any highlight in result {
             highlight.search == some(search.id) and highlight.covers(Passage(text), first, last)
           }
@@ -226,10 +292,13 @@ pub fn highlights(text: Str, written: [Mention], interests: Interests) -> List<H
 }
 
 spec fn Highlight.shows(self, passage: Passage, found: Match) -> Bool {
-  @covers(passage, found.first, found.last) and match found.reason {
-    :search(id) => @search == some(id) and @mention is none
-    :mention(number) => @search is none and @mention == some(number)
-  }
+  @covers(passage, found.first, found.last)
+    and @base
+      == found.base.map(base => shown_with(passage.spellings()[found.first..found.last + 1], base))
+    and match found.reason {
+      :search(id) => @search == some(id) and @mention is none
+      :mention(number) => @search is none and @mention == some(number)
+    }
 }
 
 fn highlight_of(passage: Passage, found: Match) -> Highlight {
@@ -237,8 +306,13 @@ fn highlight_of(passage: Passage, found: Match) -> Highlight {
   claim result.excerpt.value == passage.excerpt(found.first, found.last)
 
   excerpt = format.Flat(passage.excerpt(found.first, found.last))
+  base = found.base.map(
+    it => shown_with(passage.words[found.first..found.last + 1].map(word => word.spelling), it)
+  )
   match found.reason {
-    :search(id) => Highlight { excerpt, search: id, mention: none }
-    :mention(number) => Highlight { excerpt, search: none, mention: number }
+    :search(id) => Highlight { excerpt, search: id, mention: none, base }
+    :mention(number) => Highlight { excerpt, search: none, mention: number, base }
   }
 }
+
+fn shown_with(run: [Text], base: Str) -> Text { (run[..run.size - 1] + [base]).join(" ") }

@@ -16,7 +16,12 @@ pub type Leads { heap: Heap<Lead> }
 pub fn Leads.by_spelling(state: State, interests: Interests, before: Str?) -> Leads {
   var spellings = Set<Text>(), leads = Leads { heap: Heap() }
   for search in interests.searches {
-    spellings.add_all(search.phrase.rarest_word(word => state.posts.count_by(it => it.word, word)))
+    forms = search.forms.filter_map((form, bases) => {
+      if bases.all(base => interests.rejects_part_of([base])) { none } else { copy form }
+    })
+
+    phrase = search.phrase.widened(Set.of(forms))
+    spellings.add_all(phrase.rarest_word(word => state.posts.count_by(it => it.word, word)))
   }
 
   for spelling in spellings {

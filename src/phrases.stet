@@ -194,6 +194,12 @@ pub fn Phrase.is_in(self, spellings: [Text]) -> Bool {
   any at in 0..spellings.size { @is_at(spellings, at) }
 }
 
+// Returns the phrase with more ways to spell its last word.
+pub fn Phrase.widened(self, more: Set<Text>) -> Phrase {
+  last = @words.size - 1
+  Phrase { words: @words[..last] + [@words[last].union(more)] }
+}
+
 // Whatever has the phrase has one of these spellings, which are those of its rarest word.
 pub fn Phrase.rarest_word(self, count: fn(Str) -> Int) -> Set<Text> {
   claim any word in @words { identical(word, result) }

@@ -47,14 +47,18 @@ fn by_index(state: State, viewer: Viewer, before: Str?) -> Plan? {
   claim if result is some(plan) { belong_to(plan.interests, state, viewer) }
 
   var cost = 0
-  interests = interests_among(state, viewer, from => {
+  interests = interests_among(state, viewer, (from, compared) => {
+    cost += compared.sum(base => cost_of(base))
     if cost > max_cost { return none }
     spelling = try state.first_posted_word(from)
     cost += cost_of(spelling)
     spelling
   })
 
-  found = interests.searches.sum(search => search.phrase.words.sum(word => word.size))
+  found = interests.searches.sum(search => {
+    search.phrase.words.sum(word => word.size) + search.forms.values().sum(bases => bases.size)
+  })
+
   if cost > max_cost or found > max_spellings { return none }
   Plan { leads: Leads.by_spelling(state, interests, before), interests, max_leads, is_scan: false }
 }
@@ -63,7 +67,8 @@ fn by_scan(state: State, viewer: Viewer, before: Str?) -> Plan {
   claim belong_to(result.interests, state, viewer)
 
   leads = Leads.to_every_post(state, viewer.id(), before)
-  lookups = searches.saved_by(state, viewer).sum(search => words.spellings_in(search.text).size)
+  (saved, shortener) = (searches.saved_by(state, viewer), state.shortener())
+  lookups = saved.sum(search => words.spellings_in(search.text).size)
 
   // It takes as many posts as it can afford if each lookup has to try all of their words.
   var ahead = copy leads, taken = 0, spellings = Set<Text>(), cost = 0
@@ -74,13 +79,17 @@ fn by_scan(state: State, viewer: Viewer, before: Str?) -> Plan {
     for spelling in words.spellings_in(post.text) {
       if words.can_match(spelling) and spellings.add(spelling) {
         cost += lookups * cost_of(spelling)
+        if shortener.has_lists() {
+          cost += saved.size
+            * (cost_of(spelling) + shortener.bases_of(spelling).sum(it => cost_of(it)))
+        }
       }
     }
   }
 
   index = spellings.keys().sorted()
   interests =
-    interests_among(state, viewer, from => index.get(index.partition_point(it => it < from)))
+    interests_among(state, viewer, (from, _) => index.get(index.partition_point(it => it < from)))
   Plan { interests, leads, max_leads: taken, is_scan: true }
 }
 
@@ -98,8 +107,12 @@ spec fn belong_to(interests: Interests, state: State, viewer: Viewer) -> Bool {
     }
 }
 
-// `first_from` is the index of words to look the searches up in, as for `Matcher.look_up`.
-fn interests_among(state: State, viewer: Viewer, first_from: fn(Str) -> Text?) -> Interests {
+// `first_from` is the index of words to look the searches up in, as for `Matcher.forms_of`.
+fn interests_among(
+  state: State,
+  viewer: Viewer,
+  first_from: fn(Str, [Text]) -> Text?,
+) -> Interests {
   claim belong_to(result, state, viewer)
 
   rejected = rejections.made_by(state, viewer).map(((_, rejection)) => rejection.spellings)
@@ -110,7 +123,11 @@ fn interests_among(state: State, viewer: Viewer, first_from: fn(Str) -> Text?) -
   }
 }
 
-fn looked_up(state: State, viewer: Viewer, first_from: fn(Str) -> Text?) -> List<SavedSearch> {
+fn looked_up(
+  state: State,
+  viewer: Viewer,
+  first_from: fn(Str, [Text]) -> Text?,
+) -> List<SavedSearch> {
   claim every id: Text {
     result.any(search => search.id == id) == (searches.own(state, viewer, id) is not none)
   }
@@ -118,8 +135,10 @@ fn looked_up(state: State, viewer: Viewer, first_from: fn(Str) -> Text?) -> List
   matcher = state.matcher()
   var found = List<SavedSearch>()
   for search in searches.saved_by(state, viewer) {
-    phrase = matcher.look_up(words.spellings_in(search.text), first_from)
-    found.push(SavedSearch { id: search.id, phrase })
+    spellings = words.spellings_in(search.text)
+    phrase = matcher.look_up(spellings, from => first_from(from, []))
+    forms = matcher.forms_of(spellings[spellings.size - 1], first_from)
+    found.push(SavedSearch { id: search.id, phrase, forms })
   }
 
   found
