@@ -15,10 +15,11 @@ pub fn Mention.notice(self) -> Notice? {
   if @addressee is :notified(notice) { notice } else { none }
 }
 
-// `candidates` are the people whom the name could mean, or at least two of them.
-pub fn addressee_among(candidates: [Text], arrival: Str) -> Addressee {
-  claim (result is :notified(_)) == (candidates.size == 1)
-  claim (result is :ambiguous) == (candidates.size > 1)
+// `candidates` are the people whom the name could mean, or at least two of them. `is_guess`
+// says that the first only fits once an ending is taken off.
+pub fn addressee_among(candidates: [Text], is_guess: Bool, arrival: Str) -> Addressee {
+  claim (result is :notified(_)) == (candidates.size == 1 and not is_guess)
+  claim (result is :unknown) == candidates.is_empty()
 
   // Nobody is notified of a mention that may have been meant for someone else.
   claim if result is :notified(notice) {
@@ -27,7 +28,7 @@ pub fn addressee_among(candidates: [Text], arrival: Str) -> Addressee {
 
   match candidates {
     [] => :unknown
-    [person] => :notified(Notice { person, arrival })
+    [person] if not is_guess => :notified(Notice { person, arrival })
     else => :ambiguous
   }
 }

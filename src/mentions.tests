@@ -3,7 +3,7 @@ import tasks
 import server/scenarios { Reply, TestClient }
 import ./helpers {
   choose, id_of, log_in, marked_in_inbox, publish, reject, save_search, sign_up, text_body,
-  with_server, with_tables,
+  put_endings, with_endings, with_server, with_tables,
 }
 
 fn names_in(text: Str) -> List<Text> {
@@ -303,5 +303,81 @@ test "nor does any other request of theirs, even a choice for another mention" w
       expect statuses(bo.get("/posts/{waiting}")) == ["ambiguous", "unknown"]
       expect marked_in_inbox(log_in("admin")).is_empty() and marked_in_inbox(bo).is_empty()
     }
+  })
+}
+
+// The login names of everyone whom a mention of the name could mean.
+fn people_meant(asker: TestClient, name: Str) -> List<Text> {
+  page = json.parse(asker.get("/people?name={name.percent_encode()}").body)
+  page.at("people").items().map(person => person.at("name").text()).sorted()
+}
+
+test "a mention with an ending waits for its writer, even if it could mean just one person"
+    with scenarios {
+  with_endings(() => {
+    (writer, gs, ram, ramla) =
+      (sign_up("writer"), sign_up("gs", "Gopal Singh"), sign_up("ram"), sign_up("ramla"))
+    post = publish(writer, "@गोपालला")
+    expect statuses(post) == ["ambiguous"] and people_meant(writer, "गोपालला") == ["gs"]
+    expect statuses(publish(writer, "@रामला")) == ["ambiguous"]
+    expect people_meant(writer, "रामला") == ["ram", "ramla"]
+    expect [writer, gs, ram, ramla].all(member => marked_in_inbox(member).is_empty())
+
+    expect choose(writer, post.text_at("id"), id_of("ram")).status() == 409
+    expect choose(writer, post.text_at("id"), id_of("gs")).status() == 200
+    expect gs.get("/inbox").json_at("items.0.highlights")
+      == `[{"start":1,"end":8,"text":"गोपालला","mention":0}]`
+    expect outcomes(publish(writer, "@राम @सीताला")) == ["राम 1-4 ram", "सीताला 6-12 unknown"]
+
+    // Only a rejection of what's written hides it.
+    _ = reject(gs, "गोपाल")
+    expect marked_in_inbox(gs) == ["गोपालला"]
+    _ = reject(gs, "गोपालला")
+    expect marked_in_inbox(gs).is_empty()
+  })
+}
+
+test "only a mention's last word is shortened, and never a person's name" with scenarios {
+  with_endings(() => {
+    writer = sign_up("writer")
+    for (name, full) in [("gs", "Gopal Singh"), ("bo", "सीताला"), ("cy", "Ram रामला")] {
+      _ = sign_up(name, full)
+    }
+
+    expect statuses(publish(writer, "@Gopal_Singhला @गोपालला_Singh @सीता"))
+      == ["ambiguous", "unknown", "unknown"]
+
+    // Each of these fits one person as written, and nobody else through a base.
+    expect outcomes(publish(writer, "@सीताला @रामला")) == ["सीताला 1-7 bo", "रामला 9-14 cy"]
+  })
+}
+
+test "a saved mention keeps its status as the lists change, and may be chosen through a new one"
+    with scenarios {
+  with_tables(() => {
+    (writer, gs, _, ramla) =
+      (sign_up("writer"), sign_up("gs", "Gopal"), sign_up("ram"), sign_up("ramla"))
+    id = publish(writer, "@गोपालला @रामला").text_at("id")
+    expect choose(writer, id, id_of("gs")).status() == 409
+
+    put_endings()
+    expect statuses(writer.get("/posts/{id}")) == ["unknown", "notified"]
+    expect marked_in_inbox(gs).is_empty() and marked_in_inbox(ramla) == ["रामला"]
+    expect choose(writer, id, id_of("gs")).status() == 200
+    expect log_in("admin").delete("/endings/marathi").status() == 204
+    expect marked_in_inbox(gs) == ["गोपालला"]
+  })
+}
+
+test "a mention that races a change to the lists never notifies through an ending" with scenarios {
+  with_server(() => {
+    (writer, gopal, admin) = (sign_up("writer"), sign_up("gopal"), log_in("admin"))
+    _ = simulate(() => tasks.map_index(3, i => match i {
+      0 => admin.put("/endings/latin", `{"endings":{"ji":[""]}}`)
+      1 => writer.post("/posts", text_body("@Gopalji"))
+      else => admin.delete("/endings/latin")
+    }))
+
+    expect marked_in_inbox(gopal).is_empty()
   })
 }

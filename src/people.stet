@@ -26,6 +26,19 @@ pub fn look_up(state: State, matcher: Matcher, spellings: [Text]) -> Phrase {
   matcher.look_up(spellings, from => state.first_name_word(from))
 }
 
+// The same, with a base in place of the last word too. `written` is what `look_up` returned.
+pub fn with_bases(state: State, matcher: Matcher, spellings: [Text], written: Phrase) -> Phrase {
+  written.widened(
+    matcher.like_bases_of(spellings[spellings.size - 1], from => state.first_name_word(from))
+  )
+}
+
+// Returns all that a mention with these words could mean among people's names.
+pub fn meanings(state: State, spellings: [Text]) -> Phrase {
+  matcher = state.matcher()
+  with_bases(state, matcher, spellings, look_up(state, matcher, spellings))
+}
+
 // Whether the name is all or part of either of this person's.
 pub fn could_mean(name: Phrase, person: Person) -> Bool {
   name.is_in(words.spellings_in(person.name)) or name.is_in(words.spellings_in(person.full_name))
@@ -40,6 +53,11 @@ pub spec fn answers_to(state: State, id: Text, name: Phrase) -> Bool {
 
 // Whether a mention with these words could mean that person, by the tables and names in `state`.
 pub spec fn may_be_meant(state: State, id: Text, spellings: [Text]) -> Bool {
+  phrases.is_phrase(spellings) and answers_to(state, id, meanings(state, spellings))
+}
+
+// Whether it fits them with no ending taken off.
+pub spec fn fits_as_written(state: State, id: Text, spellings: [Text]) -> Bool {
   phrases.is_phrase(spellings) and answers_to(state, id, look_up(state, state.matcher(), spellings))
 }
 
@@ -129,7 +147,7 @@ PeoplePage is Json { writes_null = true }
 
 fn find(_: SignedIn<Text>, request: Request, wanted: Wanted, paging: Paging) -> PeoplePage {
   database.read(request, state => {
-    name = look_up(state, state.matcher(), words.spellings_in(wanted.name))
+    name = meanings(state, words.spellings_in(wanted.name))
     ids = named(state, name, paging.limit + 1, after: paging.from)
     PeoplePage {
       people: ids.first_items(paging.limit).map(id => view(state, id)),

@@ -51,6 +51,16 @@ pub fn Matcher.look_up(self, spellings: [Text], first_from: fn(Str) -> Text?) ->
   Phrase { words: spellings.map(spelling => @alike_spellings(spelling, first_from)) }
 }
 
+// Returns the index's spellings that sound like one of the word's bases.
+pub fn Matcher.like_bases_of(self, word: Str, first_from: fn(Str) -> Text?) -> Set<Text> {
+  var found = Set<Text>()
+  for base in @shortener.bases_of(word) {
+    if can_match(base) { found.add_all(@alike_spellings(base, first_from)) }
+  }
+
+  found
+}
+
 // These sort before and after any character of a word.
 const lowest = " "
 const highest: Char = '\u{10ffff}'

@@ -6,7 +6,7 @@ import server/http { Anyone, Created, Reply, Request, Response, SignedIn }
 import server/verbs { Verbs }
 import ./mentions { Addressee, Mention }
 import ./paging { Paging }
-import ./people { may_be_meant, PersonView }
+import ./people { fits_as_written, may_be_meant, PersonView }
 import ./phrases { Matcher }
 import ./state { database, editor_role, Post, PostText, State }
 import ./words { Excerpt, Passage }
@@ -88,11 +88,12 @@ spec fn is_due(addressee: Addressee, state: State, name: [Text]) -> Bool {
   match addressee {
     :unknown => every id: Text { not may_be_meant(state, id, name) }
     :ambiguous => any one: Text {
-      any other: Text {
-        one != other and may_be_meant(state, one, name) and may_be_meant(state, other, name)
-      }
+      may_be_meant(state, one, name)
+        and (not fits_as_written(state, one, name)
+          or any other: Text { one != other and may_be_meant(state, other, name) })
     }
-    :notified(notice) => every id: Text { may_be_meant(state, id, name) == (id == notice.person) }
+    :notified(notice) => fits_as_written(state, notice.person, name)
+      and every id: Text { may_be_meant(state, id, name) == (id == notice.person) }
   }
 }
 
@@ -121,9 +122,12 @@ fn addressee_of(state: State, matcher: Matcher, name: [Text], post_id: Str) -> A
   claim if identical(matcher, state.matcher()) { is_due(result, state, name) }
 
   if not phrases.is_phrase(name) { return :unknown }
-  candidates = people.named(state, people.look_up(state, matcher, name), limit: 2)
+  written = people.look_up(state, matcher, name)
+  candidates = people.named(state, people.with_bases(state, matcher, name, written), limit: 2)
   prove if candidates.size == 2 { candidates[0] != candidates[1] }
-  mentions.addressee_among(candidates, post_id)
+  is_guess = candidates.first() is some(id)
+    and not people.could_mean(written, state.people.get(id) else panic("a candidate is a person"))
+  mentions.addressee_among(candidates, is_guess, post_id)
 }
 
 // Editors may too, since a flood of posts would otherwise fill or slow readers' inboxes for good.

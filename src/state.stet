@@ -6,7 +6,7 @@ import ./choices { Choices }
 import ./endings { Shortener }
 import ./matching { Leeway }
 import ./mentions { Mention }
-import ./people { could_mean, look_up }
+import ./people { could_mean, look_up, meanings }
 import ./phrases { Matcher, Phrase }
 import ./sounds { Speller }
 import ./tables { EndingLists, Exceptions, Script, Variations }
@@ -175,8 +175,8 @@ fn follows_choice(choices: Choices, id: Str, post: Post, edited: Post) -> Bool {
   }
 }
 
-// Whether each mention that has just notified someone could mean them, and in a new post, whose
-// writer hasn't chosen yet, nobody else.
+// Whether each mention that has just notified someone could mean them. In a new post, whose writer
+// hasn't chosen yet, it also has to fit them as written, and mean nobody else.
 spec fn notifies_rightly(before: State, earlier: Post?, post: Post) -> Bool {
   every number, mention in post.mentions {
     if mention.addressee is :notified(notice) and earlier?.mentions.get(number) != some(mention) {
@@ -189,12 +189,22 @@ spec fn notifies_rightly(before: State, earlier: Post?, post: Post) -> Bool {
           }
         }
       }
+        and if earlier is none and before.people.row(notice.person) is some(person) {
+          if written_name_in(before, post.text, mention) returns name {
+            if could_mean(name, person) returns fits { fits }
+          }
+        }
     }
   }
 }
 
-// How the mention's name is spelled among people's names.
+// How the mention's name is spelled among people's names, with or without an ending taken off.
 fn name_in(state: State, text: Str, mention: Mention) -> Phrase {
+  meanings(state, words.spellings_in(text)[mention.first..mention.last + 1])
+}
+
+// The same for just what's written.
+fn written_name_in(state: State, text: Str, mention: Mention) -> Phrase {
   look_up(state, state.matcher(), words.spellings_in(text)[mention.first..mention.last + 1])
 }
 
