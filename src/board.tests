@@ -23,6 +23,16 @@ table Spelling | text: Str           | key: Str | script: Str  | sounds: Str {
   vir          | "Vi\u{304}r"        | "vīr"    | "latin"      | "viir"
   vir_hindi    | "वीर"               | "वीर"    | "devanagari" | "viir"
   bir          | "Bir"               | "bir"    | "latin"      | "biir"
+  ramla        | "Ramla"             | "ramla"  | "latin"      | "raamlaa"
+  to_ram       | "राम\u{200c}ला"     | "रामला"  | "devanagari" | "raamlaa"
+  to_vir       | "वीरला"             | "वीरला"  | "devanagari" | "viirlaa"
+}
+
+// Each is a list of one ending. Every base that they give is one of the spellings.
+table Ending | text: Str    | replacement: Str {
+  to         | "ला"         | ""
+  shorter    | "\u{93e}मला" | "म"
+  town       | "pur"        | ""
 }
 
 // Latin always stays, since its letters would still name sounds without it.
@@ -65,6 +75,7 @@ type Step =
   | take_back(Person, u8)
   | toggle_script(IndianScript)
   | toggle_variations
+  | toggle_ending(Ending)
   | set_exception(Spelling, Reading?)
   | crash
 
@@ -96,6 +107,7 @@ data Board {
   removed_scripts: Set<Text> = Set(),
   has_variations: Bool = true,
   exceptions: Map<Text, Reading> = Map(),
+  endings: Set<Ending> = Set(),
 }
 
 fn written(name: [Spelling]) -> Text { name.map(it => it.text).join(" ") }
@@ -126,11 +138,24 @@ fn Board.sound_alike(self, a: [Spelling], b: [Spelling]) -> Bool {
   a.size == b.size and every i in 0..a.size { @readings(a[i]).any(it => @readings(b[i]).has(it)) }
 }
 
-fn Board.candidates(self, name: [Spelling]) -> List<Int> {
-  [0, 1, 2].filter(person => {
-    full_name = @readers[person].full_name
-    runs(full_name.size).any(((from, to)) => @sound_alike(full_name[from..to], name))
+// The words with each base in place of the last.
+fn Board.shortened(self, words: [Spelling]) -> List<List<Spelling>> {
+  last = words.size - 1
+  if @exceptions.has(words[last].key) { return [] }
+  @endings.keys().filter_map(ending => {
+    key = "{try words[last].key.strip_suffix(ending.text)}{ending.replacement}"
+    words[..last]
+      + [Spelling.all.first_where(it => it.key == key) else panic("a base is a spelling")]
   })
+}
+
+fn Board.fits(self, person: Int, name: [Spelling]) -> Bool {
+  full_name = @readers[person].full_name
+  runs(full_name.size).any(((from, to)) => @sound_alike(full_name[from..to], name))
+}
+
+fn Board.candidates(self, name: [Spelling]) -> List<Int> {
+  [0, 1, 2].filter(person => @fits(person, name) or @shortened(name).any(it => @fits(person, it)))
 }
 
 fn Reader.accepts(self, words: [Spelling]) -> Bool {
@@ -158,11 +183,16 @@ fn Board.compose(self, pieces: [Piece], step: Int) -> Post {
     post.text += piece.gap.text
     if piece.is_mention and not is_in_link {
       meant = @candidates(piece.name)
-      notified: (Int, Int)? = if meant is [only] { (only, step) } else { none }
+      notified: (Int, Int)? = if meant is [only] and @fits(only, piece.name) {
+        (only, step)
+      } else {
+        none
+      }
+
       post.mentions.push(Mention {
         from,
         to: post.words.size,
-        is_ambiguous: meant.size > 1,
+        is_ambiguous: not meant.is_empty(),
         notified,
       })
     }
@@ -171,7 +201,7 @@ fn Board.compose(self, pieces: [Piece], step: Int) -> Post {
   post
 }
 
-// A highlight's or a mention's start, end and text, and then what it's for.
+// A highlight's or a mention's start, end and text, and then what it's for, with any base.
 type Mark = (Int, Int, Text, Text)
 
 fn Post.mark(self, from: Int, to: Int, reason: Str) -> Mark {
@@ -191,9 +221,14 @@ fn Board.inbox(self, person: Int) -> List<(Text, List<Mark>)> {
     var marks = List<Mark>(), arrival = post.step
     for (from, to) in runs(post.words.size) {
       for search in reader.searches {
-        if @sound_alike(post.words[from..to], search.name)
-            and reader.accepts(post.words[from..to]) {
+        words = post.words[from..to]
+        if not reader.accepts(words) { continue }
+        counted =
+          @shortened(words).filter(it => @sound_alike(it, search.name) and reader.accepts(it))
+        if @sound_alike(words, search.name) {
           marks.push(post.mark(from, to, search.id))
+        } else if counted.map(it => keys_of(it).join(" ")).min() is some(base) {
+          marks.push(post.mark(from, to, search.id + base))
         }
       }
     }
@@ -218,7 +253,8 @@ fn inbox_of(client: TestClient, first_cursor: Str) -> List<(Text, List<Mark>)> {
     page = json.parse(client.get("/inbox?limit=2&from={from}").body)
     for item in page.at("items").items() {
       marks = item.at("highlights").items().map(it => {
-        mark_in(it, it.at("search").opt_text() else "mention {it.at("mention").int()}")
+        reason = it.at("search").opt_text() else "mention {it.at("mention").int()}"
+        mark_in(it, reason + (it.at("base").opt_text() else ""))
       })
 
       expect marks.map(it => it.0).is_sorted()
@@ -289,6 +325,7 @@ fn Board.take_step(edit self, step: Step, now: Int, writer: TestClient, clients:
 
       expect log_in("admin").put("/variations", body).status() == 204
     }
+    :toggle_ending(ending) => @toggle_ending(ending, clients)
     :set_exception(word, reading) => @set_exception(word, reading)
     :crash => {
       kill()
@@ -311,6 +348,25 @@ fn Board.toggle_script(edit self, name: Str) {
     (_, contents) =
       samples.script_files.first_where(it => it.0 == "{name}.json") else panic("it's a sample")
     expect admin.put(path, contents.utf8_lossy()).status() == 204
+  }
+}
+
+fn Board.toggle_ending(edit self, ending: Ending, clients: [TestClient]) {
+  (admin, path) = (log_in("admin"), "/endings/{ending.name}")
+  if not @endings.add(ending) {
+    _ = @endings.swap_remove(ending)
+    expect admin.delete(path).status() == 204
+    return
+  }
+
+  earlier = clients.map(client => inbox_of(client, ""))
+  expect admin.put(path, "\{\"endings\":\{\"{ending.text}\":[\"{ending.replacement}\"]}}").status()
+    == 204
+
+  // Whatever the model says, each post that was in an inbox is still there, once.
+  for person, client in clients {
+    later = inbox_of(client, "")
+    for (id, _) in earlier[person] { expect later.count(it => it.0 == id) == 1 }
   }
 }
 
@@ -374,6 +430,8 @@ test "every inbox agrees with the model" (starts_empty: Bool, steps: Steps) with
     :search(2, name),
     :reject(2, [:ram]),
     :post([piece, Piece { ..piece, name: [:ram_capitals] }]),
+    :toggle_ending(:to),
+    :post([Piece { ..piece, name: [:to_ram] }]),
   ]
 
   expect_agreement(if starts_empty { steps } else { opening + steps })
@@ -388,7 +446,7 @@ fn draw_name(edit rng: Rng) -> Name {
 
 fn draw_step(edit rng: Rng) -> Step {
   (person, which, name) = (rng.below(3), u8(rng.below(256)), draw_name(edit rng))
-  match rng.below(24) {
+  match rng.below(27) {
     0..=4 => :post(List.filled_by(1 + rng.below(4), _ => Piece {
       name: draw_name(edit rng),
       is_mention: rng.below(2) == 0,
@@ -405,6 +463,7 @@ fn draw_step(edit rng: Rng) -> Step {
     20 => :toggle_script(pick(edit rng, IndianScript.all))
     21 => :toggle_variations
     22 => :set_exception(name[0], pick<Reading?>(edit rng, [none, :raam, :viir]))
+    23..=25 => :toggle_ending(pick(edit rng, Ending.all))
     else => :crash
   }
 }
