@@ -10,5 +10,5 @@ put() {
     -H "Authorization: Bearer $token" -H "Content-Type: application/json"
 }
 
-for file in scripts/*.json; do put "/${file%.json}" "$file"; done
+for file in scripts/*.json endings/*.json; do put "/${file%.json}" "$file"; done
 put /variations variations.json

@@ -62,6 +62,6 @@ def inbox_pages(token):
 
 
 def load_tables(admin):
-    for file in sorted(TABLES.glob("scripts/*.json")):
-        call("PUT", "/scripts/" + file.stem, json.loads(file.read_text()), admin)
+    for file in sorted(TABLES.glob("*/*.json")):
+        call("PUT", f"/{file.parent.name}/{file.stem}", json.loads(file.read_text()), admin)
     call("PUT", "/variations", json.loads((TABLES / "variations.json").read_text()), admin)

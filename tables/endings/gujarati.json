@@ -1,0 +1,6 @@
+{
+  "endings": {
+    "માં": [""], "માંથી": [""], "ને": [""], "નો": [""], "ની": [""], "નું": [""], "ના": [""],
+    "નાં": [""], "થી": [""]
+  }
+}
