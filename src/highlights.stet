@@ -138,7 +138,8 @@ fn search_matches(spellings: [Text], interests: Interests) -> List<Match> {
       last = first + search.phrase.words.size - 1
       if search.phrase.is_at(spellings, first) {
         found.push(Match { first, last, reason: :search(search.id) })
-      } else if last < spellings.size
+      } else if not search.forms.is_empty()
+          and last < spellings.size
           and interests.first_base(search, spellings[first..last + 1]) is some(base) {
         found.push(Match { first, last, reason: :search(search.id), base })
       }

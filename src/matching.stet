@@ -27,7 +27,7 @@ data Arc { sound: Text, to: Size, swaps: Size }
 data SilentArc { to: Size, swaps: Size }
 data Node { arcs: List<Arc> = [], silent_arcs: List<SilentArc> = [] }
 
-// Everything that sounds like one word, as the paths from node 0 to `end`.
+// Everything that sounds like a word, or like any of several, as the paths from node 0 to `end`.
 pub type Pattern { nodes: List<Node>, end: Size, max_swaps: VariationCount }
 
 data Place { node: Size, swaps: Size }
@@ -37,7 +37,11 @@ data Place { node: Size, swaps: Size }
 type Reach = List<Place>
 
 pub fn Pattern.new(parts: [Part], leeway: Leeway) -> Pattern {
-  plain = Pattern.without_variations(parts)
+  Pattern.any_of([copy parts], leeway)
+}
+
+pub fn Pattern.any_of(words: [List<Part>], leeway: Leeway) -> Pattern {
+  plain = Pattern.without_variations(words)
   var pattern = Pattern { ..plain, max_swaps: leeway.max_swaps }
 
   // Variations are looked for in `plain`, so that one is never applied to another's result.
@@ -50,13 +54,23 @@ pub fn Pattern.new(parts: [Part], leeway: Leeway) -> Pattern {
   pattern
 }
 
-fn Pattern.without_variations(parts: [Part]) -> Pattern {
-  var pattern = Pattern { nodes: [Node {}], end: 0, max_swaps: 0 }
-  for part in parts {
-    start = pattern.end
-    pattern.end = pattern.nodes.size
-    pattern.nodes.push(Node {})
-    for choice in part.choices.value { pattern.add_path(start, choice, pattern.end, swaps: 0) }
+// A word shares the nodes of the one before for as long as their parts are the same.
+fn Pattern.without_variations(words: [List<Part>]) -> Pattern {
+  var pattern = Pattern { nodes: [Node {}, Node {}], end: 1, max_swaps: 0 }
+  var stops: List<Size> = [0]  // The word's part `at` leads from `stops[at]` to the next.
+  for number, parts in words {
+    for at, part in parts {
+      if at + 1 < stops.size and words[number - 1][at].choices == part.choices { continue }
+      stops.truncate(at + 1)
+      stops.push(pattern.nodes.size)
+      pattern.nodes.push(Node {})
+      for choice in part.choices.value {
+        pattern.add_path(stops[at], choice, stops[at + 1], swaps: 0)
+      }
+    }
+
+    stops.truncate(parts.size + 1)
+    pattern.add_path(stops[parts.size], [], pattern.end, swaps: 0)
   }
 
   pattern

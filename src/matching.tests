@@ -90,3 +90,29 @@ test "matching agrees with a model that lists every sequence" (
   expect (Pattern(parts_of(a), leeway).judge(parts_of(b)) is :alike) == expected
   expect (Pattern(parts_of(b), leeway).judge(parts_of(a)) is :alike) == expected
 }
+
+test "a pattern of several words matches what any one of them would" (
+  start: ModelWord,
+  ends: List<ModelWord>,
+  heard: ModelWord,
+  drawn: Pairs,
+  max_per_word: VariationCount,
+) {
+  pairs = drawn
+    .filter(((one, other)) => one != other)
+    .map(((one, other)) => Variation { one: spelled(one), other: spelled(other) })
+  leeway = Leeway(Variations { max_per_word, pairs })
+  several = ends.first_items(4).map(end => parts_of(start) + parts_of(end))
+  pattern = Pattern.any_of(several, leeway)
+  for parts in several + [parts_of(heard), parts_of(start), parts_of(start) + parts_of(heard)] {
+    expect (pattern.judge(parts) is :alike)
+      == several.any(one => Pattern(one, leeway).judge(parts) is :alike)
+  }
+}
+
+test "words that share a pattern don't borrow each other's parts" {
+  several = ["a, b, c", "a, b", "a, b, d", "a, e, d", "f, e, c"].map(parts => word(parts))
+  pattern = Pattern.any_of(several, Leeway(Variations.none_listed()))
+  expect several.all(parts => pattern.judge(parts) is :alike)
+  expect pattern.judge(word(each("a", "a, e", "a, e, c", "f, e, d", "f, b"))) is not :alike
+}

@@ -48,27 +48,24 @@ pub data Phrase { words: List<Set<Text>> }
 pub fn Matcher.look_up(self, spellings: [Text], first_from: fn(Str) -> Text?) -> Phrase {
   require spellings.size >= 1
 
-  Phrase { words: spellings.map(spelling => @alike_spellings(spelling, first_from)) }
+  Phrase { words: spellings.map(spelling => @alike_spellings([spelling], first_from)) }
 }
 
 // Returns the index's spellings that sound like one of the word's bases.
 pub fn Matcher.like_bases_of(self, word: Str, first_from: fn(Str) -> Text?) -> Set<Text> {
-  var found = Set<Text>()
-  for base in @shortener.bases_of(word) {
-    if can_match(base) { found.add_all(@alike_spellings(base, first_from)) }
-  }
-
-  found
+  bases = @shortener.bases_of(word).filter(base => can_match(base))
+  if bases.is_empty() { Set() } else { @alike_spellings(bases, first_from) }
 }
 
 // These sort before and after any character of a word.
 const lowest = " "
 const highest: Char = '\u{10ffff}'
 
-// Walks the index in order, and jumps over all the words that start with what can't match.
-fn Matcher.alike_spellings(self, wanted: Str, first_from: fn(Str) -> Text?) -> Set<Text> {
-  pattern = Pattern(@speller.pronounce(wanted), @leeway)
-  usable = (@alphabet + wanted.char_list()).sorted()
+// Finds what sounds like any of `wanted`. It walks the index in order, and jumps over all the words
+// that start with what can't match.
+fn Matcher.alike_spellings(self, wanted: [Text], first_from: fn(Str) -> Text?) -> Set<Text> {
+  pattern = Pattern.any_of(wanted.map(word => @speller.pronounce(word)), @leeway)
+  usable = (@alphabet + Set.of(wanted.join("").char_list()).keys()).sorted()
   var found = Set<Text>(), from = ""
   while first_from(from) is some(spelling) {
     verdict = pattern.judge(@speller.pronounce_by_tables(spelling))

@@ -5,6 +5,7 @@ from board import call, in_parallel, inbox_pages, join, load_tables, log_in, pub
 
 # The sample tables let each of these be silent, so there's no end to the ways to spell a word.
 SILENT = "\u094d\u0901\u0903\u0981\u0983\u09cd\u0a01\u0a03\u0a71\u0bcd"
+KINDS = {"": "matches", "x": "near misses", "ला": "forms"}
 rng = random.Random(1)
 
 
@@ -37,7 +38,7 @@ def try_first_page(name, signs, ending):
     reader, writer = reader_of(name, searches=50), join("mal_" + name)["token"]
     flood(writer, name, signs, ending)
     news = [publish(writer, text)["id"] for text in [name, "@reader_" + name]]
-    label = f"50 searches, and a flood of {'near misses' if ending else 'matches'} of {signs} signs"
+    label = f"50 searches, and a flood of {KINDS[ending]} of {signs} signs"
     page = timed(label, lambda: call("GET", "/inbox", token=reader))
     assert [item["post"]["id"] for item in page["items"][:2]] == news[::-1]
 
@@ -51,5 +52,6 @@ try:
     kinds = itertools.product([6, 58], ["", "x"])
     for name, (signs, ending) in zip(["gaya", "pune", "doda", "sira"], kinds):
         try_first_page(name, signs, ending)
+    try_first_page("kota", 6, "ला")
 finally:
     server.kill()
