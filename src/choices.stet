@@ -109,5 +109,6 @@ fn is_candidate(state: State, name: [Text], person_id: Str) -> Bool {
   claim result == may_be_meant(state, person_id, name)
 
   person = state.people.get(person_id) else return false
-  phrases.is_phrase(name) and people.could_mean(people.meanings(state, name), person)
+  phrases.is_phrase(name)
+    and people.could_mean(people.look_up(state, state.matcher(), name).with_bases, person)
 }

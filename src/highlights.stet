@@ -65,6 +65,18 @@ spec fn Interests.is_first_base(self, search: SavedSearch, run: [Text], base: Te
   }
 }
 
+proof fn some_base_is_first(interests: Interests, search: SavedSearch, run: [Text]) {
+  claim if any base: Text { interests.counts_base(search, run, base) } {
+    any base: Text { interests.is_first_base(search, run, base) }
+  }
+
+  if run.last() is some(word)
+      and search.forms.get(word) is some(bases)
+      and bases.filter(base => interests.counts_base(search, run, base)).min() is some(least) {
+    prove interests.is_first_base(search, run, least)
+  }
+}
+
 fn Interests.first_base(self, search: SavedSearch, run: [Text]) -> Text? {
   require run.size == search.phrase.words.size
   claim if result is some(base) { @is_first_base(search, run, base) }
@@ -217,7 +229,7 @@ pub fn highlights(text: Str, written: [Mention], interests: Interests) -> List<H
         } else {
           any base: Text {
             interests.is_first_base(search, spelled, base)
-              and highlight.base == some(shown_with(spelled, base))
+              and if shown_with(spelled, base) returns shown { highlight.base == some(shown) }
           }
         }
     }
@@ -263,11 +275,25 @@ pub fn highlights(text: Str, written: [Mention], interests: Interests) -> List<H
   passage = Passage(text)
   spellings = passage.spellings()
   all = matches(spellings, written, interests)
-  marked = all.map(found => highlight_of(passage, found))
+  marked = all.map(found => highlight_of(passage, spellings, found))
   prove every i, found in all {
     words.spellings_in(marked[i].excerpt.value.text) == spellings[found.first..found.last + 1]
   } by {
     words.excerpt_keeps_its_spellings(text, found.first, found.last)
+  }
+
+  prove every i, found in all {
+    if found.base is some(base) {
+      marked[i].base == some(shown_with(spellings[found.first..found.last + 1], base))
+    } else {
+      marked[i].base is none
+    }
+  }
+
+  prove every i, found in all {
+    marked[i].mention is not none or any search in interests.searches {
+      marked[i].search == some(search.id) and found.is_of_search(spellings, search, interests)
+    }
   }
 
   prove every search in interests.searches {
@@ -279,6 +305,34 @@ pub fn highlights(text: Str, written: [Mention], interests: Interests) -> List<H
         }
       }
     }
+  }
+
+  prove every search in interests.searches {
+    every first in 0..spellings.size {
+      every last in first..spellings.size {
+        run = spellings[first..last + 1]
+        if not search.phrase.is_spelled_by(run) and not interests.has_rejected_part_of(run) {
+          every base: Text {
+            if interests.is_first_base(search, run, base) {
+              all.has(Match { first, last, reason: :search(search.id), base })
+            }
+          }
+        }
+      }
+    }
+  }
+
+  prove every search in interests.searches {
+    every first in 0..spellings.size {
+      every last in first..spellings.size {
+        run = spellings[first..last + 1]
+        if any base: Text { interests.counts_base(search, run, base) } {
+          any base: Text { interests.is_first_base(search, run, base) }
+        }
+      }
+    }
+  } by {
+    some_base_is_first(interests, search, spellings[first..last + 1])
   }
 
   prove every number, mention in written {
@@ -293,23 +347,24 @@ pub fn highlights(text: Str, written: [Mention], interests: Interests) -> List<H
 }
 
 spec fn Highlight.shows(self, passage: Passage, found: Match) -> Bool {
-  @covers(passage, found.first, found.last)
-    and @base
-      == found.base.map(base => shown_with(passage.spellings()[found.first..found.last + 1], base))
-    and match found.reason {
-      :search(id) => @search == some(id) and @mention is none
-      :mention(number) => @search is none and @mention == some(number)
-    }
+  @covers(passage, found.first, found.last) and match found.reason {
+    :search(id) => @search == some(id) and @mention is none
+    :mention(number) => @search is none and @mention == some(number)
+  }
 }
 
-fn highlight_of(passage: Passage, found: Match) -> Highlight {
+fn highlight_of(passage: Passage, spellings: [Text], found: Match) -> Highlight {
   claim result.shows(passage, found)
   claim result.excerpt.value == passage.excerpt(found.first, found.last)
+  claim if found.base is some(base) {
+    found.first <= found.last < spellings.size
+      and result.base == some(shown_with(spellings[found.first..found.last + 1], base))
+  } else {
+    result.base is none
+  }
 
   excerpt = format.Flat(passage.excerpt(found.first, found.last))
-  base = found.base.map(
-    it => shown_with(passage.words[found.first..found.last + 1].map(word => word.spelling), it)
-  )
+  base = found.base.map(it => shown_with(spellings[found.first..found.last + 1], it))
   match found.reason {
     :search(id) => Highlight { excerpt, search: id, mention: none, base }
     :mention(number) => Highlight { excerpt, search: none, mention: number, base }

@@ -21,22 +21,14 @@ pub fn view(state: State, id: Str) -> PersonView {
   PersonView { id, name: person.name, full_name: person.full_name }
 }
 
-// Returns a name's spellings among people's names.
-pub fn look_up(state: State, matcher: Matcher, spellings: [Text]) -> Phrase {
-  matcher.look_up(spellings, from => state.first_name_word(from))
-}
+// A mention's spellings among people's names. `with_bases` also has those that fit once a base is
+// in place of its last word.
+pub data Name { written: Phrase, with_bases: Phrase }
 
-// The same, with a base in place of the last word too. `written` is what `look_up` returned.
-pub fn with_bases(state: State, matcher: Matcher, spellings: [Text], written: Phrase) -> Phrase {
-  written.widened(
-    matcher.like_bases_of(spellings[spellings.size - 1], from => state.first_name_word(from))
-  )
-}
-
-// Returns all that a mention with these words could mean among people's names.
-pub fn meanings(state: State, spellings: [Text]) -> Phrase {
-  matcher = state.matcher()
-  with_bases(state, matcher, spellings, look_up(state, matcher, spellings))
+pub fn look_up(state: State, matcher: Matcher, spellings: [Text]) -> Name {
+  written = matcher.look_up(spellings, from => state.first_name_word(from))
+  more = matcher.like_bases_of(spellings[spellings.size - 1], from => state.first_name_word(from))
+  Name { with_bases: written.widened(more), written }
 }
 
 // Whether the name is all or part of either of this person's.
@@ -53,12 +45,14 @@ pub spec fn answers_to(state: State, id: Text, name: Phrase) -> Bool {
 
 // Whether a mention with these words could mean that person, by the tables and names in `state`.
 pub spec fn may_be_meant(state: State, id: Text, spellings: [Text]) -> Bool {
-  phrases.is_phrase(spellings) and answers_to(state, id, meanings(state, spellings))
+  phrases.is_phrase(spellings)
+    and answers_to(state, id, look_up(state, state.matcher(), spellings).with_bases)
 }
 
 // Whether it fits them with no ending taken off.
 pub spec fn fits_as_written(state: State, id: Text, spellings: [Text]) -> Bool {
-  phrases.is_phrase(spellings) and answers_to(state, id, look_up(state, state.matcher(), spellings))
+  phrases.is_phrase(spellings)
+    and answers_to(state, id, look_up(state, state.matcher(), spellings).written)
 }
 
 // Returns the first `limit` ids after `after` of the people whom the name could mean.
@@ -147,7 +141,7 @@ PeoplePage is Json { writes_null = true }
 
 fn find(_: SignedIn<Text>, request: Request, wanted: Wanted, paging: Paging) -> PeoplePage {
   database.read(request, state => {
-    name = meanings(state, words.spellings_in(wanted.name))
+    name = look_up(state, state.matcher(), words.spellings_in(wanted.name)).with_bases
     ids = named(state, name, paging.limit + 1, after: paging.from)
     PeoplePage {
       people: ids.first_items(paging.limit).map(id => view(state, id)),

@@ -122,11 +122,32 @@ fn addressee_of(state: State, matcher: Matcher, name: [Text], post_id: Str) -> A
   claim if identical(matcher, state.matcher()) { is_due(result, state, name) }
 
   if not phrases.is_phrase(name) { return :unknown }
-  written = people.look_up(state, matcher, name)
-  candidates = people.named(state, people.with_bases(state, matcher, name, written), limit: 2)
+  found = people.look_up(state, matcher, name)
+  candidates = people.named(state, found.with_bases, limit: 2)
+  prove if identical(matcher, state.matcher()) {
+    every id: Text {
+      may_be_meant(state, id, name) == people.answers_to(state, id, found.with_bases)
+    }
+  }
+
+  prove if identical(matcher, state.matcher()) {
+    every id: Text {
+      fits_as_written(state, id, name) == people.answers_to(state, id, found.written)
+    }
+  }
+
+  prove if candidates.size < 2 {
+    every id: Text {
+      people.answers_to(state, id, found.with_bases) == candidates.has(id)
+    }
+  }
+
   prove if candidates.size == 2 { candidates[0] != candidates[1] }
   is_guess = candidates.first() is some(id)
-    and not people.could_mean(written, state.people.get(id) else panic("a candidate is a person"))
+    and not people.could_mean(
+      found.written,
+      state.people.get(id) else panic("a candidate is a person"),
+    )
   mentions.addressee_among(candidates, is_guess, post_id)
 }
 

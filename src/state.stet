@@ -6,8 +6,8 @@ import ./choices { Choices }
 import ./endings { Shortener }
 import ./matching { Leeway }
 import ./mentions { Mention }
-import ./people { could_mean, look_up, meanings }
-import ./phrases { Matcher, Phrase }
+import ./people { could_mean, look_up, Name }
+import ./phrases { Matcher }
 import ./sounds { Speller }
 import ./tables { EndingLists, Exceptions, Script, Variations }
 import ./words { Passage }
@@ -183,28 +183,21 @@ spec fn notifies_rightly(before: State, earlier: Post?, post: Post) -> Bool {
       if name_in(before, post.text, mention) returns name {
         before.people.row(notice.person) is not none and every id: Text {
           if before.people.row(id) is some(person) {
-            if could_mean(name, person) returns fits {
+            (if could_mean(name.with_bases, person) returns fits {
               if id == notice.person { fits } else { not fits or earlier is not none }
-            }
+            })
+              and if could_mean(name.written, person) returns fits {
+                fits or id != notice.person or earlier is not none
+              }
           }
         }
       }
-        and if earlier is none and before.people.row(notice.person) is some(person) {
-          if written_name_in(before, post.text, mention) returns name {
-            if could_mean(name, person) returns fits { fits }
-          }
-        }
     }
   }
 }
 
-// How the mention's name is spelled among people's names, with or without an ending taken off.
-fn name_in(state: State, text: Str, mention: Mention) -> Phrase {
-  meanings(state, words.spellings_in(text)[mention.first..mention.last + 1])
-}
-
-// The same for just what's written.
-fn written_name_in(state: State, text: Str, mention: Mention) -> Phrase {
+// How the mention's name is spelled among people's names.
+fn name_in(state: State, text: Str, mention: Mention) -> Name {
   look_up(state, state.matcher(), words.spellings_in(text)[mention.first..mention.last + 1])
 }
 
