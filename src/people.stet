@@ -26,6 +26,11 @@ pub fn view(state: State, id: Str) -> PersonView {
 pub data Name { written: Phrase, with_bases: Phrase }
 
 pub fn look_up(state: State, matcher: Matcher, spellings: [Text]) -> Name {
+  // An ending never rules a person out, which could leave a namesake to be notified.
+  claim every id: Text {
+    if answers_to(state, id, result.written) { answers_to(state, id, result.with_bases) }
+  }
+
   written = matcher.look_up(spellings, from => state.first_name_word(from))
   more = matcher.like_bases_of(spellings[spellings.size - 1], from => state.first_name_word(from))
   Name { with_bases: written.widened(more), written }

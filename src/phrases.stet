@@ -53,6 +53,8 @@ pub fn Matcher.look_up(self, spellings: [Text], first_from: fn(Str) -> Text?) ->
 
 // Returns the index's spellings that sound like one of the word's bases.
 pub fn Matcher.like_bases_of(self, word: Str, first_from: fn(Str) -> Text?) -> Set<Text> {
+  claim @shortener.has_lists() or result.is_empty()
+
   bases = @shortener.bases_of(word).filter(base => can_match(base))
   if bases.is_empty() { Set() } else { @alike_spellings(bases, first_from) }
 }
@@ -89,6 +91,8 @@ pub type Forms = Map<Text, List<Text>>
 // Walks the index as `alike_spellings` does, but a jump stops wherever an ending could start.
 // `first_from` is also given the bases that have just been compared, so that it can count the cost.
 pub fn Matcher.forms_of(self, wanted: Str, first_from: fn(Str, [Text]) -> Text?) -> Forms {
+  claim @shortener.has_lists() or result.is_empty()
+
   if not @shortener.has_lists() { return Forms() }
 
   pattern = Pattern(@speller.pronounce(wanted), @leeway)
@@ -203,6 +207,19 @@ pub fn Phrase.is_in(self, spellings: [Text]) -> Bool {
 
 // Returns the phrase with more ways to spell its last word.
 pub fn Phrase.widened(self, more: Set<Text>) -> Phrase {
+  claim result.words.size == @words.size
+  claim every i in 0..@words.size {
+    every spelling: Text {
+      result.words[i].has(spelling)
+        == (@words[i].has(spelling) or (i == @words.size - 1 and more.has(spelling)))
+    }
+  }
+
+  // So an ending never loses what matched without it.
+  claim every spellings: List<Text> {
+    if @is_spelled_in(spellings) { result.is_spelled_in(spellings) }
+  }
+
   last = @words.size - 1
   Phrase { words: @words[..last] + [@words[last].union(more)] }
 }

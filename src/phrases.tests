@@ -204,6 +204,7 @@ test "jumping ahead finds just the forms that trying every word would" {
     index = words.spellings_in(text.join(" ")).sorted()
     shortener = sample_matcher([], endings).shortener
     bases = index.flat_map(word => shortener.bases_of(word)) + index
+    expect bases.all(base => words.spellings_in(base) == [base])  // So each can be rejected.
     some_bases = List.filled_by(8, _ => bases[rng.below(bases.size)])
     matcher = sample_matcher(some_bases[..3].map(base => (base, "a")), endings)
     for wanted in some_bases {
