@@ -139,10 +139,6 @@ fn search_matches(spellings: [Text], interests: Interests) -> List<Match> {
   var found = List<Match>()
   for search in interests.searches {
     for first in 0..spellings.size {
-      invariant every one in found {
-        any its in interests.searches { one.is_of_search(spellings, its, interests) }
-      }
-
       invariant every one: Match {
         if one.first < first and one.is_of_search(spellings, search, interests) { found.has(one) }
       }

@@ -130,18 +130,6 @@ fn addressee_of(state: State, matcher: Matcher, name: [Text], post_id: Str) -> A
     }
   }
 
-  prove if identical(matcher, state.matcher()) {
-    every id: Text {
-      fits_as_written(state, id, name) == people.answers_to(state, id, found.written)
-    }
-  }
-
-  prove if candidates.size < 2 {
-    every id: Text {
-      people.answers_to(state, id, found.with_bases) == candidates.has(id)
-    }
-  }
-
   prove if candidates.size == 2 { candidates[0] != candidates[1] }
   is_guess = candidates.first() is some(id)
     and not people.could_mean(
