@@ -183,12 +183,16 @@ spec fn notifies_rightly(before: State, earlier: Post?, post: Post) -> Bool {
       if name_in(before, post.text, mention) returns name {
         before.people.row(notice.person) is not none and every id: Text {
           if before.people.row(id) is some(person) {
-            (if could_mean(name.with_bases, person) returns fits {
-              if id == notice.person { fits } else { not fits or earlier is not none }
-            })
-              and if could_mean(name.written, person) returns fits {
-                fits or id != notice.person or earlier is not none
+            if could_mean(name.with_bases, person) returns fits {
+              if id != notice.person {
+                not fits or earlier is not none
+              } else {
+                fits
+                  and if could_mean(name.written, person) returns fits_as_written {
+                    fits_as_written or earlier is not none
+                  }
               }
+            }
           }
         }
       }
