@@ -29,7 +29,7 @@ None.
 - No two scripts may list the same letter.
 - A change to the tables applies at once to every inbox, but never changes whom a mention has notified.
 - A reader's own posts can be in their inbox. It keeps no record of what's been read.
-- If a reader's searches have over 50,000 spellings on the board, or take more than a second or two to look up, their pages go through the board's posts in turn, so many may be empty. Searches that are long runs of silent signs can make their own reader's inbox time out.
+- If a reader's searches have over 50,000 spellings and bases on the board, or take more than a second or two to look up, their pages go through the board's posts in turn, so many may be empty. Searches that are long runs of silent signs can make their own reader's inbox time out.
 - A rejection covers all of its reader's searches, and mentions of them, even one that its writer chose. The writer still sees `notified`, since rejections are private.
 - Rejecting a word also stops every phrase that contains it. Rejecting a phrase leaves its words alone. Both apply to older posts, and can be undone.
 - A base doesn't count for a reader if the words, with it in place of the last, contain one of their rejections. They may still match as written, or through another base. A mention's highlight has no `base`, and only a rejection of what's written hides it.
@@ -43,4 +43,4 @@ None.
 - A member may have 10,000 posts, 50 searches and 1,000 rejections. A post has up to 4,000 characters and 20 mentions, and a full name up to 100 characters.
 - A search, a rejection or a mention has up to 6 words of up to 64 characters. A longer mention is `unknown`, and a longer word in a post matches nothing.
 - There may be 32 scripts, 5,000 exceptions and 200 variations, of which a word may use up to 3. A script has up to 500 keys in each section, and must fit in a request of 64 KiB.
-- There may be 32 lists of 300 endings. An ending has 1 to 16 letters or signs, and 1 to 4 replacements of up to 8, not counting joiners. A list may have one spelling twice, and then both count.
+- There may be 32 lists of 300 endings. An ending has 1 to 16 letters or signs, and 1 to 4 replacements of up to 8, not counting joiners. If two of a list's endings differ only in case or joiners, both count.
