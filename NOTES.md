@@ -1,10 +1,10 @@
 # Notes
 
 ## Open questions
-None.
+- Should a preview's own edges also keep a letter with its vowel sign? Rule 1 is about highlights, and the ticket has a preview start as early and go on as far as it can. So today it only gives way inside a highlight. Elsewhere it may start with a bare vowel sign, or end just before one.
 
 ## Rules that must always hold
-1. A highlight points to exactly the characters that were written, and never separates a letter from its vowel sign.
+1. A highlight points to exactly the characters that were written, and never separates a letter from its vowel sign. That goes for a preview's highlights too.
 2. A post that has the name I'm searching for is in my inbox, once, whichever script it's in. A name that differs by more than the editors' listed variations, and one of their listed endings, isn't.
 3. A spelling that I reject stops matching for me, and nothing changes for anybody else.
 4. A mention that could mean several people notifies nobody until its writer chooses, whatever else the writer does, and then only the person chosen. The same goes for one that's `unknown`.
@@ -15,6 +15,8 @@ None.
 9. Nobody is notified through an ending unless the writer chooses them.
 10. Nothing matches for me through a base that I've rejected.
 11. Adding an ending never takes a post out of an inbox, or lists it twice. With no lists, words match only as they're written.
+12. A preview is a piece of the post just as it was written, and is never longer than I asked for.
+13. Asking for previews changes nothing else in my inbox.
 
 ## Other rules
 - A word is a run of letters and digits with their marks and joiners. Any character that isn't drawn counts as a joiner, so a zero-width space never parts words. Korean's four filler letters, such as U+3164, show as blanks but are letters. A spelling ignores case, joiners and Unicode's equivalent encodings, and nothing else.
@@ -29,6 +31,8 @@ None.
 - No two scripts may list the same letter.
 - A change to the tables applies at once to every inbox, but never changes whom a mention has notified.
 - A reader's own posts can be in their inbox. It keeps no record of what's been read.
+- A preview starts 10 characters before its item's earliest highlight, or at the start of the post, and has as many as were asked for, from 20 to 200, or else the rest of the post. It has the highlights that begin inside it, cut short at its end.
+- If that would cut a highlight just before a mark, or before joiners that lead to one, the preview ends before the letter that the mark is on, since rule 1 outranks its length. It may still end after a virama. If a highlight's first letter has more marks than fit, the preview ends before that highlight, and so may have none, or be empty.
 - If a reader's searches have over 50,000 spellings and bases on the board, or take more than a second or two to look up, their pages go through the board's posts in turn, so many may be empty. Searches that are long runs of silent signs can make their own reader's inbox time out.
 - A rejection covers all of its reader's searches, and mentions of them, even one that its writer chose. The writer still sees `notified`, since rejections are private.
 - Rejecting a word also stops every phrase that contains it. Rejecting a phrase leaves its words alone. Both apply to older posts, and can be undone.
