@@ -77,6 +77,8 @@ fn text_of(chars: [Char]) -> Text {
   text
 }
 
+pub fn text_between(chars: [Char], start: Size, end: Size) -> Text { text_of(chars[start..end]) }
+
 // The claims ask Unicode what a character is, and not the functions above, so that a slip in those
 // can't change both.
 spec fn is_letter_or_digit(c: Char) -> Bool {
@@ -106,6 +108,20 @@ pub spec fn parts_a_word(chars: [Char], at: Int) -> Bool {
   at < chars.size and any letter in 0..at {
     is_letter_or_digit(chars[letter]) and every i in letter..at + 1 { is_word_part(chars[i]) }
   }
+}
+
+// Returns `at`, unless the next character that's drawn is a mark. Then it returns the place of the
+// letter that the mark is on, or `start` if that's later.
+pub fn cut_keeping_marks(chars: [Char], start: Size, at: Size) -> Size {
+  require start <= at <= chars.size
+
+  var next = at
+  while next < chars.size and not is_mark(chars[next]) and is_invisible(chars[next]) { next += 1 }
+  if next == chars.size or not is_mark(chars[next]) { return at }
+
+  var cut = at
+  while cut > start and (is_mark(chars[cut]) or is_invisible(chars[cut])) { cut -= 1 }
+  cut
 }
 
 // Positions count Unicode code points from 0, and `end` is just past the word.
