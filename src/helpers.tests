@@ -22,6 +22,19 @@ pub fn with_tables(scene: fn()) {
   })
 }
 
+// The same, with the sample endings too.
+pub fn with_samples(scene: fn()) {
+  with_tables(() => {
+    admin = log_in("admin")
+    for (file, contents) in samples.ending_files {
+      expect admin.put("/endings/{file.trim_suffix(".json")}", contents.utf8_lossy()).status()
+        == 204
+    }
+
+    scene()
+  })
+}
+
 // Two short lists. A sign that starts an ending or a replacement is written as an escape.
 pub fn put_endings() {
   marathi = """

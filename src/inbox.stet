@@ -8,6 +8,7 @@ import ./highlights { Highlight, Interests }
 import ./paging { Paging }
 import ./plans { plan_for }
 import ./posts { PostView }
+import ./previews { Preview, PreviewLength }
 import ./state { database, Post, State }
 
 pub fn add_routes(edit router: http.Router<Text>) {
@@ -16,12 +17,27 @@ pub fn add_routes(edit router: http.Router<Text>) {
   router.with(http.Options { cpu: 20s }, group => group.read("GET /inbox", show))
 }
 
-data Item is Json { post: PostView, highlights: List<Highlight> }
+data Item is Json { post: PostView, highlights: List<Highlight>, preview: Preview? = none }
 data Page { items: List<Item>, next: Text? }
 Page is Json { writes_null = true }
 
-fn show(caller: SignedIn<Text>, request: Request, paging: Paging) -> Page {
-  database.read(request, state => page_for(state, access.viewer_for(caller), paging))
+data Display { preview: PreviewLength? }
+Display is http.Query { null_is_none = false }  // so that an empty `preview` gets 400
+
+fn show(caller: SignedIn<Text>, request: Request, paging: Paging, display: Display) -> Page {
+  database.read(request, state => {
+    with_previews(page_for(state, access.viewer_for(caller), paging), display.preview)
+  })
+}
+
+// Previews are added to a finished page, so that they can't change where it ends.
+fn with_previews(take page: Page, wanted: PreviewLength?) -> Page {
+  length = wanted else return page
+  for edit item in page.items {
+    item.preview = previews.preview_of(item.post.text, item.highlights, length)
+  }
+
+  page
 }
 
 // Whether it's a post on the board, with that post's highlights, of which there's at least one.

@@ -1,4 +1,7 @@
 import format
+import json
+import server/scenarios { TestClient }
+import ./helpers { log_in, publish, reject, save_search, sign_up, with_samples, with_server }
 import ./words { Passage }
 
 // A preview's text, and then what each of its highlights marks, with "|" between. Each of `runs` is
@@ -72,4 +75,133 @@ test "a first letter whose marks don't fit is left out, though that leaves no hi
   expect shown("to {heavy}", [(1, 1)], 23) == "to "
   expect shown(heavy, [(0, 0)], 20) == ""
   expect shown(heavy, [(0, 0)], 21) == "{heavy}|{heavy}"
+}
+
+// Returns the reader and the ids of their searches, once the writer has posted the text.
+fn reader_of(text: Str, searches: [Text]) -> (TestClient, List<Text>) {
+  reader = sign_up("reader")
+  ids = searches.map(search => save_search(reader, search))
+  _ = publish(sign_up("writer"), text)
+  (reader, ids)
+}
+
+// The newest item's preview, as it's sent.
+fn preview_at(reader: TestClient, length: Int) -> Text {
+  reader.get("/inbox?preview={length}").json_at("items.0.preview")
+}
+
+fn sent(start: Int, end: Int, text: Str, marked: [Text]) -> Text {
+  "\{\"start\":{start},\"end\":{end},\"text\":\"{text}\",\"highlights\":[{marked.join(",")}]}"
+}
+
+fn found(start: Int, end: Int, search: Str) -> Text {
+  json.object().put("start", start).put("end", end).put("search", search).finish()
+}
+
+// Where one of the newest item's own highlights is, and its text.
+fn own_highlight(reader: TestClient, length: Int, number: Int) -> (Int, Int, Text) {
+  (page, path) = (reader.get("/inbox?preview={length}"), "items.0.highlights.{number}")
+  (page.int_at("{path}.start"), page.int_at("{path}.end"), page.text_at("{path}.text"))
+}
+
+test "each request may ask for a different length" with scenarios {
+  with_samples(() => {
+    (reader, ids) = reader_of("The weekly market at Rampur will be closed on Monday.", ["Rampur"])
+    marked = [found(10, 16, ids[0])]
+    expect preview_at(reader, 30) == sent(11, 41, "market at Rampur will be close", marked)
+    expect preview_at(reader, 200)
+      == sent(11, 53, "market at Rampur will be closed on Monday.", marked)
+    for length in [30, 200] {
+      expect own_highlight(reader, length, 0) == (21, 27, "Rampur")
+    }
+
+    expect not reader.get("/inbox").contains("preview")
+  })
+}
+
+test "a highlight is cut short in the preview, and stays whole in the item" with scenarios {
+  with_samples(() => {
+    (reader, ids) = reader_of("Rampur and Sitapur, Rampur", ["Rampur"])
+    expect preview_at(reader, 20) == sent(0, 20, "Rampur and Sitapur, ", [found(0, 6, ids[0])])
+    expect preview_at(reader, 23)
+      == sent(0, 23, "Rampur and Sitapur, Ram", [found(0, 6, ids[0]), found(20, 23, ids[0])])
+    expect own_highlight(reader, 23, 1) == (20, 26, "Rampur")
+  })
+}
+
+test "a preview counts code points, and keeps a highlight's letter with its sign" with scenarios {
+  with_samples(() => {
+    (reader, ids) = reader_of("कल रामपुर में मेला", ["Rampur"])
+    expect preview_at(reader, 20) == sent(0, 18, "कल रामपुर में मेला", [found(3, 9, ids[0])])
+
+    _ = publish(log_in("writer"), "सूचना: आज शाम 🙂 रामपुर से बस, रामपुर तक")
+    first = found(10, 16, ids[0])
+    expect preview_at(reader, 27)
+      == sent(6, 33, " आज शाम 🙂 रामपुर से बस, राम", [first, found(24, 27, ids[0])])
+    expect preview_at(reader, 28) == preview_at(reader, 27)
+    expect preview_at(reader, 25) == sent(6, 30, " आज शाम 🙂 रामपुर से बस, ", [first])
+  })
+}
+
+test "a preview moves on from a spelling that's rejected" with scenarios {
+  with_samples(() => {
+    (reader, ids) = reader_of("कमाल! The prize this year goes to Kamal of Ward 4.", ["Kamal"])
+    expect preview_at(reader, 20) == sent(0, 20, "कमाल! The prize this", [found(0, 4, ids[0])])
+    _ = reject(reader, "कमाल")
+    expect preview_at(reader, 20) == sent(24, 44, "r goes to Kamal of W", [found(10, 15, ids[0])])
+  })
+}
+
+test "a preview's highlight has its search or mention, and no base or text" with scenarios {
+  with_samples(() => {
+    (reader, ids) = reader_of("Tomorrow at 10 नाशिकमध्ये, ask @reader for a seat", ["Nashik"])
+    first = found(10, 20, ids[0])
+    expect preview_at(reader, 25) == sent(5, 30, "row at 10 नाशिकमध्ये, ask", [first])
+    expect preview_at(reader, 40) == sent(5, 45, "row at 10 नाशिकमध्ये, ask @reader for a ", [
+      first,
+      `{"start":27,"end":33,"mention":0}`,
+    ])
+  })
+}
+
+test "a preview has each search's highlight, where they overlap" with scenarios {
+  with_samples(() => {
+    (reader, ids) = reader_of("Buses leave for Navi Mumbai at six", ["Navi Mumbai", "Mumbai"])
+    expect preview_at(reader, 20)
+      == sent(6, 26, "leave for Navi Mumba", [found(10, 20, ids[0]), found(15, 20, ids[1])])
+  })
+}
+
+test "a length that isn't a whole number from 20 to 200 gets 400" with scenarios {
+  with_server(() => {
+    reader = sign_up("reader")
+    for value in ["19", "201", "-30", "30.5", "wide", "", "0", "3e1", "9".repeat(30)] {
+      expect reader.get("/inbox?preview={value}").status() == 400
+    }
+
+    for value in [20, 200] { expect reader.get("/inbox?preview={value}").status() == 200 }
+  })
+}
+
+test "pages are the same with previews as without, but for those" with scenarios {
+  with_samples(() => {
+    (reader, _) = reader_of("Rampur", ["Rampur"])
+    for text in ["कल रामपुर में मेला", "The weekly market at Rampur is closed"] {
+      _ = publish(log_in("writer"), text)
+    }
+
+    next = reader.get("/inbox?limit=2").text_at("next")
+    for (from, count) in [("", 2), (next, 1)] {
+      path = "/inbox?limit=2&from={from}"
+      page = reader.get("{path}&preview=20")
+      expect page.int_at("items.size") == count
+
+      var rest = copy page.body
+      for i in 0..count {
+        rest = rest.replace(",\"preview\":{page.json_at("items.{i}.preview")}", "")
+      }
+
+      expect rest == reader.get(path).body
+    }
+  })
 }

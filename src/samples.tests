@@ -2,7 +2,7 @@
 import json
 import server/scenarios { anonymous }
 import server/store
-import ./helpers { log_in, marked_in_inbox, publish, save_search, sign_up, with_tables }
+import ./helpers { log_in, marked_in_inbox, publish, save_search, sign_up, with_samples }
 import ./matching { Leeway, Pattern }
 import ./sounds { Speller }
 import ./tables { Exceptions, Script, Variations }
@@ -82,16 +82,10 @@ const forms: List<Text> = [
 
 test "with the sample endings, a search marks its name's forms, and no other name's"
     with scenarios {
-  with_tables(() => {
-    admin = log_in("admin")
-    for (file, contents) in ending_files {
-      expect admin.put("/endings/{file.trim_suffix(".json")}", contents.utf8_lossy()).status()
-        == 204
-    }
-
+  with_samples(() => {
     expect anonymous().get("/endings").int_at("languages.size") == 7
     reader = sign_up("reader")
-    _ = publish(admin, forms.map(line => line.cut(' ').1 else "").join(" "))
+    _ = publish(log_in("admin"), forms.map(line => line.cut(' ').1 else "").join(" "))
     for line in forms {
       (name, marked) = line.cut(' ')
       search = save_search(reader, name)
