@@ -247,16 +247,53 @@ fn Board.inbox(self, person: Int) -> List<(Text, List<Mark>)> {
   items.sorted().reversed().map(it => (it.1, it.2))
 }
 
-fn inbox_of(client: TestClient, first_cursor: Str) -> List<(Text, List<Mark>)> {
+fn reason_in(highlight: json.Node) -> Text {
+  highlight.at("search").opt_text() else "mention {highlight.at("mention").int()}"
+}
+
+// The start, end and reason of each highlight of an item or a preview.
+fn places_in(sent: json.Node) -> List<(Int, Int, Text)> {
+  sent.at("highlights").items().map(it => (it.at("start").int(), it.at("end").int(), reason_in(it)))
+}
+
+// Every sign in the spellings. Their one joiner that leads to a sign is here too.
+const signs = "\u{93e}\u{940}\u{bbe}\u{bcd}\u{9be}\u{9c0}\u{304}\u{200d}"
+
+// Tries every start and end for an item's preview.
+fn expect_preview(item: json.Node, length: Int) {
+  (chars, places) = (item.at("post").at("text").text().char_list(), places_in(item))
+  var first = 0
+  while places.all(it => it.0 - first > 10) { first += 1 }
+
+  var end = first
+  for at in first..=chars.size {
+    parts_a_sign = places.any(it => it.0 < at < it.1) and signs.char_list().has(chars[at])
+    if at - first <= length and not parts_a_sign { end = at }
+  }
+
+  preview = item.at("preview")
+  expect (preview.at("start").int(), preview.at("end").int()) == (first, end)
+  expect preview.at("text").text().char_list() == chars[first..end]
+  expect places_in(preview) == places
+    .filter(it => first <= it.0 < end)
+    .map(it => (it.0 - first, min(it.1, end) - first, it.2))
+}
+
+fn inbox_of(
+  client: TestClient,
+  first_cursor: Str,
+  preview: Int? = none,
+) -> List<(Text, List<Mark>)> {
   var items = List<(Text, List<Mark>)>(), from = copy first_cursor
+  option = preview.map(length => "&preview={length}") else ""
   loop {
-    page = json.parse(client.get("/inbox?limit=2&from={from}").body)
+    page = json.parse(client.get("/inbox?limit=2&from={from}{option}").body)
     for item in page.at("items").items() {
       marks = item.at("highlights").items().map(it => {
-        reason = it.at("search").opt_text() else "mention {it.at("mention").int()}"
-        mark_in(it, reason + (it.at("base").opt_text() else ""))
+        mark_in(it, reason_in(it) + (it.at("base").opt_text() else ""))
       })
 
+      if preview is some(length) { expect_preview(item, length) }
       expect marks.map(it => it.0).is_sorted()
       items.push((item.at("post").at("id").text(), marks.sorted()))
     }
@@ -412,6 +449,7 @@ fn expect_agreement(steps: [Step]) {
         expected = board.inbox(person)
         expect inbox_of(client, "") == expected
         expect inbox_of(client, plans.scan_mark) == expected  // as it's read during a flood
+        expect inbox_of(client, "", preview: 20 + now % 10) == expected
       }
     }
   })

@@ -23,8 +23,16 @@ def phrase(words, syllables, gap=" "):
     return gap.join(word(syllables) for _ in range(words))
 
 
-def inbox(token):
-    return call("GET", "/inbox?limit=200", token=token)["items"]
+def inbox(token, option=""):
+    return call("GET", "/inbox?limit=200" + option, token=token)["items"]
+
+
+def longest_previews(label, token):
+    plain = timed(f"an inbox of {label}", lambda: inbox(token))
+    items = timed("the same, with previews", lambda: inbox(token, "&preview=200"))
+    previews = [item.pop("preview") for item in items]
+    assert items == plain
+    return previews
 
 
 def fill(admin):
@@ -95,11 +103,30 @@ def try_largest(admin):
     timed("the longest password", lambda: call("PUT", "/me/password", change, admin))
 
 
+def try_previews():
+    cy = join("cy")["token"]
+
+    # Each cut is inside a highlight, and has to look past every joiner to find the sign.
+    call("POST", "/searches", {"text": "zō"}, cy)
+    in_parallel(lambda _: publish(cy, "zo" + "\u200d" * 3997 + "\u0304"), range(200))
+    previews = longest_previews("words that are nearly all joiners", cy)
+    assert previews and all(it["text"] == "z" for it in previews)
+
+    # The most highlights that a post can have.
+    di = join("di")["token"]
+    for _ in range(50):
+        call("POST", "/searches", {"text": "7"}, di)
+    publish(di, "7 " * 2000)
+    [preview] = longest_previews("100,000 highlights", di)
+    assert preview["text"] == "7 " * 100 and len(preview["highlights"]) == 5000
+
+
 server = start()
 try:
     admin = log_in("admin")
     timed("filling the board", lambda: fill(admin))
     try_largest(admin)
+    try_previews()
     newest = call("GET", "/posts")
     server.kill()
     server.wait()
