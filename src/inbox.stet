@@ -30,8 +30,28 @@ fn show(caller: SignedIn<Text>, request: Request, paging: Paging, display: Displ
   })
 }
 
+spec fn Item.quotes_its_post(self) -> Bool {
+  every highlight in @highlights {
+    highlight.excerpt.value.is_faithful_to(@post.text.char_list())
+  }
+}
+
 // Previews are added to a finished page, so that they can't change where it ends.
 fn with_previews(take page: Page, wanted: PreviewLength?) -> Page {
+  proved require every item in page.items { item.quotes_its_post() }
+  claim result.next == (old page).next and result.items.size == (old page).items.size
+  claim every i, item in (old page).items {
+    identical(result.items[i], Item { ..item, preview: result.items[i].preview })
+  }
+
+  claim if wanted is some(length) {
+    every item in result.items {
+      item.preview == some(previews.preview_of(item.post.text, item.highlights, length))
+    }
+  } else {
+    identical(result, old page)
+  }
+
   length = wanted else return page
   for edit item in page.items {
     item.preview = previews.preview_of(item.post.text, item.highlights, length)
@@ -61,6 +81,8 @@ fn page_for(state: State, viewer: Viewer, paging: Paging) -> Page {
   claim every item in result.items {
     item.is_for(state, plan_for(state, viewer, paging.from).interests)
   }
+
+  claim every item in result.items { item.quotes_its_post() and item.preview is none }
 
   // However its reader's searches overlap, a page quotes under a megabyte before its last post.
   claim result.items.is_empty() or quoted_bytes(result.items[..result.items.size - 1]) < 1_000_000

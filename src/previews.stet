@@ -13,9 +13,68 @@ pub data PreviewHighlight { start: Size, end: Size, search: Text?, mention: Size
 
 pub data Preview is Json { start: Size, end: Size, text: Text, highlights: List<PreviewHighlight> }
 
+// Whether a preview that ended at `at` would cut a highlight short just before a sign.
+spec fn cuts_before_sign(chars: [Char], marked: [Highlight], at: Int) -> Bool {
+  words.leads_to_sign(chars, at)
+    and any whole in marked { whole.excerpt.value.start < at < whole.excerpt.value.end }
+}
+
+// Whether it starts as early as its limits allow, and goes on as far as they and the signs do.
+spec fn Preview.is_widest(self, chars: [Char], marked: [Highlight], length: Int) -> Bool {
+  (every whole in marked { @start <= whole.excerpt.value.start })
+    and (any whole in marked { whole.excerpt.value.start <= @start + 10 })
+    and (@start == 0 or every whole in marked { @start + 10 <= whole.excerpt.value.start })
+    and every later in @end + 1..min(@start + length, chars.size) + 1 {
+      cuts_before_sign(chars, marked, later)
+    }
+}
+
+// Whether it has just the highlights that begin inside it, in order, and cut short at its end.
+spec fn Preview.has_its_part_of(self, marked: [Highlight]) -> Bool {
+  inside = marked.filter(it => it.excerpt.value.start < @end)
+  @highlights.size == inside.size and every i, whole in inside {
+    @start + @highlights[i].start == whole.excerpt.value.start
+      and @start + @highlights[i].end == min(whole.excerpt.value.end, @end)
+      and @highlights[i].search == whole.search
+      and @highlights[i].mention == whole.mention
+  }
+}
+
+// Whether it's exactly the characters at its place, and no more of them than were asked for.
+pub spec fn Preview.is_piece_of(self, chars: [Char], length: Int) -> Bool {
+  @start <= @end <= chars.size
+    and @text.char_list() == chars[@start..@end]
+    and @end - @start <= length
+}
+
+// Whether each highlight marks some of the preview, and parts no letter from a sign at either end.
+pub spec fn Preview.keeps_signs(self, chars: [Char]) -> Bool {
+  every cut in @highlights {
+    cut.start < cut.end <= @end - @start
+      and not words.parts_a_mark(chars, @start + cut.start)
+      and not words.parts_a_mark(chars, @start + cut.end)
+      and not words.parts_letter_from_sign(chars, @start + cut.start)
+      and not words.parts_letter_from_sign(chars, @start + cut.end)
+  }
+}
+
 // `marked` has the post's highlights.
 pub fn preview_of(text: Str, marked: [Highlight], length: PreviewLength) -> Preview {
+  proved require every whole in marked { whole.excerpt.value.is_faithful_to(text.char_list()) }
+  claim result.is_piece_of(text.char_list(), length)
+  claim result.is_widest(text.char_list(), marked, length)
+  claim result.has_its_part_of(marked)
+  claim result.keeps_signs(text.char_list())
+
   chars = text.char_list()
+  prove every whole in marked {
+    not words.leads_to_sign(chars, whole.excerpt.value.start)
+      and not words.parts_letter_from_sign(chars, whole.excerpt.value.start)
+      and not words.parts_letter_from_sign(chars, whole.excerpt.value.end)
+  } by {
+    words.whole_words_keep_their_signs(chars, whole.excerpt.value)
+  }
+
   earliest = marked.map(it => it.excerpt.value.start).min() else panic("an item has a highlight")
   start = max(earliest - lead_in, 0)
   furthest = min(start + length, chars.size)

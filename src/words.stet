@@ -95,6 +95,8 @@ spec fn is_joiner(c: Char) -> Bool {
   c is '\u{200c}' | '\u{200d}' or unicode.is_default_ignorable(c)
 }
 
+spec fn is_sign_or_joiner(c: Char) -> Bool { is_word_part(c) and not is_letter_or_digit(c) }
+
 spec fn is_word_part(c: Char) -> Bool { is_letter_or_digit(c) or is_sign(c) or is_joiner(c) }
 
 // Whether cutting before `chars[at]` would part a mark from the letter that it's written on.
@@ -110,10 +112,39 @@ pub spec fn parts_a_word(chars: [Char], at: Int) -> Bool {
   }
 }
 
+// Whether cutting before `chars[at]` would put a letter on one side, and one of the signs that are
+// written on it on the other.
+pub spec fn parts_letter_from_sign(chars: [Char], at: Int) -> Bool {
+  at < chars.size and any letter in 0..at {
+    is_letter_or_digit(chars[letter]) and any sign in at..chars.size {
+      is_sign(chars[sign]) and every i in letter + 1..sign + 1 { is_sign_or_joiner(chars[i]) }
+    }
+  }
+}
+
+// Whether there's a sign at `at`, or nothing but joiners between there and one.
+pub spec fn leads_to_sign(chars: [Char], at: Int) -> Bool {
+  0 <= at and any sign in at..chars.size {
+    is_sign(chars[sign]) and every i in at..sign { is_sign_or_joiner(chars[i]) }
+  }
+}
+
+pub proof fn whole_words_keep_their_signs(chars: [Char], excerpt: Excerpt) {
+  require excerpt.is_faithful_to(chars)
+  claim not leads_to_sign(chars, excerpt.start)
+  claim not parts_letter_from_sign(chars, excerpt.start)
+  claim not parts_letter_from_sign(chars, excerpt.end)
+}
+
 // Returns `at`, unless the next character that's drawn is a mark. Then it returns the place of the
 // letter that the mark is on, or `start` if that's later.
 pub fn cut_keeping_marks(chars: [Char], start: Size, at: Size) -> Size {
   require start <= at <= chars.size
+  claim start <= result <= at
+  claim result == start or not leads_to_sign(chars, result)
+  claim result == start
+    or not (parts_a_mark(chars, result) or parts_letter_from_sign(chars, result))
+  claim every later in result + 1..at + 1 { leads_to_sign(chars, later) }
 
   var next = at
   while next < chars.size and not is_mark(chars[next]) and is_invisible(chars[next]) { next += 1 }
@@ -190,6 +221,7 @@ pub data Excerpt is Json { start: Size, end: Size, text: Text }
 pub spec fn Excerpt.is_faithful_to(self, chars: [Char]) -> Bool {
   @start < @end <= chars.size
     and @text.char_list() == chars[@start..@end]
+    and is_letter_or_digit(chars[@start])
     and not parts_a_mark(chars, @start)
     and not parts_a_mark(chars, @end)
     and not parts_a_word(chars, @start)
