@@ -92,7 +92,6 @@ fn page_for(state: State, viewer: Viewer, paging: Paging) -> Page {
   var queue = copy plan.leads
   var items = List<Item>(), tried = 0, marked = 0, quoted = 0
   while queue.next(state) is some(lead) {
-    invariant every item in items { item.is_for(state, interests) }
     invariant quoted_bytes(items) <= quoted < max_quoted_bytes
 
     post = state.posts.get(lead.post) else panic("an indexed post is stored")

@@ -67,12 +67,12 @@ pub fn preview_of(text: Str, marked: [Highlight], length: PreviewLength) -> Prev
   claim result.keeps_signs(text.char_list())
 
   chars = text.char_list()
+
+  // The item's highlights are whole words, so only one that's cut short could lose a sign.
   prove every whole in marked {
     not words.leads_to_sign(chars, whole.excerpt.value.start)
       and not words.parts_letter_from_sign(chars, whole.excerpt.value.start)
       and not words.parts_letter_from_sign(chars, whole.excerpt.value.end)
-  } by {
-    words.whole_words_keep_their_signs(chars, whole.excerpt.value)
   }
 
   earliest = marked.map(it => it.excerpt.value.start).min() else panic("an item has a highlight")

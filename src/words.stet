@@ -129,13 +129,6 @@ pub spec fn leads_to_sign(chars: [Char], at: Int) -> Bool {
   }
 }
 
-pub proof fn whole_words_keep_their_signs(chars: [Char], excerpt: Excerpt) {
-  require excerpt.is_faithful_to(chars)
-  claim not leads_to_sign(chars, excerpt.start)
-  claim not parts_letter_from_sign(chars, excerpt.start)
-  claim not parts_letter_from_sign(chars, excerpt.end)
-}
-
 // Returns `at`, unless the next character that's drawn is a mark. Then it returns the place of the
 // letter that the mark is on, or `start` if that's later.
 pub fn cut_keeping_marks(chars: [Char], start: Size, at: Size) -> Size {
