@@ -1,0 +1,20 @@
+#!/usr/bin/env python3
+"""Floods the built server's board, and checks that an inbox's pages have every post once."""
+from board import inbox_pages, join, load_tables, log_in, publish, start, timed
+from flooding import flood, reader_of
+
+
+def try_whole_inbox():
+    reader, writer = reader_of("rampur", searches=8), join("mal")["token"]
+    mention = publish(writer, "@reader_rampur")["id"]
+    posted = flood(writer, "rampur", 7, "")
+    pages = timed("a whole flooded inbox", lambda: inbox_pages(reader))
+    assert [item["post"]["id"] for page in pages for item in page] == posted + [mention]
+
+
+server = start()
+try:
+    load_tables(log_in("admin"))
+    try_whole_inbox()
+finally:
+    server.kill()
