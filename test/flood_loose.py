@@ -1,0 +1,43 @@
+#!/usr/bin/env python3
+"""Floods a board whose list of variations is loose, and checks that each page of an inbox is quick."""
+from board import call, in_parallel, join, load_tables, log_in, publish, start
+from flooding import SOUNDS, ids_in, quick_page, rng
+
+PAIRS = [(sound, "") for sound in SOUNDS] + [
+    (one, other) for one in ["n", "h", "a"] for other in SOUNDS if other not in ["n", "h", "a"]]
+
+
+def crafted():
+    return " ".join("can" + "".join(rng.choices("\u0901\u0981\u0a01\u0a81", k=60)) + "x" for _ in range(60))
+
+
+def first_pages(reader, newest):
+    pages = [quick_page(reader, query) for query in ["limit=1", ""]]
+    assert [ids_in(page) for page in pages] == [[newest]] * 2
+    return pages[-1]
+
+
+server = start()
+try:
+    admin = log_in("admin")
+    load_tables(admin)
+    pairs = [{"one": one, "other": other} for one, other in PAIRS]
+    assert len(pairs) == 167
+    call("PUT", "/variations", {"max_per_word": 3, "pairs": pairs}, admin)
+    reader, writer, mal = [join(name)["token"] for name in ["reader", "writer", "mal"]]
+    call("POST", "/searches", {"text": "चंदननगर"}, reader)
+    oldest = publish(writer, "old चंदननगर")["id"]
+    in_parallel(lambda text: publish(mal, text), [crafted() for _ in range(3000)])
+    newest = publish(writer, "चंदननगर")["id"]
+    first_pages(reader, newest)
+
+    server.kill()
+    server.wait()
+    server = start()
+    page, later = first_pages(reader, newest), []
+    while page["next"]:
+        page = quick_page(reader, "from=" + page["next"])
+        later += ids_in(page)
+    assert later == [oldest]
+finally:
+    server.kill()
