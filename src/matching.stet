@@ -3,6 +3,7 @@
 //
 // A word can have millions of sound sequences, so they're never listed. One word becomes a graph
 // whose paths are its sequences and their variations, and the other is run through that graph.
+import ./budget { Budget }
 import ./sounds { Choices, Part, Sounds }
 import ./tables { VariationCount, Variations }
 
@@ -83,7 +84,8 @@ fn Pattern.ends_of(self, path: Sounds, start: Size) -> List<Size> {
   if not @nodes[start].arcs.any(arc => arc.sound == path[0]) { return [] }
 
   last = path.size - 1
-  @after_sounds([Place { node: start, swaps: 0 }], path[..last]).flat_map(place => {
+  var budget = Budget.unlimited()
+  @after_sounds([Place { node: start, swaps: 0 }], path[..last], edit budget).flat_map(place => {
     @nodes[place.node].arcs.filter(arc => arc.sound == path[last]).map(arc => arc.to)
   })
 }
@@ -108,10 +110,10 @@ fn Pattern.add_path(edit self, start: Size, path: Sounds, end: Size, swaps: Size
 // bytes, unless it's an exception.
 pub type Verdict = alike | unlike | no_word_starting(Size)
 
-pub fn Pattern.judge(self, parts: [Part]) -> Verdict {
-  var reach = @at_start()
+pub fn Pattern.judge(self, parts: [Part], edit budget: Budget) -> Verdict {
+  var reach = @at_start(edit budget)
   for part in parts {
-    reach = @after_any(reach, part.choices)
+    reach = @after_any(reach, part.choices, edit budget)
     if reach.is_empty() {
       return if part.decided_by is some(size) { :no_word_starting(size) } else { :unlike }
     }
@@ -121,10 +123,10 @@ pub fn Pattern.judge(self, parts: [Part]) -> Verdict {
 }
 
 // The same for one sequence of sounds, where `no_word_starting` counts sounds and not bytes.
-pub fn Pattern.judge_sounds(self, heard: [Text]) -> Verdict {
-  var reach = @at_start()
+pub fn Pattern.judge_sounds(self, heard: [Text], edit budget: Budget) -> Verdict {
+  var reach = @at_start(edit budget)
   for at, sound in heard {
-    reach = @after_sound(reach, sound)
+    reach = @after_sound(reach, sound, edit budget)
     if reach.is_empty() { return :no_word_starting(at + 1) }
   }
 
@@ -135,34 +137,37 @@ fn Pattern.verdict_at_end(self, reach: Reach) -> Verdict {
   if reach.any(place => place.node == @end) { :alike } else { :unlike }
 }
 
-fn Pattern.at_start(self) -> Reach {
+fn Pattern.at_start(self, edit budget: Budget) -> Reach {
   var reach = Reach()
-  @arrive(edit reach, Place { node: 0, swaps: 0 })
+  @arrive(edit reach, Place { node: 0, swaps: 0 }, edit budget)
   reach
 }
 
-fn Pattern.after_any(self, before: Reach, choices: Choices) -> Reach {
+fn Pattern.after_any(self, before: Reach, choices: Choices, edit budget: Budget) -> Reach {
   var reach = Reach()
   for choice in choices.value {
-    for place in @after_sounds(before, choice) { @arrive(edit reach, place) }
+    for place in @after_sounds(before, choice, edit budget) {
+      @arrive(edit reach, place, edit budget)
+    }
   }
 
   reach
 }
 
-fn Pattern.after_sounds(self, before: Reach, heard: [Text]) -> Reach {
+fn Pattern.after_sounds(self, before: Reach, heard: [Text], edit budget: Budget) -> Reach {
   first = heard.first() else return copy before
-  var reach = @after_sound(before, first)
-  for sound in heard[1..] { reach = @after_sound(reach, sound) }
+  var reach = @after_sound(before, first, edit budget)
+  for sound in heard[1..] { reach = @after_sound(reach, sound, edit budget) }
   reach
 }
 
-fn Pattern.after_sound(self, before: Reach, sound: Str) -> Reach {
+fn Pattern.after_sound(self, before: Reach, sound: Str, edit budget: Budget) -> Reach {
   var reach = Reach()
   for place in before {
+    budget.spend(1 + @nodes[place.node].arcs.size)
     for arc in @nodes[place.node].arcs {
       if arc.sound == sound {
-        @arrive(edit reach, Place { node: arc.to, swaps: place.swaps + arc.swaps })
+        @arrive(edit reach, Place { node: arc.to, swaps: place.swaps + arc.swaps }, edit budget)
       }
     }
   }
@@ -172,7 +177,8 @@ fn Pattern.after_sound(self, before: Reach, sound: Str) -> Reach {
 
 // Adds the place, and those that silence leads to from there.
 // allow(may-not-terminate): a silent arc leads on through the word, and is never part of a cycle
-fn Pattern.arrive(self, edit reach: Reach, place: Place) {
+fn Pattern.arrive(self, edit reach: Reach, place: Place, edit budget: Budget) {
+  budget.spend(1)
   if place.swaps > @max_swaps { return }
   at = reach.partition_point(it => it.node < place.node)
   if at < reach.size and reach[at].node == place.node {
@@ -183,6 +189,6 @@ fn Pattern.arrive(self, edit reach: Reach, place: Place) {
   }
 
   for arc in @nodes[place.node].silent_arcs {
-    @arrive(edit reach, Place { node: arc.to, swaps: place.swaps + arc.swaps })
+    @arrive(edit reach, Place { node: arc.to, swaps: place.swaps + arc.swaps }, edit budget)
   }
 }

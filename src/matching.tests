@@ -8,10 +8,15 @@ fn word(parts: Str) -> List<Part> {
   })
 }
 
+pub fn accepts(pattern: Pattern, parts: [Part]) -> Bool {
+  var budget = Budget.unlimited()
+  pattern.judge(parts, edit budget) is :alike
+}
+
 fn are_alike(a: Str, b: Str, max_per_word: VariationCount = 0) -> Bool {
   listed = [("v", "b"), ("b", "p"), ("k k", "k"), ("h", "")]
   pairs = listed.map(((one, other)) => Variation { one, other })
-  Pattern(word(a), Leeway(Variations { max_per_word, pairs })).judge(word(b)) is :alike
+  accepts(Pattern(word(a), Leeway(Variations { max_per_word, pairs })), word(b))
 }
 
 test "words match if they share a sound sequence, however it's divided" {
@@ -87,8 +92,8 @@ test "matching agrees with a model that lists every sequence" (
 
   pairs = listed.map(((one, other)) => Variation { one: spelled(one), other: spelled(other) })
   leeway = Leeway(Variations { max_per_word, pairs })
-  expect (Pattern(parts_of(a), leeway).judge(parts_of(b)) is :alike) == expected
-  expect (Pattern(parts_of(b), leeway).judge(parts_of(a)) is :alike) == expected
+  expect accepts(Pattern(parts_of(a), leeway), parts_of(b)) == expected
+  expect accepts(Pattern(parts_of(b), leeway), parts_of(a)) == expected
 }
 
 test "a pattern of several words matches what any one of them would" (
@@ -105,14 +110,13 @@ test "a pattern of several words matches what any one of them would" (
   several = ends.first_items(4).map(end => parts_of(start) + parts_of(end))
   pattern = Pattern.any_of(several, leeway)
   for parts in several + [parts_of(heard), parts_of(start), parts_of(start) + parts_of(heard)] {
-    expect (pattern.judge(parts) is :alike)
-      == several.any(one => Pattern(one, leeway).judge(parts) is :alike)
+    expect accepts(pattern, parts) == several.any(one => accepts(Pattern(one, leeway), parts))
   }
 }
 
 test "words that share a pattern don't borrow each other's parts" {
   several = ["a, b, c", "a, b", "a, b, d", "a, e, d", "f, e, c"].map(parts => word(parts))
   pattern = Pattern.any_of(several, Leeway(Variations.none_listed()))
-  expect several.all(parts => pattern.judge(parts) is :alike)
-  expect pattern.judge(word(each("a", "a, e", "a, e, c", "f, e, d", "f, b"))) is not :alike
+  expect several.all(parts => accepts(pattern, parts))
+  expect not accepts(pattern, word(each("a", "a, e", "a, e, c", "f, e, d", "f, b")))
 }

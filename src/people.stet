@@ -3,6 +3,7 @@ import error
 import json { Json }
 import server/http { Anyone, Request, Response, SignedIn }
 import server/verbs { Verbs }
+import ./budget { Budget }
 import ./paging { Paging }
 import ./phrases { Matcher, Phrase, PhraseText }
 import ./state { database, FullName, Person, State }
@@ -31,8 +32,13 @@ pub fn look_up(state: State, matcher: Matcher, spellings: [Text]) -> Name {
     if answers_to(state, id, result.written) { answers_to(state, id, result.with_bases) }
   }
 
-  written = matcher.look_up(spellings, from => state.first_name_word(from))
-  more = matcher.like_bases_of(spellings[spellings.size - 1], from => state.first_name_word(from))
+  var budget = Budget.unlimited()  // since a lookup that gave up could miss a namesake
+  written = matcher.look_up(spellings, edit budget, from => state.first_name_word(from))
+  more = matcher.like_bases_of(
+    spellings[spellings.size - 1],
+    edit budget,
+    from => state.first_name_word(from),
+  )
   Name { with_bases: written.widened(more), written }
 }
 

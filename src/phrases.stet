@@ -2,6 +2,7 @@
 //
 // The index holds spellings, and not sounds, so a change to the tables never makes it stale.
 import unicode
+import ./budget { Budget }
 import ./endings { Shortener }
 import ./matching { Leeway, Pattern, Verdict }
 import ./sounds { Speller }
@@ -44,19 +45,30 @@ pub data Phrase { words: List<Set<Text>> }
     every spelling in word { can_match(spelling) }
   }
 
-// `first_from(text)` returns the index's first spelling that doesn't sort before `text`.
-pub fn Matcher.look_up(self, spellings: [Text], first_from: fn(Str) -> Text?) -> Phrase {
+// `first_from(text)` returns the index's first spelling that doesn't sort before `text`. The walk
+// stops once the budget is spent, and what it has found is then of no use.
+pub fn Matcher.look_up(
+  self,
+  spellings: [Text],
+  edit budget: Budget,
+  first_from: fn(Str) -> Text?,
+) -> Phrase {
   require spellings.size >= 1
 
-  Phrase { words: spellings.map(spelling => @alike_spellings([spelling], first_from)) }
+  Phrase { words: spellings.map(spelling => @alike_spellings([spelling], edit budget, first_from)) }
 }
 
 // Returns the index's spellings that sound like one of the word's bases.
-pub fn Matcher.like_bases_of(self, word: Str, first_from: fn(Str) -> Text?) -> Set<Text> {
+pub fn Matcher.like_bases_of(
+  self,
+  word: Str,
+  edit budget: Budget,
+  first_from: fn(Str) -> Text?,
+) -> Set<Text> {
   claim @shortener.has_lists() or result.is_empty()
 
   bases = @shortener.bases_of(word).filter(base => can_match(base))
-  if bases.is_empty() { Set() } else { @alike_spellings(bases, first_from) }
+  if bases.is_empty() { Set() } else { @alike_spellings(bases, edit budget, first_from) }
 }
 
 // These sort before and after any character of a word.
@@ -65,12 +77,17 @@ const highest: Char = '\u{10ffff}'
 
 // Finds what sounds like any of `wanted`. It walks the index in order, and jumps over all the words
 // that start with what can't match.
-fn Matcher.alike_spellings(self, wanted: [Text], first_from: fn(Str) -> Text?) -> Set<Text> {
+fn Matcher.alike_spellings(
+  self,
+  wanted: [Text],
+  edit budget: Budget,
+  first_from: fn(Str) -> Text?,
+) -> Set<Text> {
   pattern = Pattern.any_of(wanted.map(word => @speller.pronounce(word)), @leeway)
   usable = (@alphabet + Set.of(wanted.join("").char_list()).keys()).sorted()
   var found = Set<Text>(), from = ""
-  while first_from(from) is some(spelling) {
-    verdict = pattern.judge(@speller.pronounce_by_tables(spelling))
+  while not budget.is_spent() and first_from(from) is some(spelling) {
+    verdict = pattern.judge(@speller.pronounce_by_tables(spelling), edit budget)
     if verdict is :alike and not @speller.exceptions.has(spelling) { _ = found.add(spelling) }
     from = match verdict {
       :no_word_starting(size) => past(spelling[..size], usable)
@@ -78,7 +95,7 @@ fn Matcher.alike_spellings(self, wanted: [Text], first_from: fn(Str) -> Text?) -
     }
   }
 
-  for spelling in @alike_exceptions(pattern) {
+  for spelling in @alike_exceptions(pattern, edit budget) {
     if first_from(spelling) == some(spelling) { _ = found.add(spelling) }
   }
 
@@ -90,22 +107,30 @@ pub type Forms = Map<Text, List<Text>>
 
 // Walks the index as `alike_spellings` does, but a jump stops wherever an ending could start.
 // `first_from` is also given the bases that have just been compared, so that it can count the cost.
-pub fn Matcher.forms_of(self, wanted: Str, first_from: fn(Str, [Text]) -> Text?) -> Forms {
+pub fn Matcher.forms_of(
+  self,
+  wanted: Str,
+  edit budget: Budget,
+  first_from: fn(Str, [Text]) -> Text?,
+) -> Forms {
   claim @shortener.has_lists() or result.is_empty()
 
   if not @shortener.has_lists() { return Forms() }
 
   pattern = Pattern(@speller.pronounce(wanted), @leeway)
-  (exceptions, merged) = (@alike_exceptions(pattern).sorted(), @shortener.merged_characters())
+  (exceptions, merged) =
+    (@alike_exceptions(pattern, edit budget).sorted(), @shortener.merged_characters())
   usable =
     Set.of(@alphabet + (wanted + exceptions.join("")).char_list()).union(merged).keys().sorted()
   var forms = Forms(), from = "", bases = List<Text>()
-  while first_from(from, bases) is some(spelling) {
-    verdict = pattern.judge(@speller.pronounce_by_tables(spelling))
+  while not budget.is_spent() and first_from(from, bases) is some(spelling) {
+    verdict = pattern.judge(@speller.pronounce_by_tables(spelling), edit budget)
     ruled_out = no_base_starting(spelling, verdict, exceptions, merged)
     bases = @shortener.bases_cut_in(spelling, ruled_out else spelling.size)
-    alike =
-      bases.filter(base => can_match(base) and pattern.judge(@speller.pronounce(base)) is :alike)
+    alike = bases.filter(base => {
+      can_match(base) and pattern.judge(@speller.pronounce(base), edit budget) is :alike
+    })
+
     if not alike.is_empty() { forms[spelling] = alike }
 
     from = spelling + lowest
@@ -148,11 +173,11 @@ fn past(start: Str, usable: [Char]) -> Text {
 }
 
 // How an exception is spelled says nothing about how it sounds, so these are walked by sound.
-fn Matcher.alike_exceptions(self, pattern: Pattern) -> List<Text> {
+fn Matcher.alike_exceptions(self, pattern: Pattern, edit budget: Budget) -> List<Text> {
   var found = List<Text>(), from = ""
-  while @first_reading(from) is some(reading) {
+  while not budget.is_spent() and @first_reading(from) is some(reading) {
     heard = sounds.sounds_in(reading)
-    verdict = pattern.judge_sounds(heard)
+    verdict = pattern.judge_sounds(heard, edit budget)
     if verdict is :alike {
       found += @speller.exceptions.all_with_key(it => it.reading, reading).keys()
     }
@@ -170,6 +195,52 @@ fn Matcher.alike_exceptions(self, pattern: Pattern) -> List<Text> {
 fn Matcher.first_reading(self, from: Str) -> Text? {
   for row in @speller.exceptions.all_by(it => it.reading).from(from) { return row.walk_key() }
   none
+}
+
+// A word of some phrase, and what has been found for it. Only a phrase's last word has forms.
+data Sought { pattern: Pattern, is_last: Bool, alike: Set<Text> = Set(), forms: Forms = Forms() }
+
+// Finds what `look_up` and `forms_of` would, but is given the words one by one, in any order. So it
+// can't jump over any, but its results are whole wherever it stops.
+pub type Sieve { sought: Map<Text, Sought> }
+
+pub fn Matcher.sieve_for(self, phrases: [List<Text>]) -> Sieve {
+  var sought = Map<Text, Sought>()
+  for word in Set.of(phrases.flat_map(it => it)) {
+    sought[word] = Sought {
+      pattern: Pattern(@speller.pronounce(word), @leeway),
+      is_last: phrases.any(it => it.last() == some(word)),
+    }
+  }
+
+  Sieve { sought }
+}
+
+// Compares the spelling and its bases with every word that's sought, whatever that costs.
+pub fn Matcher.sift(self, edit sieve: Sieve, spelling: Str, bases: [Text], edit budget: Budget) {
+  parts = @speller.pronounce(spelling)
+  said = bases.filter(base => can_match(base)).map(base => (base, @speller.pronounce(base)))
+  for _, edit word in sieve.sought {
+    if word.pattern.judge(parts, edit budget) is :alike { _ = word.alike.add(spelling) }
+    if not word.is_last { continue }
+    for (base, base_parts) in said {
+      if word.pattern.judge(base_parts, edit budget) is :alike {
+        word.forms.get_or_insert(spelling, []).push(base)
+      }
+    }
+  }
+}
+
+// Returns one of the sieve's phrases, and the forms of its last word.
+pub fn Sieve.found_for(self, phrase: [Text]) -> (Phrase, Forms) {
+  (
+    Phrase { words: phrase.map(word => @sought_as(word).alike) },
+    @sought_as(phrase[phrase.size - 1]).forms,
+  )
+}
+
+fn Sieve.sought_as(self, word: Str) -> read Sought {
+  @sought.get(word) else panic("the sieve was made for this word")
 }
 
 // Whether these words, and no more, are a way to spell the phrase.

@@ -23,7 +23,8 @@ fn first_in(index: [Text], from: Str) -> Text? { index.get(index.partition_point
 
 fn found_in(matcher: Matcher, wanted: Str, text: Str) -> Phrase {
   index = words.spellings_in(text).sorted()
-  matcher.look_up(words.spellings_in(wanted), from => first_in(index, from))
+  var budget = Budget.unlimited()
+  matcher.look_up(words.spellings_in(wanted), edit budget, from => first_in(index, from))
 }
 
 test "a phrase is found where its words come together and in order" {
@@ -55,12 +56,12 @@ test "an exception is found by any of its readings, among others that share or b
 
 test "a lookup visits few of the index's words" {
   letters = ["a", "k", "m", "p", "r", "u"]
-  var index: List<Text> = [""], visits = 0
+  var index: List<Text> = [""], visits = 0, budget = Budget.unlimited()
   for _ in 0..6 {
     index = index.flat_map(start => letters.map(letter => start + letter))
   }
 
-  phrase = sample_matcher().look_up(["रामपुर"], from => {
+  phrase = sample_matcher().look_up(["रामपुर"], edit budget, from => {
     visits += 1
     first_in(index, from)
   })
@@ -70,13 +71,40 @@ test "a lookup visits few of the index's words" {
 
 test "a lookup jumps over characters that are in no table, and still finds its own" {
   index = List.filled_by(10_000, i => "{Char.of(u32(0x4e00 + i)) else panic("it's Chinese")}")
-  var visits = 0
-  phrase = sample_matcher().look_up(["仁"], from => {
+  var visits = 0, budget = Budget.unlimited()
+  phrase = sample_matcher().look_up(["仁"], edit budget, from => {
     visits += 1
     first_in(index, from)
   })
 
   expect phrase.words == [Set.of(["仁"])] and visits < 10
+}
+
+test "a lookup stops once its budget is spent, among the words or the exceptions" {
+  index = List.filled_by(50, i => "k{"\u{94d}".repeat(i)}x")
+  matcher = sample_matcher(List.filled_by(50, i => ("y{i}", "k")), [("x", "")])
+  var visits = 0, budget = Budget(0)
+  _ = matcher.look_up(["k"], edit budget, from => {
+    visits += 1
+    first_in(index, from)
+  })
+
+  _ = matcher.forms_of("k", edit budget, (from, _) => {
+    visits += 1
+    first_in(index, from)
+  })
+
+  expect visits == 1 and budget.is_spent()
+}
+
+// What a sieve finds for the word, even with a budget that's soon spent.
+fn sifted(matcher: Matcher, wanted: Str, index: [Text]) -> (Phrase, Forms) {
+  var sieve = matcher.sieve_for([[wanted, "other"], [wanted]]), budget = Budget(0)
+  for word in Set.of(index) {
+    matcher.sift(edit sieve, word, matcher.shortener.bases_of(word), edit budget)
+  }
+
+  sieve.found_for([wanted])
 }
 
 // Few enough that words often match, and some are the start of a longer letter.
@@ -112,14 +140,19 @@ test "jumping ahead finds just what trying every word would" (
   index = (others + [wanted] + exceptions.map(it => it.0)).map(word => spelled(word)).sorted()
 
   pattern = Pattern(matcher.speller.pronounce(spelled(wanted)), matcher.leeway)
-  expected = index.filter(word => pattern.judge(matcher.speller.pronounce(word)) is :alike)
-  found = matcher.look_up([spelled(wanted)], from => first_in(index, from))
+  expected = index.filter(word => matching.accepts(pattern, matcher.speller.pronounce(word)))
+  var budget = Budget.unlimited()
+  found = matcher.look_up([spelled(wanted)], edit budget, from => first_in(index, from))
   expect found.words == [Set.of(expected)] and expected.has(spelled(wanted))
+  expect sifted(matcher, spelled(wanted), index).0 == found
 }
 
 fn forms_in(matcher: Matcher, wanted: Str, text: Str) -> List<Text> {
   index = words.spellings_in(text).sorted()
-  matcher.forms_of(words.spelling_of(wanted), (from, _) => first_in(index, from)).keys()
+  var budget = Budget.unlimited()
+  matcher
+    .forms_of(words.spelling_of(wanted), edit budget, (from, _) => first_in(index, from))
+    .keys()
 }
 
 test "a form is found behind words that start as it does, even if its base is an exception" {
@@ -148,7 +181,7 @@ test "a form is found when its replacement merges with a letter, or moves before
 }
 
 test "a lookup of forms visits few of the index's words too" {
-  var index: List<Text> = [""], visits = 0
+  var index: List<Text> = [""], visits = 0, budget = Budget.unlimited()
   for _ in 0..6 {
     index = index.flat_map(start => ["a", "k", "m", "p", "r", "u"].map(it => start + it))
   }
@@ -156,7 +189,7 @@ test "a lookup of forms visits few of the index's words too" {
   index += List.filled_by(10_000, i => "{Char.of(u32(0x4e00 + i)) else panic("it's Chinese")}")
 
   matcher = sample_matcher(endings: [("pur", ""), ("kkk", "m"), ("\u{9be}র", "\u{9be}")])
-  forms = matcher.forms_of("राम", (from, _) => {
+  forms = matcher.forms_of("राम", edit budget, (from, _) => {
     visits += 1
     first_in(index, from)
   })
@@ -183,7 +216,7 @@ fn forms_by_trying(matcher: Matcher, wanted: Str, index: [Text]) -> Forms {
   var forms = Forms()
   for word in index {
     alike = matcher.shortener.bases_of(word)
-      .filter(base => pattern.judge(matcher.speller.pronounce(base)) is :alike)
+      .filter(base => matching.accepts(pattern, matcher.speller.pronounce(base)))
     if not alike.is_empty() { forms[word] = alike }
   }
 
@@ -193,7 +226,7 @@ fn forms_by_trying(matcher: Matcher, wanted: Str, index: [Text]) -> Forms {
 // Generated lists seldom have a word with an ending, so this draws its own.
 test "jumping ahead finds just the forms that trying every word would" {
   set_time_limit(120s)
-  var rng = random.new(1)
+  var rng = random.new(1), budget = Budget.unlimited()
   for round in 0..200 {
     chars = awkward[round % awkward.size]
     endings = List.filled_by(4, _ => (draw(edit rng, chars, 1, 3), draw(edit rng, chars, 0, 2)))
@@ -208,8 +241,9 @@ test "jumping ahead finds just the forms that trying every word would" {
     some_bases = List.filled_by(8, _ => bases[rng.below(bases.size)])
     matcher = sample_matcher(some_bases[..3].map(base => (base, "a")), endings)
     for wanted in some_bases {
-      expect matcher.forms_of(wanted, (from, _) => first_in(index, from))
-        == forms_by_trying(matcher, wanted, index)
+      expected = forms_by_trying(matcher, wanted, index)
+      expect matcher.forms_of(wanted, edit budget, (from, _) => first_in(index, from)) == expected
+      expect sifted(matcher, wanted, index).1 == expected
     }
   }
 }

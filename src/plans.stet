@@ -4,8 +4,10 @@
 // can post millions of spellings of a name. Where a lookup meets such a flood, the inbox *scans*
 // instead: each page takes the next few posts, and looks the searches up among their words alone.
 import ./access { Viewer }
+import ./budget { Budget }
 import ./highlights { Interests, SavedSearch }
 import ./leads { Leads }
+import ./phrases { Forms, Phrase }
 import ./rejections
 import ./searches
 import ./state { State }
@@ -19,8 +21,11 @@ pub const max_leads = 500
 // A page's lookups may cost this much, which takes a second or two.
 const max_cost = 32_000_000
 
-// Comparing a word with a spelling takes a fixed time, and then more for each byte.
+// Finding and reading a spelling takes a fixed time, and then more for each byte.
 fn cost_of(spelling: Str) -> Int { 16 + spelling.size }
+
+// Comparing the spellings' sounds may take this many steps too, which is another second or two.
+const max_steps = 200_000_000
 
 // Following each of these in the index takes up to a kilobyte.
 const max_spellings = 50_000
@@ -46,50 +51,64 @@ pub fn plan_for(state: State, viewer: Viewer, cursor: Str) -> Plan {
 fn by_index(state: State, viewer: Viewer, before: Str?) -> Plan? {
   claim if result is some(plan) { belong_to(plan.interests, state, viewer) }
 
-  var cost = 0
-  interests = interests_among(state, viewer, (from, compared) => {
-    cost += compared.sum(base => cost_of(base))
-    if cost > max_cost { return none }
-    spelling = try state.first_posted_word(from)
-    cost += cost_of(spelling)
-    spelling
-  })
+  matcher = state.matcher()
+  var cost = 0, budget = Budget(max_steps)
+  interests = interests_among(
+    state,
+    viewer,
+    phrase => (
+      matcher.look_up(phrase, edit budget, from => next_word(state, from, [], edit cost)),
+      matcher.forms_of(phrase[phrase.size - 1], edit budget, (from, compared) => {
+        next_word(state, from, compared, edit cost)
+      }),
+    ),
+  )
 
   found = interests.searches.sum(search => {
     search.phrase.words.sum(word => word.size) + search.forms.values().sum(bases => bases.size)
   })
 
-  if cost > max_cost or found > max_spellings { return none }
+  if cost > max_cost or budget.is_spent() or found > max_spellings { return none }
   Plan { leads: Leads.by_spelling(state, interests, before), interests, max_leads, is_scan: false }
+}
+
+// Returns the board's first spelling from there on, unless the lookups have cost too much.
+fn next_word(state: State, from: Str, compared: [Text], edit cost: Int) -> Text? {
+  cost += compared.sum(base => cost_of(base))
+  if cost > max_cost { return none }
+  spelling = try state.first_posted_word(from)
+  cost += cost_of(spelling)
+  spelling
 }
 
 fn by_scan(state: State, viewer: Viewer, before: Str?) -> Plan {
   claim belong_to(result.interests, state, viewer)
 
   leads = Leads.to_every_post(state, viewer.id(), before)
-  (saved, shortener) = (searches.saved_by(state, viewer), state.shortener())
-  lookups = saved.sum(search => words.spellings_in(search.text).size)
+  saved = searches.saved_by(state, viewer).map(search => words.spellings_in(search.text))
+  (matcher, shortener) = (state.matcher(), state.shortener())
+  lookups = saved.sum(phrase => phrase.size)
 
-  // It takes as many posts as it can afford if each lookup has to try all of their words.
-  var ahead = copy leads, taken = 0, spellings = Set<Text>(), cost = 0
-  while taken < max_leads and cost <= max_cost {
+  // It takes posts until it can't afford more. So it takes at least one, and the inbox moves on.
+  var ahead = copy leads, taken = 0, seen = Set<Text>(), sieve = matcher.sieve_for(saved)
+  var cost = 0, budget = Budget(max_steps)
+  while taken < max_leads and cost <= max_cost and not budget.is_spent() {
     lead = ahead.next(state) else break
     post = state.posts.get(lead.post) else panic("an indexed post is stored")
     taken += 1
     for spelling in words.spellings_in(post.text) {
-      if words.can_match(spelling) and spellings.add(spelling) {
+      if words.can_match(spelling) and seen.add(spelling) {
+        bases = shortener.bases_of(spelling)
+        matcher.sift(edit sieve, spelling, bases, edit budget)
         cost += lookups * cost_of(spelling)
         if shortener.has_lists() {
-          cost += saved.size
-            * (cost_of(spelling) + shortener.bases_of(spelling).sum(it => cost_of(it)))
+          cost += saved.size * (cost_of(spelling) + bases.sum(it => cost_of(it)))
         }
       }
     }
   }
 
-  index = spellings.keys().sorted()
-  interests =
-    interests_among(state, viewer, (from, _) => index.get(index.partition_point(it => it < from)))
+  interests = interests_among(state, viewer, phrase => sieve.found_for(phrase))
   Plan { interests, leads, max_leads: taken, is_scan: true }
 }
 
@@ -107,18 +126,18 @@ spec fn belong_to(interests: Interests, state: State, viewer: Viewer) -> Bool {
     }
 }
 
-// `first_from` is the index of words to look the searches up in, as for `Matcher.forms_of`.
+// `look_up` is given a search's words. It returns their spellings, and the forms of the last.
 fn interests_among(
   state: State,
   viewer: Viewer,
-  first_from: fn(Str, [Text]) -> Text?,
+  look_up: fn([Text]) -> (Phrase, Forms),
 ) -> Interests {
   claim belong_to(result, state, viewer)
 
   rejected = rejections.made_by(state, viewer).map(((_, rejection)) => rejection.spellings)
   Interests {
     reader: viewer.id(),
-    searches: looked_up(state, viewer, first_from),
+    searches: looked_up(state, viewer, look_up),
     rejected: Set.of(rejected),
   }
 }
@@ -126,18 +145,15 @@ fn interests_among(
 fn looked_up(
   state: State,
   viewer: Viewer,
-  first_from: fn(Str, [Text]) -> Text?,
+  look_up: fn([Text]) -> (Phrase, Forms),
 ) -> List<SavedSearch> {
   claim every id: Text {
     result.any(search => search.id == id) == (searches.own(state, viewer, id) is not none)
   }
 
-  matcher = state.matcher()
   var found = List<SavedSearch>()
   for search in searches.saved_by(state, viewer) {
-    spellings = words.spellings_in(search.text)
-    phrase = matcher.look_up(spellings, from => first_from(from, []))
-    forms = matcher.forms_of(spellings[spellings.size - 1], first_from)
+    (phrase, forms) = look_up(words.spellings_in(search.text))
     found.push(SavedSearch { id: search.id, phrase, forms })
   }
 

@@ -48,7 +48,7 @@ test "every spelling of a name matches its other spellings, and no other name's"
     for spelling in spellings {
       pattern = Pattern(sample_speller.pronounce(spelling), sample_leeway)
       for other in everything {
-        is_alike = pattern.judge(sample_speller.pronounce(other)) is :alike
+        is_alike = matching.accepts(pattern, sample_speller.pronounce(other))
         if is_alike != spellings.has(other) { wrong.push((spelling, other)) }
       }
     }
