@@ -39,6 +39,19 @@ test "variations are counted, and don't build on each other" {
   expect not are_alike("v", "p", 3)
 }
 
+test "variations that start alike are told apart, and one that's only begun matches nothing" {
+  listed = [("n n a b", ""), ("n n c", ""), ("n n", "k"), ("n n a", "m")]
+  pairs = listed.map(((one, other)) => Variation { one, other })
+  pattern = Pattern(word("k, m"), Leeway(Variations { max_per_word: 3, pairs }))
+  for heard in ["n n, n n a", "k, n n a b, m", "n n c, n n, m", "k, n n a, n n a b"] {
+    expect accepts(pattern, word(heard))
+  }
+
+  for heard in ["n n a, m", "k, n n", "k, m, n n a", "k, m, n", "k, n n a b", "k, n n c b, m"] {
+    expect not accepts(pattern, word(heard))
+  }
+}
+
 test "a word with more sound sequences than could be listed is matched at once" {
   many = List.filled(64, "a|b|k|v").join(",")
   expect are_alike(many, many, 3) and not are_alike(many, "{many}, m", 3)

@@ -25,7 +25,7 @@ const max_cost = 32_000_000
 fn cost_of(spelling: Str) -> Int { 16 + spelling.size }
 
 // Comparing the spellings' sounds may take this many steps too, which is another second or two.
-const max_steps = 200_000_000
+const max_steps = 150_000_000
 
 // Following each of these in the index takes up to a kilobyte.
 const max_spellings = 50_000
