@@ -12,8 +12,8 @@ import ./previews { Preview, PreviewLength }
 import ./state { database, Post, State }
 
 pub fn add_routes(edit router: http.Router<Text>) {
-  // A flood of posts can make a page take a few seconds. Only its reader's own searches, if they're
-  // of long runs of silent signs, can take it to this limit.
+  // A flood of posts can make a page take a few seconds. README.md says what can take it to this
+  // limit.
   router.with(http.Options { cpu: 20s }, group => group.read("GET /inbox", show))
 }
 

@@ -172,10 +172,14 @@ fn past(start: Str, usable: [Char]) -> Text {
   if next == last { "{start}{highest}" } else { "{stem}{next}" }
 }
 
+// Finding a reading in its index takes as long as this many of the matcher's steps.
+const steps_to_find_reading = 250
+
 // How an exception is spelled says nothing about how it sounds, so these are walked by sound.
 fn Matcher.alike_exceptions(self, pattern: Pattern, edit budget: Budget) -> List<Text> {
   var found = List<Text>(), from = ""
   while not budget.is_spent() and @first_reading(from) is some(reading) {
+    budget.spend(steps_to_find_reading + reading.size)
     heard = sounds.sounds_in(reading)
     verdict = pattern.judge_sounds(heard, edit budget)
     if verdict is :alike {

@@ -2,12 +2,14 @@
 """Fills the built server's table of exceptions, and crowds each route that reads words."""
 import random
 from board import call, in_parallel, join, load_tables, log_in, publish, start, timed
+from flooding import ids_in, quick_page
 
+SOUNDS = ["k", "m", "r", "aa", "i", "sh"]
 rng = random.Random(1)
 
 
 def add_longest_exception(number):
-    readings = [" ".join(rng.choices(["k", "m", "r", "aa", "i", "sh"], k=80)) for _ in range(8)]
+    readings = [" ".join(rng.choices(SOUNDS, k=80)) for _ in range(8)]
     call("PUT", f"/exceptions/x{number}", {"readings": readings}, admin)
 
 
@@ -29,5 +31,13 @@ try:
     }
     for label, ask in routes.items():
         timed(f"{label}, 200 times and 64 at once", lambda: in_parallel(ask, waiting, at_once=64))
+
+    # This list lets a lookup go far into every reading before it can rule that out.
+    pairs = [{"one": f"{one} {other}", "other": ""} for one in SOUNDS for other in SOUNDS]
+    call("PUT", "/variations", {"max_per_word": 3, "pairs": pairs}, admin)
+    for number in range(49):
+        call("POST", "/searches", {"text": " ".join(f"x{number}y{i}" for i in range(6))}, ann)
+    newest = publish(ann, "Ram")["id"]
+    assert ids_in(quick_page(ann, "limit=1")) == [newest]
 finally:
     server.kill()
