@@ -17,6 +17,7 @@
 11. Adding an ending never takes a post out of an inbox, or lists it twice. With no lists, words match only as they're written.
 12. A preview is a piece of the post just as it was written, and is never longer than I asked for.
 13. Asking for previews changes nothing else in my inbox.
+14. Another member's flood may slow my inbox, but doesn't shut me out of it or lose me a post, whatever the list of variations.
 
 ## Other rules
 - A word is a run of letters and digits with their marks and joiners. Any character that isn't drawn counts as a joiner, so a zero-width space never parts words. Korean's four filler letters, such as U+3164, show as blanks but are letters. A spelling ignores case, joiners and Unicode's equivalent encodings, and nothing else.
@@ -33,7 +34,7 @@
 - A reader's own posts can be in their inbox. It keeps no record of what's been read.
 - A preview starts 10 characters before its item's earliest highlight, or at the start of the post, and has as many as were asked for, from 20 to 200, or else the rest of the post. It has the highlights that begin inside it, cut short at its end.
 - If that would cut a highlight just before a mark, or before joiners that lead to one, the preview ends before the letter that the mark is on, since rule 1 outranks its length. It may still end after a virama. If a highlight's first letter has more marks than fit, the preview ends before that highlight, and so may have none, or be empty.
-- If a reader's searches have over 50,000 spellings and bases on the board, or take more than a second or two to look up, their pages go through the board's posts in turn, so many may be empty. Searches that are long runs of silent signs can make their own reader's inbox time out.
+- If a reader's searches have over 50,000 spellings and bases on the board, or take more than a second or two to look up, their pages go through the board's posts in turn, so many may be empty.
 - A rejection covers all of its reader's searches, and mentions of them, even one that its writer chose. The writer still sees `notified`, since rejections are private.
 - Rejecting a word also stops every phrase that contains it. Rejecting a phrase leaves its words alone. Both apply to older posts, and can be undone.
 - A base doesn't count for a reader if the words, with it in place of the last, contain one of their rejections. They may still match as written, or through another base. A mention's highlight has no `base`, and only a rejection of what's written hides it.
