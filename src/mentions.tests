@@ -3,7 +3,7 @@ import tasks
 import server/scenarios { Reply, TestClient }
 import ./helpers {
   choose, id_of, log_in, marked_in_inbox, publish, reject, save_search, sign_up, text_body,
-  put_endings, with_endings, with_server, with_tables,
+  put_endings, with_endings, with_samples, with_server, with_tables,
 }
 
 fn names_in(text: Str) -> List<Text> {
@@ -379,5 +379,36 @@ test "a mention that races a change to the lists never notifies through an endin
     }))
 
     expect marked_in_inbox(gopal).is_empty()
+  })
+}
+
+// The scene is given `writer`, and then `sita_10` and `gsingh`, whose full name is Gopal Singh.
+fn with_neighbors(scene: fn(TestClient, TestClient, TestClient)) {
+  with_samples(() => scene(sign_up("writer"), sign_up("sita_10"), sign_up("gsingh", "Gopal Singh")))
+}
+
+test "a time or a price isn't a mention" with scenarios {
+  with_neighbors((writer, sita, _) => {
+    for text in ["Meeting @10 in the hall", "बैठक @१० बजे", "Bus @10.30, onions @40/kg"] {
+      expect outcomes(publish(writer, text)) == []
+    }
+
+    expect outcomes(publish(writer, "@10am")) == ["10am 1-5 unknown"]
+    expect marked_in_inbox(sita).is_empty()
+    expect outcomes(publish(writer, "@sita_10 come @10")) == ["sita_10 1-8 sita_10"]
+    expect marked_in_inbox(sita) == ["sita_10"]
+
+    // A number can still be searched for, among people and among posts.
+    expect people_meant(writer, "10") == ["sita_10"]
+    _ = save_search(writer, "40")
+    expect marked_in_inbox(writer) == ["40"]
+  })
+}
+
+test "a price doesn't count towards a post's 20 mentions" with scenarios {
+  with_neighbors((writer, _, gopal) => {
+    prices = List.filled_by(21, i => "item{i + 1} @{101 + i}").join(" ")
+    expect outcomes(publish(writer, "{prices} ask @Gopal")) == ["Gopal 248-253 gsingh"]
+    expect gopal.get("/inbox").int_at("items.0.highlights.0.mention") == 0
   })
 }
