@@ -60,13 +60,25 @@ spec fn begins_mention(passage: Passage, at: Int) -> Bool {
   }
 }
 
-// Whether a writer meant these words as a mention. It has the whole name, since a part of one could
-// mean someone else.
+spec fn has_letter(passage: Passage, at: Int) -> Bool {
+  any i in passage.words[at].start..passage.words[at].end { unicode.is_letter(passage.chars[i]) }
+}
+
+// Whether there's a letter anywhere in the name that starts at word `first`.
+spec fn is_more_than_a_number(passage: Passage, first: Int) -> Bool {
+  any word in first..passage.words.size {
+    has_letter(passage, word) and every at in first + 1..word + 1 { continues_name(passage, at) }
+  }
+}
+
+// Whether a writer meant these words as a mention, and not as a time or a price. It has the whole
+// name, since a part of one could mean someone else.
 pub spec fn Mention.is_written_in(self, passage: Passage) -> Bool {
   @first <= @last < passage.words.size
     and begins_mention(passage, @first)
     and (every at in @first + 1..@last + 1 { continues_name(passage, at) })
     and not continues_name(passage, @last + 1)
+    and any at in @first..@last + 1 { has_letter(passage, at) }
 }
 
 const joining_signs = ['_', '-', '.', '\'', '’']
@@ -75,7 +87,8 @@ const joining_signs = ['_', '-', '.', '\'', '’']
 pub fn written_in(passage: Passage) -> List<Mention> {
   claim every mention in result { mention.is_written_in(passage) }
   claim every at in 0..passage.words.size {
-    begins_mention(passage, at) == result.any(mention => mention.first == at)
+    (begins_mention(passage, at) and is_more_than_a_number(passage, at))
+      == result.any(mention => mention.first == at)
   }
 
   var found = List<Mention>()
