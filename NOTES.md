@@ -10,7 +10,7 @@
 4. A mention that could mean several people notifies nobody until its writer chooses, whatever else the writer does, and then only the person chosen. The same goes for one that's `unknown`.
 5. Nobody else can see or change my searches, my rejections or my inbox.
 6. Only editors change the tables, and only its writer changes a post, though an editor may take one down.
-7. Nobody is notified by a link's `/@`, or by just the first part of a joined name.
+7. Nobody is notified by a link's `/@`, by a bare number, or by just the first part of a joined name.
 8. Once I've changed my password, neither the old one nor an earlier token gets anyone in.
 9. Nobody is notified through an ending unless the writer chooses them.
 10. Nothing matches for me through a base that I've rejected.

@@ -104,7 +104,11 @@ pub fn written_in(passage: Passage) -> List<Mention> {
       last += 1
     }
 
-    found.push(Mention { first, last, addressee: :unknown })
+    // "@10.30" is a time or a price.
+    name = passage.words[first..last + 1]
+    if name.any(word => passage.chars[word.start..word.end].any(c => unicode.is_letter(c))) {
+      found.push(Mention { first, last, addressee: :unknown })
+    }
   }
 
   found

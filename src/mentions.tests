@@ -18,6 +18,11 @@ test "a mention is an @ and a name, whose words are joined by single signs" {
   expect names_in("ram@example.com @ Ram @").is_empty()
 }
 
+test "one letter anywhere in a name is enough, and a sign or a joiner isn't one" {
+  expect names_in("@10-a @a.10 @1.2.३क @१०ला") == ["10-a", "a.10", "1.2.३क", "१०ला"]
+  expect names_in("@10 a @10--a @௧௦_१० @10\u{93e} @1\u{200d}0 @10@a").is_empty()
+}
+
 // Each mention as the spellings that decide whom it means.
 fn names_meant_in(text: Str) -> List<List<Text>> {
   passage = Passage(text)
