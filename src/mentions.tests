@@ -417,3 +417,16 @@ test "a price doesn't count towards a post's 20 mentions" with scenarios {
     expect gopal.get("/inbox").int_at("items.0.highlights.0.mention") == 0
   })
 }
+
+test "Unicode's hyphens and the abbreviation dot join a name, and a dash ends it" with scenarios {
+  with_neighbors((writer, _, gopal) => {
+    for name in ["Gopal\u{2010}Rao", "Gopal\u{2011}Rao", "गोपाल॰राव"] {
+      expect outcomes(publish(writer, "@{name}")) == ["{name} 1-10 unknown"]
+    }
+
+    expect marked_in_inbox(gopal).is_empty()
+    expect outcomes(publish(writer, "@Gopal\u{2010}Singh")) == ["Gopal\u{2010}Singh 1-12 gsingh"]
+    expect outcomes(publish(writer, "@गोपाल॰ आइए")) == ["गोपाल 1-6 gsingh"]
+    expect outcomes(publish(writer, "@Gopal\u{2013}come")) == ["Gopal 1-6 gsingh"]
+  })
+}
