@@ -53,7 +53,10 @@ table Gap | text: Str {
 table Tie    | text: Str {
   underscore | "_"
   hyphen     | "-"
+  typeset    | "\u{2010}"
+  unbroken   | "\u{2011}"
   dot        | "."
+  short_for  | "॰"
   apostrophe | "'"
   curly      | "’"
 }

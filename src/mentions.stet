@@ -49,7 +49,9 @@ spec fn is_tied_by(passage: Passage, at: Int, sign: Char) -> Bool {
 
 // Whether word `at` goes on with a name that the word before it is in.
 spec fn continues_name(passage: Passage, at: Int) -> Bool {
-  any sign in ['_', '-', '.', '\'', '’'] { is_tied_by(passage, at, sign) }
+  any sign in ['_', '-', '\u{2010}', '\u{2011}', '.', '॰', '\'', '’'] {
+    is_tied_by(passage, at, sign)
+  }
 }
 
 // Whether a reader sees word `at` straight after an @, and that after neither a word nor a slash.

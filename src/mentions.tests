@@ -48,6 +48,19 @@ test "no character that isn't drawn changes a mention, wherever it's typed" {
   expect wrong.size == 0
 }
 
+test "of all the characters that part words, just eight join a name, and all in the same way" {
+  text = "@a-b-c. @d--e @f- g @h-\u{200b}i @1-2 @3-j @k-@l"
+  var joining = List<Char>()
+  for code in 0..0x20000 {
+    c = Char.of(u32(code)) else continue
+    if names_meant_in("@a{c}b") != [["a", "b"]] { continue }
+    joining.push(c)
+    expect names_meant_in(text.replace("-", "{c}")) == names_meant_in(text)
+  }
+
+  expect joining == "'-._॰\u{2010}\u{2011}’".char_list()
+}
+
 table Key | text: Str {
   letter  | "a"
   at      | "@"
