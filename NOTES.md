@@ -38,7 +38,7 @@
 - A rejection covers all of its reader's searches, and mentions of them, even one that its writer chose. The writer still sees `notified`, since rejections are private.
 - Rejecting a word also stops every phrase that contains it. Rejecting a phrase leaves its words alone. Both apply to older posts, and can be undone.
 - A base doesn't count for a reader if the words, with it in place of the last, contain one of their rejections. They may still match as written, or through another base. A mention's highlight has no `base`, and only a rejection of what's written hides it.
-- A mention goes on across a single `_`, `-`, `.`, `'` or `’` that has a word straight after it, and ends at anything else that's drawn, or at a space.
+- A mention goes on across a single `_`, `-`, U+2010, U+2011, `.`, `॰`, `'` or `’` that has a word straight after it, and ends at anything else that's drawn, or at a space.
 - A mention could mean anyone, its writer included, whose login name or full name has words that sound like it, as it's written or with a base in place of its last word. People's own names are never shortened. An exact spelling doesn't win over a similar one, and nobody's rejections narrow the candidates.
 - A new mention notifies by itself only if it could mean just one person, and fits them as written. Otherwise it's `ambiguous` if it could mean anyone at all, even one person.
 - A saved post keeps the mentions that it was given, even if the same text would now get others. Its writer may still choose for one that's waiting.

@@ -83,7 +83,8 @@ pub spec fn Mention.is_written_in(self, passage: Passage) -> Bool {
     and any at in @first..@last + 1 { has_letter(passage, at) }
 }
 
-const joining_signs = ['_', '-', '.', '\'', '’']
+// U+2010 and U+2011 are hyphens that look like the first, and ॰ is Devanagari's abbreviation dot.
+const joining_signs = ['_', '-', '\u{2010}', '\u{2011}', '.', '॰', '\'', '’']
 
 // Finds each name such as "@Ram", "@ram.kumar" or "@राम_कुमार", without deciding whom it means.
 pub fn written_in(passage: Passage) -> List<Mention> {
