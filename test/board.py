@@ -1,5 +1,5 @@
 """What the scripts share: starting the built server, and calling it."""
-import http.client, json, os, pathlib, subprocess, time, urllib.parse
+import http.client, json, os, pathlib, subprocess, tarfile, time, urllib.parse
 from concurrent.futures import ThreadPoolExecutor
 
 TABLES = pathlib.Path(__file__).resolve().parent.parent / "tables"
@@ -40,6 +40,15 @@ def start(**more_settings):
     return server
 
 
+def start_on(archive):
+    """Starts the server on the data that an older release saved."""
+    with tarfile.open(pathlib.Path(__file__).with_name(archive)) as saved:
+        os.mkdir("data", 0o700)
+        for file in saved:
+            pathlib.Path(file.name).write_bytes(saved.extractfile(file).read())
+    return start(DATA="data")
+
+
 def log_in(name):
     return call("POST", "/login", {"name": name, "password": PASSWORD})["token"]
 
@@ -50,6 +59,10 @@ def join(name, full_name=""):
 
 def publish(token, text):
     return call("POST", "/posts", {"text": text}, token)
+
+
+def outcomes(post):
+    return [(it["text"], it["start"], it["end"], it["status"]) for it in post["mentions"]]
 
 
 def inbox_pages(token):

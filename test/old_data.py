@@ -3,20 +3,9 @@
 
 Its members are writer, gs (Gopal Singh), ann (Ram Rao) and ram.kumar, and it has four posts.
 """
-import os, pathlib, tarfile
-from board import call, inbox_pages, log_in, publish, start
+from board import call, inbox_pages, log_in, outcomes, publish, start_on
 
-
-def outcomes(post):
-    return [(it["text"], it["start"], it["end"], it["status"]) for it in post["mentions"]]
-
-
-with tarfile.open(pathlib.Path(__file__).with_name("old_data.tar.xz")) as saved:
-    os.mkdir("data", 0o700)
-    for file in saved:
-        pathlib.Path(file.name).write_bytes(saved.extractfile(file).read())
-
-server = start(DATA="data")
+server = start_on("old_data.tar.xz")
 try:
     posts = call("GET", "/posts")["posts"]
     assert [(post["text"], outcomes(post)) for post in posts] == [

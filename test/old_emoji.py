@@ -1,0 +1,46 @@
+#!/usr/bin/env python3
+"""Opens a board that an older release saved, in which a keycap or ℹ was part of a word, a number
+could be a mention, and U+2010 ended a name.
+
+It has the sample tables. Its members are reader, writer, sita_10, gsingh (Gopal Singh), picky, and
+desk, whose full name is "ℹ️Meera 2️⃣".
+"""
+from board import call, inbox_pages, join, log_in, outcomes, start_on
+
+ONE, TWO, INFO = "1\ufe0f\u20e3", "2\ufe0f\u20e3", "\u2139\ufe0f"
+POSTS = [
+    (f"{ONE}Rampur, ask @Gopal", [("Gopal", 16, 21, "notified")]),
+    (f"{ONE} {TWO} ask @Gopal", [("Gopal", 13, 18, "notified")]),
+    ("Meeting @10 in the hall", [("10", 9, 11, "notified")]),
+    (f"@{TWO} or @{INFO}Meera, {ONE} @Gopal{ONE}",
+     [(TWO, 1, 4, "notified"), (INFO + "Meera", 9, 16, "notified"), ("Gopal" + ONE, 23, 31, "unknown")]),
+    (f"{ONE} a{TWO}b{INFO}c @Gita_Rao @Gopal\u2010Rao",
+     [("Gita_Rao", 14, 22, "unknown"), ("Gopal", 24, 29, "notified")]),
+    (f"{ONE}Seetapur Sitapur", []),
+]
+
+
+def marked(name):
+    """Returns each highlight in the member's inbox, as its post's number, its start and its end."""
+    [items] = inbox_pages(log_in(name))
+    return [(posts.index(item["post"]["id"]), mark["start"], mark["end"])
+            for item in items for mark in item["highlights"]]
+
+
+def check_mentions():
+    assert marked("gsingh") == [(4, 24, 29), (1, 13, 18), (0, 16, 21)]
+    assert marked("sita_10") == [(2, 9, 11)]
+
+    gita = join("gita", "Gita Rao")["id"]
+    call("PUT", f"/posts/{posts[4]}/mentions/0", {"person": gita}, log_in("writer"))
+    assert marked("gita") == [(4, 14, 22)]
+
+
+server = start_on("old_emoji.tar.xz")
+try:
+    saved = call("GET", "/posts")["posts"][::-1]
+    assert [(post["text"], outcomes(post)) for post in saved] == POSTS
+    posts = [post["id"] for post in saved]
+    check_mentions()
+finally:
+    server.kill()
