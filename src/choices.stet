@@ -9,7 +9,6 @@ import ./people { may_be_meant }
 import ./phrases
 import ./posts
 import ./state { database, Post, State }
-import ./words
 
 pub fn add_routes(edit router: http.Router<Text>) {
   router.write("PUT /posts/:id/mentions/:number", choose)
@@ -79,8 +78,8 @@ fn with_choice(state: State, post: Post, number: Size, chosen: Notice) -> Post {
   // A mention that's waiting takes any candidate, and only a candidate. One that isn't stays as it
   // is.
   claim if post.mentions.get(number) is some(mention)
-      and mention.first <= mention.last + 1 <= words.spellings_in(post.text).size {
-    name = words.spellings_in(post.text)[mention.first..mention.last + 1]
+      and mention.start <= mention.end <= post.text.char_list().size {
+    name = mention.name_in(post.text)
     if mention.addressee is :notified(notice) {
       succeeds == (notice.person == chosen.person) and if succeeds { result == post }
     } else {
@@ -97,7 +96,7 @@ fn with_choice(state: State, post: Post, number: Size, chosen: Notice) -> Post {
     return post
   }
 
-  name = copy words.spellings_in(post.text)[mention.first..mention.last + 1]
+  name = mention.name_in(post.text)
   if not is_candidate(state, name, chosen.person) { fail error.conflict(code: "not_a_candidate") }
 
   var edited = copy post

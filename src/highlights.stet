@@ -90,16 +90,9 @@ fn Interests.first_base(self, search: SavedSearch, run: [Text]) -> Text? {
   bases.filter(base => not @rejects_part_of(run[..last] + [base])).min()
 }
 
-spec fn notifies(mention: Mention, reader: Str) -> Bool {
-  mention.addressee is :notified(notice) and notice.person == reader
-}
-
-// A search is given by its id, and a mention by its place among the post's.
-type Reason = search(Text) | mention(Size)
-
-// Words `first` to `last` of a post, and why they concern the reader. It has a `base` if they don't
-// match as written.
-data Match { first: Size, last: Size, reason: Reason, base: Text? = none }
+// Words `first` to `last` of a post, and the id of the search that they spell. It has a `base` if
+// they don't match as written.
+data Match { first: Size, last: Size, search: Text, base: Text? = none }
 
 spec fn Match.is_of_search(
   self,
@@ -107,22 +100,12 @@ spec fn Match.is_of_search(
   search: SavedSearch,
   interests: Interests,
 ) -> Bool {
-  @reason is :search(id)
-    and id == search.id
+  @search == search.id
     and @first <= @last < spellings.size
     and search.phrase.is_spelled_by(spellings[@first..@last + 1]) == (@base is none)
     and if @base is some(base) {
       interests.is_first_base(search, spellings[@first..@last + 1], base)
     }
-}
-
-spec fn Match.is_of_mention(self, written: [Mention], reader: Str) -> Bool {
-  @reason is :mention(number)
-    and number < written.size
-    and notifies(written[number], reader)
-    and @first == written[number].first
-    and @last == written[number].last
-    and @base is none
 }
 
 fn search_matches(spellings: [Text], interests: Interests) -> List<Match> {
@@ -145,11 +128,11 @@ fn search_matches(spellings: [Text], interests: Interests) -> List<Match> {
 
       last = first + search.phrase.words.size - 1
       if search.phrase.is_at(spellings, first) {
-        found.push(Match { first, last, reason: :search(search.id) })
+        found.push(Match { first, last, search: search.id })
       } else if not search.forms.is_empty()
           and last < spellings.size
           and interests.first_base(search, spellings[first..last + 1]) is some(base) {
-        found.push(Match { first, last, reason: :search(search.id), base })
+        found.push(Match { first, last, search: search.id, base })
       }
     }
   }
@@ -157,37 +140,21 @@ fn search_matches(spellings: [Text], interests: Interests) -> List<Match> {
   found
 }
 
-fn mention_matches(written: [Mention], reader: Str) -> List<Match> {
-  claim every found: Match { result.has(found) == found.is_of_mention(written, reader) }
-
-  var found = List<Match>()
-  for number, mention in written {
-    if mention.notice() is some(notice) and notice.person == reader {
-      found.push(Match { first: mention.first, last: mention.last, reason: :mention(number) })
-    }
-  }
-
-  found
-}
-
 // Whether these words are ones that the reader is looking for, and hasn't rejected.
-spec fn Match.is_wanted(self, spellings: [Text], written: [Mention], interests: Interests) -> Bool {
-  (@is_of_mention(written, interests.reader)
-      or any search in interests.searches { @is_of_search(spellings, search, interests) })
+spec fn Match.is_wanted(self, spellings: [Text], interests: Interests) -> Bool {
+  (any search in interests.searches { @is_of_search(spellings, search, interests) })
     and @first <= @last + 1 <= spellings.size
     and not interests.has_rejected_part_of(spellings[@first..@last + 1])
 }
 
-// Returns the matches in the order that they start.
-fn matches(spellings: [Text], written: [Mention], interests: Interests) -> List<Match> {
-  claim every found in result { found.is_wanted(spellings, written, interests) }
+fn matches(spellings: [Text], interests: Interests) -> List<Match> {
+  claim every found in result { found.is_wanted(spellings, interests) }
   claim every found: Match {
-    if found.is_wanted(spellings, written, interests) { result.has(found) }
+    if found.is_wanted(spellings, interests) { result.has(found) }
   }
 
-  all = search_matches(spellings, interests) + mention_matches(written, interests.reader)
-  kept = all.filter(found => not interests.rejects_part_of(spellings[found.first..found.last + 1]))
-  kept.sorted_by(found => found.first)
+  search_matches(spellings, interests)
+    .filter(found => not interests.rejects_part_of(spellings[found.first..found.last + 1]))
 }
 
 // It has either a `search` or a `mention`. A search's has a `base` if it doesn't match as written,
@@ -206,6 +173,37 @@ spec fn Highlight.covers(self, passage: Passage, first: Int, last: Int) -> Bool 
     and @excerpt.value.end == passage.words[last].end
 }
 
+spec fn notifies(mention: Mention, reader: Str) -> Bool {
+  mention.addressee is :notified(notice) and notice.person == reader
+}
+
+// Whether it marks one of the mentions, which has notified the reader.
+spec fn Highlight.is_of_mention(self, written: [Mention], reader: Str) -> Bool {
+  @mention is some(number)
+    and number < written.size
+    and notifies(written[number], reader)
+    and @excerpt.value.start == written[number].start
+    and @excerpt.value.end == written[number].end
+    and @base is none
+}
+
+// Whether every mention that has notified the reader is marked, unless they've rejected its name.
+spec fn has_every_mention(
+  marked: [Highlight],
+  text: Str,
+  written: [Mention],
+  interests: Interests,
+) -> Bool {
+  every number, mention in written {
+    if notifies(mention, interests.reader)
+        and mention.name_in(text) returns name
+        and not interests.has_rejected_part_of(name) {
+      any highlight in marked { highlight.mention == some(number) }
+    }
+  }
+}
+
+// Returns them in the order that they start.
 pub fn highlights(text: Str, written: [Mention], interests: Interests) -> List<Highlight> {
   claim every highlight in result { highlight.excerpt.value.is_faithful_to(text.char_list()) }
 
@@ -233,12 +231,7 @@ pub fn highlights(text: Str, written: [Mention], interests: Interests) -> List<H
 
   // A mention is only shown to the person whom it has notified.
   claim every highlight in result {
-    if highlight.mention is some(number) {
-      number < written.size
-        and notifies(written[number], interests.reader)
-        and highlight.base is none
-        and highlight.covers(Passage(text), written[number].first, written[number].last)
-    }
+    highlight.mention is none or highlight.is_of_mention(written, interests.reader)
   }
 
   // A rejection hides nothing but the matches that contain it, whether of a search or a mention,
@@ -258,19 +251,11 @@ pub fn highlights(text: Str, written: [Mention], interests: Interests) -> List<H
     }
   }
 
-  claim every number, mention in written {
-    if notifies(mention, interests.reader)
-        and mention.first <= mention.last < words.spellings_in(text).size
-        and not interests.has_rejected_part_of(
-          words.spellings_in(text)[mention.first..mention.last + 1]
-        ) {
-      any highlight in result { highlight.mention == some(number) }
-    }
-  }
+  claim has_every_mention(result, text, written, interests)
 
   passage = Passage(text)
   spellings = passage.spellings()
-  all = matches(spellings, written, interests)
+  all = matches(spellings, interests)
   marked = all.map(found => highlight_of(passage, spellings, found))
   prove every i, found in all {
     words.spellings_in(marked[i].excerpt.value.text) == spellings[found.first..found.last + 1]
@@ -287,7 +272,7 @@ pub fn highlights(text: Str, written: [Mention], interests: Interests) -> List<H
   }
 
   prove every i, found in all {
-    marked[i].mention is not none or any search in interests.searches {
+    any search in interests.searches {
       marked[i].search == some(search.id) and found.is_of_search(spellings, search, interests)
     }
   }
@@ -297,7 +282,7 @@ pub fn highlights(text: Str, written: [Mention], interests: Interests) -> List<H
       every last in first..spellings.size {
         run = spellings[first..last + 1]
         if search.phrase.is_spelled_by(run) and not interests.has_rejected_part_of(run) {
-          all.has(Match { first, last, reason: :search(search.id) })
+          all.has(Match { first, last, search: search.id })
         }
       }
     }
@@ -310,7 +295,7 @@ pub fn highlights(text: Str, written: [Mention], interests: Interests) -> List<H
         if not search.phrase.is_spelled_by(run) and not interests.has_rejected_part_of(run) {
           every base: Text {
             if interests.is_first_base(search, run, base) {
-              all.has(Match { first, last, reason: :search(search.id), base })
+              all.has(Match { first, last, search: search.id, base })
             }
           }
         }
@@ -331,26 +316,41 @@ pub fn highlights(text: Str, written: [Mention], interests: Interests) -> List<H
     some_base_is_first(interests, search, spellings[first..last + 1])
   }
 
-  prove every number, mention in written {
-    if notifies(mention, interests.reader)
-        and mention.first <= mention.last < spellings.size
-        and not interests.has_rejected_part_of(spellings[mention.first..mention.last + 1]) {
-      all.has(Match { first: mention.first, last: mention.last, reason: :mention(number) })
+  (marked + mention_highlights(text, passage, written, interests)).sorted_by(
+    highlight => highlight.excerpt.value.start
+  )
+}
+
+fn mention_highlights(
+  text: Str,
+  passage: Passage,
+  written: [Mention],
+  interests: Interests,
+) -> List<Highlight> {
+  proved require passage.chars == text.char_list()
+  claim has_every_mention(result, text, written, interests)
+  claim every highlight in result {
+    highlight.is_of_mention(written, interests.reader)
+      and highlight.excerpt.value.is_faithful_to(passage.chars)
+      and not interests.has_rejected_part_of(words.spellings_in(highlight.excerpt.value.text))
+  }
+
+  var marked = List<Highlight>()
+  for number, mention in written {
+    if mention.notice() is some(notice)
+        and notice.person == interests.reader
+        and not interests.rejects_part_of(mention.name_in(text)) {
+      excerpt = format.Flat(passage.excerpt_at(mention.start, mention.end))
+      marked.push(Highlight { excerpt, search: none, mention: number, base: none })
     }
   }
 
   marked
 }
 
-spec fn Highlight.shows(self, passage: Passage, found: Match) -> Bool {
-  @covers(passage, found.first, found.last) and match found.reason {
-    :search(id) => @search == some(id) and @mention is none
-    :mention(number) => @search is none and @mention == some(number)
-  }
-}
-
 fn highlight_of(passage: Passage, spellings: [Text], found: Match) -> Highlight {
-  claim result.shows(passage, found)
+  claim result.covers(passage, found.first, found.last)
+  claim result.search == some(found.search) and result.mention is none
   claim result.excerpt.value == passage.excerpt(found.first, found.last)
   claim if found.base is some(base) {
     found.first <= found.last < spellings.size
@@ -361,10 +361,7 @@ fn highlight_of(passage: Passage, spellings: [Text], found: Match) -> Highlight 
 
   excerpt = format.Flat(passage.excerpt(found.first, found.last))
   base = found.base.map(it => shown_with(spellings[found.first..found.last + 1], it))
-  match found.reason {
-    :search(id) => Highlight { excerpt, search: id, mention: none, base }
-    :mention(number) => Highlight { excerpt, search: none, mention: number, base }
-  }
+  Highlight { excerpt, search: found.search, mention: none, base }
 }
 
 fn shown_with(run: [Text], base: Str) -> Text { (run[..run.size - 1] + [base]).join(" ") }

@@ -7,9 +7,14 @@ pub data Notice { person: Text, arrival: Text }
 
 pub type Addressee = unknown | ambiguous | notified(Notice)
 
-// Words `first` to `last` of a post are the name. They're stored, so a change to how text is split
-// into words has to renumber them.
-pub data Mention { first: Size, last: Size, addressee: Addressee }
+// The name is a post's characters from `start` up to `end`. So a saved one stays where it is, even
+// if text comes to be split into words in another way.
+pub data Mention { start: Size, end: Size, addressee: Addressee }
+
+// Returns the spellings of the name's words.
+pub fn Mention.name_in(self, text: Str) -> List<Text> {
+  words.spellings_in(words.text_between(text.char_list(), @start, @end))
+}
 
 pub fn Mention.notice(self) -> Notice? {
   if @addressee is :notified(notice) { notice } else { none }
@@ -75,12 +80,20 @@ spec fn is_more_than_a_number(passage: Passage, first: Int) -> Bool {
 
 // Whether a writer meant these words as a mention, and not as a time or a price. It has the whole
 // name, since a part of one could mean someone else.
+spec fn is_name(passage: Passage, first: Int, last: Int) -> Bool {
+  0 <= first <= last < passage.words.size
+    and begins_mention(passage, first)
+    and (every at in first + 1..last + 1 { continues_name(passage, at) })
+    and not continues_name(passage, last + 1)
+    and any at in first..last + 1 { has_letter(passage, at) }
+}
+
 pub spec fn Mention.is_written_in(self, passage: Passage) -> Bool {
-  @first <= @last < passage.words.size
-    and begins_mention(passage, @first)
-    and (every at in @first + 1..@last + 1 { continues_name(passage, at) })
-    and not continues_name(passage, @last + 1)
-    and any at in @first..@last + 1 { has_letter(passage, at) }
+  any first in 0..passage.words.size {
+    passage.words[first].start == @start and any last in first..passage.words.size {
+      passage.words[last].end == @end and is_name(passage, first, last)
+    }
+  }
 }
 
 // U+2010 and U+2011 are hyphens that look like the first, and ॰ is Devanagari's abbreviation dot.
@@ -91,7 +104,7 @@ pub fn written_in(passage: Passage) -> List<Mention> {
   claim every mention in result { mention.is_written_in(passage) }
   claim every at in 0..passage.words.size {
     (begins_mention(passage, at) and is_more_than_a_number(passage, at))
-      == result.any(mention => mention.first == at)
+      == result.any(mention => mention.start == passage.words[at].start)
   }
 
   var found = List<Mention>()
@@ -110,7 +123,8 @@ pub fn written_in(passage: Passage) -> List<Mention> {
     // "@10.30" is a time or a price.
     name = passage.words[first..last + 1]
     if name.any(word => passage.chars[word.start..word.end].any(c => unicode.is_letter(c))) {
-      found.push(Mention { first, last, addressee: :unknown })
+      (start, end) = (passage.words[first].start, passage.words[last].end)
+      found.push(Mention { start, end, addressee: :unknown })
     }
   }
 

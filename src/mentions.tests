@@ -8,7 +8,7 @@ import ./helpers {
 
 fn names_in(text: Str) -> List<Text> {
   passage = Passage(text)
-  written_in(passage).map(mention => passage.excerpt(mention.first, mention.last).text)
+  written_in(passage).map(mention => passage.excerpt_at(mention.start, mention.end).text)
 }
 
 test "a mention is an @ and a name, whose words are joined by single signs" {
@@ -25,8 +25,7 @@ test "one letter anywhere in a name is enough, and a sign or a joiner isn't one"
 
 // Each mention as the spellings that decide whom it means.
 fn names_meant_in(text: Str) -> List<List<Text>> {
-  passage = Passage(text)
-  written_in(passage).map(mention => copy passage.spellings()[mention.first..mention.last + 1])
+  written_in(Passage(text)).map(mention => mention.name_in(text))
 }
 
 test "no character that isn't drawn changes a mention, wherever it's typed" {

@@ -42,7 +42,7 @@ pub fn view(state: State, id: Str, post: Post) -> PostView {
 
 fn mention_view(state: State, passage: Passage, mention: Mention) -> MentionView {
   MentionView {
-    name: format.Flat(passage.excerpt(mention.first, mention.last)),
+    name: format.Flat(passage.excerpt_at(mention.start, mention.end)),
     status: match mention.addressee {
       :unknown => :unknown
       :ambiguous => :ambiguous
@@ -101,19 +101,16 @@ spec fn is_due(addressee: Addressee, state: State, name: [Text]) -> Bool {
 fn address(state: State, text: Str, written: [Mention], post_id: Str) -> List<Mention> {
   claim result.size == written.size
   claim every i, mention in result {
-    spellings = words.spellings_in(text)
-    mention.first == written[i].first
-      and mention.last == written[i].last
-      and mention.first <= mention.last + 1 <= spellings.size
-      and is_due(mention.addressee, state, spellings[mention.first..mention.last + 1])
+    mention.start == written[i].start
+      and mention.end == written[i].end
+      and is_due(mention.addressee, state, written[i].name_in(text))
   }
 
   if written.is_empty() { return [] }
 
-  (spellings, matcher) = (words.spellings_in(text), state.matcher())
+  matcher = state.matcher()
   written.map(mention => {
-    name = spellings[mention.first..mention.last + 1]
-    Mention { ..mention, addressee: addressee_of(state, matcher, name, post_id) }
+    Mention { ..mention, addressee: addressee_of(state, matcher, mention.name_in(text), post_id) }
   })
 }
 

@@ -5,12 +5,12 @@ import server/store
 import ./choices { Choices }
 import ./endings { Shortener }
 import ./matching { Leeway }
-import ./mentions { Mention }
+import ./mentions { Addressee, Mention }
 import ./people { could_mean, look_up, Name }
 import ./phrases { Matcher }
 import ./sounds { Speller }
 import ./tables { EndingLists, Exceptions, Script, Variations }
-import ./words { Passage }
+import ./words { Passage, Word }
 
 pub const editor_role = 1
 pub const admin_role = 2
@@ -51,20 +51,61 @@ pub type PostText = Text where 1 <= it.char_count() <= 4_000, "must have 1 to 4,
 pub data Post { writer: Text, text: PostText, posted_at: Moment, mentions: List<Mention> = [] }
 
 pub Post is store.Row {
-  version = 2
-  fn upgrade(take old: PostV1) -> Post {
-    mentions = renumbered(old.mentions, old.text)
+  version = 3
+  fn upgrade(take old: PostV2) -> Post {
+    mentions = placed(old.mentions, old.text)
     Post { writer: old.writer, text: old.text, posted_at: old.posted_at, mentions }
   }
 }
 
+// Words `first` to `last` of a post are the name.
+data NumberedMention { first: Size, last: Size, addressee: Addressee }
+
+data PostV2 {
+  writer: Text,
+  text: PostText,
+  posted_at: Moment,
+  mentions: List<NumberedMention> = [],
+}
+
+pub PostV2 is store.Row {
+  version = 2
+  fn upgrade(take old: PostV1) -> PostV2 {
+    mentions = renumbered(old.mentions, old.text)
+    PostV2 { writer: old.writer, text: old.text, posted_at: old.posted_at, mentions }
+  }
+}
+
 // Its mentions count words as if a zero-width space ended one.
-data PostV1 { writer: Text, text: PostText, posted_at: Moment, mentions: List<Mention> = [] }
+data PostV1 {
+  writer: Text,
+  text: PostText,
+  posted_at: Moment,
+  mentions: List<NumberedMention> = [],
+}
+
 pub PostV1 is store.Row
 
-fn renumbered(mentions: [Mention], text: Str) -> List<Mention> {
-  (split, whole) = (Passage(text.replace("\u{200b}", " ")), Passage(text))
+// The words that saved numbers count. To them, ℹ is like any letter and U+20E3 like any mark.
+fn numbered_words(text: Str) -> List<Word> {
+  Passage(text.replace("\u{2139}", "i").replace("\u{20e3}", "\u{20dd}")).words
+}
+
+fn placed(mentions: [NumberedMention], text: Str) -> List<Mention> {
+  if mentions.is_empty() { return [] }
+
+  // No row has a number past its last word, but an upgrade can't panic.
+  all = numbered_words(text)
   mentions.map(mention => Mention {
+    start: all.get(mention.first)?.start else 0,
+    end: all.get(mention.last)?.end else 0,
+    addressee: mention.addressee,
+  })
+}
+
+fn renumbered(mentions: [NumberedMention], text: Str) -> List<NumberedMention> {
+  (split, whole) = (numbered_words(text.replace("\u{200b}", " ")), numbered_words(text))
+  mentions.map(mention => NumberedMention {
     ..mention,
     first: word_holding(whole, split, mention.first),
     last: word_holding(whole, split, mention.last),
@@ -72,9 +113,9 @@ fn renumbered(mentions: [Mention], text: Str) -> List<Mention> {
 }
 
 // Returns the number of the word in `whole` that contains word `number` of `split`.
-fn word_holding(whole: Passage, split: Passage, number: Size) -> Size {
-  part = split.words.get(number) else return number  // No row has that, but an upgrade can't panic.
-  whole.words.count(word => word.end <= part.start)
+fn word_holding(whole: [Word], split: [Word], number: Size) -> Size {
+  part = split.get(number) else return number  // No row has that, but an upgrade can't panic.
+  whole.count(word => word.end <= part.start)
 }
 
 pub data PostIndexes {
@@ -202,7 +243,7 @@ spec fn notifies_rightly(before: State, earlier: Post?, post: Post) -> Bool {
 
 // How the mention's name is spelled among people's names.
 fn name_in(state: State, text: Str, mention: Mention) -> Name {
-  look_up(state, state.matcher(), words.spellings_in(text)[mention.first..mention.last + 1])
+  look_up(state, state.matcher(), mention.name_in(text))
 }
 
 // Whether a row that's under `reader` is the user's to change, and is still theirs afterward.

@@ -24,8 +24,8 @@ fn is_allowed(user_id: Str, make_edit: fn(edit State)) -> Bool {
 
 fn add_post(edit state: State, writer: Str, number: Int) {
   mentions: List<Mention> = [
-    Mention { first: 0, last: 0, addressee: notice_to("bo") },
-    Mention { first: 1, last: 1, addressee: :ambiguous },
+    Mention { start: 1, end: 3, addressee: notice_to("bo") },
+    Mention { start: 5, end: 8, addressee: :ambiguous },
   ]
 
   state.posts.put("{number}", Post {
@@ -65,7 +65,7 @@ test "a mention waits until its writer chooses" {
   expect is_kept == (writer == "ann" and id == "0" and number == 1 and person == "cy")
   expect not may_edit("ann", post => { post.mentions[1].addressee = :unknown })
   expect not may_edit("ann", post => {
-    post.mentions[1] = Mention { first: 0, last: 1, addressee: notice_to("cy") }
+    post.mentions[1] = Mention { start: 1, end: 8, addressee: notice_to("cy") }
   })
 }
 
@@ -132,9 +132,11 @@ test "only its reader removes a search or a rejection, and nobody removes a pers
 }
 
 test "a mention that was saved when a zero-width space ended a word keeps its name" {
-  mentions = [(2, 3), (5, 5)].map(((first, last)) => Mention { first, last, addressee: :unknown })
+  mentions =
+    [(2, 3), (5, 5)].map(((first, last)) => NumberedMention { first, last, addressee: :unknown })
   text = "पु\u{200b}लिस @Ram_Rao\u{200b}ji @Sita"
   passage = Passage(text)
-  expect renumbered(mentions, text).map(it => passage.excerpt(it.first, it.last).text)
+  expect placed(renumbered(mentions, text), text)
+      .map(it => passage.excerpt_at(it.start, it.end).text)
     == ["Ram_Rao\u{200b}ji", "Sita"]
 }

@@ -129,6 +129,15 @@ pub spec fn leads_to_sign(chars: [Char], at: Int) -> Bool {
   }
 }
 
+// Whether there's a mark at `at`, or after nothing but joiners.
+fn leads_to_mark(chars: [Char], at: Size) -> Bool {
+  claim result == leads_to_sign(chars, at)
+
+  var next = at
+  while next < chars.size and not is_mark(chars[next]) and is_invisible(chars[next]) { next += 1 }
+  next < chars.size and is_mark(chars[next])
+}
+
 // Returns `at`, unless the next character that's drawn is a mark. Then it returns the place of the
 // letter that the mark is on, or `start` if that's later.
 pub fn cut_keeping_marks(chars: [Char], start: Size, at: Size) -> Size {
@@ -139,9 +148,7 @@ pub fn cut_keeping_marks(chars: [Char], start: Size, at: Size) -> Size {
     or not (parts_a_mark(chars, result) or parts_letter_from_sign(chars, result))
   claim every later in result + 1..at + 1 { leads_to_sign(chars, later) }
 
-  var next = at
-  while next < chars.size and not is_mark(chars[next]) and is_invisible(chars[next]) { next += 1 }
-  if next == chars.size or not is_mark(chars[next]) { return at }
+  if not leads_to_mark(chars, at) { return at }
 
   var cut = at
   while cut > start and (is_mark(chars[cut]) or is_invisible(chars[cut])) { cut -= 1 }
@@ -228,6 +235,23 @@ pub fn Passage.excerpt(self, first: Size, last: Size) -> Excerpt {
   claim result.start == @words[first].start and result.end == @words[last].end
 
   (start, end) = (@words[first].start, @words[last].end)
+  Excerpt { start, end, text: text_of(@chars[start..end]) }
+}
+
+// Whether these characters start at a letter or a digit, and have no word or mark cut at an end.
+fn Passage.can_quote(self, start: Size, end: Size) -> Bool {
+  start < end <= @chars.size
+    and starts_word(@chars[start])
+    and not leads_to_mark(@chars, end)
+    and not @words.any(word => word.start < start < word.end or word.start < end < word.end)
+}
+
+// The same for a place that was saved.
+pub fn Passage.excerpt_at(self, start: Size, end: Size) -> Excerpt {
+  require @can_quote(start, end)
+  claim result.is_faithful_to(@chars)
+  claim result.start == start and result.end == end
+
   Excerpt { start, end, text: text_of(@chars[start..end]) }
 }
 
