@@ -1,6 +1,7 @@
 import server/scenarios { TestClient, kill, start }
 import ./helpers {
-  choose, id_of, log_in, marked_in_inbox, publish, save_search, sign_up, with_server, with_tables,
+  choose, id_of, log_in, marked_in_inbox, publish, reject, save_search, sign_up, text_body,
+  with_samples, with_server, with_tables,
 }
 
 with scenarios
@@ -35,6 +36,42 @@ test "a zero-width space doesn't part a letter from its vowel sign, or from the 
 
     _ = publish(ann, "@राम\u{200b}\u{942}")
     expect marked_in_inbox(bo).is_empty()
+  })
+}
+
+test "a name is found after a keycap or ℹ, but not after a plain digit" {
+  with_samples(() => {
+    (reader, writer) = (sign_up("reader"), sign_up("writer"))
+    _ = save_search(reader, "Rampur")
+    for (text, start, end) in [
+      ("1\u{fe0f}\u{20e3}Rampur", 3, 9),
+      ("\u{2139}\u{fe0f}रामपुर", 2, 8),
+      ("Sitapur2\u{20e3}Rampur", 9, 15),
+    ] {
+      id = publish(writer, text).text_at("id")
+      page = reader.get("/inbox")
+      expect page.text_at("items.0.post.id") == id
+      expect page.int_at("items.0.highlights.0.start") == start
+      expect page.int_at("items.0.highlights.0.end") == end
+    }
+
+    _ = publish(writer, "1Rampur")
+    expect marked_in_inbox(reader) == ["Rampur", "रामपुर", "Rampur"]
+  })
+}
+
+test "a keycap or ℹ is no part of a search or a rejection" {
+  with_samples(() => {
+    reader = sign_up("reader")
+    emoji = each("📍", "1\u{fe0f}\u{20e3}", "\u{2139}")
+    for path in ["/searches", "/rejections"] {
+      expect reader.post(path, text_body(emoji)).status() == 400
+    }
+
+    _ = save_search(reader, "{emoji}Rampur")
+    _ = publish(reader, "Raampoor रामपुर")
+    _ = reject(reader, "Raampoor{emoji}")
+    expect marked_in_inbox(reader) == ["रामपुर"]
   })
 }
 

@@ -442,3 +442,13 @@ test "Unicode's hyphens and the abbreviation dot join a name, and a dash ends it
     expect outcomes(publish(writer, "@Gopal\u{2013}come")) == ["Gopal 1-6 gsingh"]
   })
 }
+
+test "a keycap or ℹ parts words in a mention and in a person's name" with scenarios {
+  with_neighbors((writer, _, _) => {
+    expect outcomes(publish(writer, "1\u{fe0f}\u{20e3}@Gopal")) == ["Gopal 4-9 gsingh"]
+    expect outcomes(publish(writer, "@Gopal2\u{20e3}Rao @\u{2139}Gopal")) == ["Gopal 1-6 gsingh"]
+
+    _ = sign_up("desk", "\u{2139}\u{fe0f}Meera")
+    expect outcomes(publish(writer, "@Meera")) == ["Meera 1-6 desk"]
+  })
+}
