@@ -47,6 +47,8 @@ table Gap | text: Str {
   space   | " "
   danda   | "।\n"
   emoji   | ", 🙂 "
+  keycap  | " 1\u{fe0f}\u{20e3}"
+  info    | "ℹ"
   slash   | "/"
 }
 
@@ -259,8 +261,8 @@ fn places_in(sent: json.Node) -> List<(Int, Int, Text)> {
   sent.at("highlights").items().map(it => (it.at("start").int(), it.at("end").int(), reason_in(it)))
 }
 
-// Every sign in the spellings. Their one joiner that leads to a sign is here too.
-const signs = "\u{93e}\u{940}\u{bbe}\u{bcd}\u{9be}\u{9c0}\u{304}\u{200d}"
+// Every sign in the spellings and gaps. Their one joiner that leads to a sign is here too.
+const signs = "\u{93e}\u{940}\u{bbe}\u{bcd}\u{9be}\u{9c0}\u{304}\u{200d}\u{fe0f}\u{20e3}"
 
 // Tries every start and end for an item's preview.
 fn expect_preview(item: json.Node, length: Int) {

@@ -99,6 +99,19 @@ spec fn is_sign_or_joiner(c: Char) -> Bool { is_word_part(c) and not is_letter_o
 
 spec fn is_word_part(c: Char) -> Bool { is_letter_or_digit(c) or is_sign(c) or is_joiner(c) }
 
+// Whether ℹ or a keycap starts here. They're emoji, though Unicode has a letter or a digit in them.
+spec fn is_emoji_at(chars: [Char], at: Int) -> Bool {
+  chars[at] == 'ℹ'
+    or (chars[at] is '0'..='9' and any cap in at + 1..chars.size {
+      chars[cap] == '\u{20e3}'
+        and every i in at + 1..cap { is_joiner(chars[i]) and not is_letter_or_digit(chars[i]) }
+    })
+}
+
+spec fn is_word_part_at(chars: [Char], at: Int) -> Bool {
+  is_word_part(chars[at]) and not is_emoji_at(chars, at)
+}
+
 // Whether cutting before `chars[at]` would part a mark from the letter that it's written on.
 pub spec fn parts_a_mark(chars: [Char], at: Int) -> Bool {
   0 <= at < chars.size and is_sign(chars[at])
@@ -108,7 +121,7 @@ pub spec fn parts_a_mark(chars: [Char], at: Int) -> Bool {
 // follow it, however many those are. So it's true on both sides of a joiner or a virama in a word.
 pub spec fn parts_a_word(chars: [Char], at: Int) -> Bool {
   at < chars.size and any letter in 0..at {
-    is_letter_or_digit(chars[letter]) and every i in letter..at + 1 { is_word_part(chars[i]) }
+    is_letter_or_digit(chars[letter]) and every i in letter..at + 1 { is_word_part_at(chars, i) }
   }
 }
 
@@ -162,8 +175,8 @@ pub data Word { start: Size, end: Size, spelling: Text }
 spec fn Word.is_in(self, chars: [Char]) -> Bool {
   @start < @end <= chars.size
     and is_letter_or_digit(chars[@start])
-    and (every i in @start..@end { is_word_part(chars[i]) })
-    and (@end == chars.size or not is_word_part(chars[@end]))
+    and (every i in @start..@end { is_word_part_at(chars, i) })
+    and (@end == chars.size or not is_word_part_at(chars, @end))
 }
 
 // A text and its words.
@@ -174,7 +187,7 @@ pub type Passage { pub readonly chars: List<Char>, pub readonly words: List<Word
   }
   // No letter is left out.
   claim every at, c in @chars {
-    if is_letter_or_digit(c) {
+    if is_letter_or_digit(c) and not is_emoji_at(@chars, at) {
       any word in @words { word.start <= at < word.end }
     }
   }
@@ -194,7 +207,7 @@ pub fn Passage.new(text: Str) -> Passage {
     at += 1
     if not starts_word(chars[start]) { continue }
     while at < chars.size and continues_word(chars[at]) {
-      invariant start < at <= chars.size and every i in start..at { is_word_part(chars[i]) }
+      invariant start < at <= chars.size and every i in start..at { is_word_part_at(chars, i) }
 
       at += 1
     }
@@ -224,6 +237,7 @@ pub spec fn Excerpt.is_faithful_to(self, chars: [Char]) -> Bool {
     and is_letter_or_digit(chars[@start])
     and not parts_a_mark(chars, @start)
     and not parts_a_mark(chars, @end)
+    and not leads_to_sign(chars, @end)
     and not parts_a_word(chars, @start)
     and not parts_a_word(chars, @end)
 }

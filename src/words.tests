@@ -73,3 +73,28 @@ test "no word ends inside what a reader sees as one character, in any Indian scr
 test "every word has a spelling, which is its own spelling" (text: Text) {
   for spelling in spellings_in(text) { expect spellings_in(spelling) == [spelling] }
 }
+
+table Key | text: Str {
+  letter  | "a"
+  sign    | "\u{93e}"
+  digit   | "7"
+  space   | " "
+  unseen  | "\u{200b}"
+  emoji   | "📍"
+}
+
+test "every keycap, and ℹ, parts words just as 📍 does" (keys: List<Key>) {
+  text = keys.map(key => key.text).join("")
+  for selector in ["", "\u{fe0f}"] {
+    for emoji in List.filled_by(10, digit => "{digit}{selector}\u{20e3}") + ["ℹ{selector}"] {
+      pins = "📍".repeat(emoji.char_count())
+      expect Passage(text.replace("📍", emoji)).words == Passage(text.replace("📍", pins)).words
+    }
+  }
+}
+
+test "a keycap is an ASCII digit and its cap, whatever is unseen between them" {
+  expect written_words("a12\u{200b}\u{fe0f}\u{20e3}\u{fe0f}b") == ["a1", "b"]
+  word = each("a1\u{fe0f}b", "१\u{20e3}b", "a\u{20e3}b", "1\u{301}\u{20e3}b")
+  expect written_words(word) == [word]
+}
