@@ -21,6 +21,7 @@
 
 ## Other rules
 - A word is a run of letters and digits with their marks and joiners. Any character that isn't drawn counts as a joiner, so a zero-width space never parts words. Korean's four filler letters, such as U+3164, show as blanks but are letters. A spelling ignores case, joiners and Unicode's equivalent encodings, and nothing else.
+- A keycap (a digit from 0 to 9, then U+20E3) and ℹ (U+2139) part words as 📍 does, and are in no word, with or without U+FE0F or any other joiner. That goes for what's already saved too. So an older rejection of `1️⃣Rampur` is now one of `rampur`, even if its reader has that already. An older search, rejection or exception that's left with no word matches nothing, and can still be deleted.
 - Only whole words match, one for one. So "Rampur" misses "Ram Pur", and finds रामपुरात only if an editor has listed that ending.
 - Where a word's spelling ends with a listed ending's, and is longer, each of the ending's replacements gives a *base*. Every ending that fits counts, from every list, but a base is never shortened again. A word with an exception has no bases, and nor has one of over 64 characters.
 - A base is a spelling, so a replacement's first sign may merge with the letter before it. It's read like any word, and its ending uses up no variation. One of over 64 characters matches nothing.
@@ -41,7 +42,7 @@
 - A mention goes on across a single `_`, `-`, U+2010, U+2011, `.`, `॰`, `'` or `’` that has a word straight after it, and ends at anything else that's drawn, or at a space.
 - A mention could mean anyone, its writer included, whose login name or full name has words that sound like it, as it's written or with a base in place of its last word. People's own names are never shortened. An exact spelling doesn't win over a similar one, and nobody's rejections narrow the candidates.
 - A new mention notifies by itself only if it could mean just one person, and fits them as written. Otherwise it's `ambiguous` if it could mean anyone at all, even one person.
-- A saved post keeps the mentions that it was given, even if the same text would now get others. Its writer may still choose for one that's waiting.
+- A saved post keeps the mentions that it was given, even if the same text would now get others, and each keeps its place, with any emoji in it. Its writer may still choose for one that's waiting.
 - The writer of an `ambiguous` or `unknown` mention may choose anyone whom it could mean at that time. The choice is final, and puts the post at the top of that person's inbox.
 - Login names and full names are public. Posts can't be edited, and accounts can't be deleted.
 - There's no hourly limit on posts, and members can't be suspended.

@@ -107,8 +107,10 @@ fn put_exception(editor: Staff<Text>, request: Request, word: Str, new: NewExcep
 }
 
 fn delete_exception(editor: Staff<Text>, request: Request, word: Str) -> Response {
-  spelling = one_spelling(word)
   database.write(request, editor, (state, _) => {
+    // An older exception may have a keycap or ℹ in it, and so no longer be a word.
+    whole = words.spelling_of(word)
+    spelling = if state.exceptions.has(whole) { whole } else { one_spelling(word) }
     if not state.exceptions.has(spelling) { fail error.not_found() }
     state.exceptions.remove(spelling)
     http.empty(204)

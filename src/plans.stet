@@ -112,6 +112,11 @@ fn by_scan(state: State, viewer: Viewer, before: Str?) -> Plan {
   Plan { interests, leads, max_leads: taken, is_scan: true }
 }
 
+// Whether it's one of the reader's searches, and has a word. An older one may be just emoji.
+spec fn is_sought(state: State, viewer: Viewer, id: Text) -> Bool {
+  searches.own(state, viewer, id) is some(search) and not words.spellings_in(search.text).is_empty()
+}
+
 // Whether these are all of the reader's own rejections and searches, and nobody else's.
 spec fn belong_to(interests: Interests, state: State, viewer: Viewer) -> Bool {
   interests.reader == viewer.id()
@@ -121,8 +126,7 @@ spec fn belong_to(interests: Interests, state: State, viewer: Viewer) -> Bool {
       }
     })
     and every id: Text {
-      interests.searches.any(search => search.id == id)
-        == (searches.own(state, viewer, id) is not none)
+      interests.searches.any(search => search.id == id) == is_sought(state, viewer, id)
     }
 }
 
@@ -148,12 +152,14 @@ fn looked_up(
   look_up: fn([Text]) -> (Phrase, Forms),
 ) -> List<SavedSearch> {
   claim every id: Text {
-    result.any(search => search.id == id) == (searches.own(state, viewer, id) is not none)
+    result.any(search => search.id == id) == is_sought(state, viewer, id)
   }
 
   var found = List<SavedSearch>()
   for search in searches.saved_by(state, viewer) {
-    (phrase, forms) = look_up(words.spellings_in(search.text))
+    spellings = words.spellings_in(search.text)
+    if spellings.is_empty() { continue }
+    (phrase, forms) = look_up(spellings)
     found.push(SavedSearch { id: search.id, phrase, forms })
   }
 

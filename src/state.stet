@@ -145,6 +145,20 @@ fn words_to_index(text: Str) -> Set<Text> {
 pub data Search { text: Text }
 pub data Rejection { spellings: List<Text> }
 
+pub Rejection is store.Row {
+  version = 2
+
+  // One that's all emoji stays as it is, so that its reader can tell it. No word is spelled so.
+  fn upgrade(take old: RejectionV1) -> Rejection {
+    parted = words.spellings_in(old.spellings.join(" "))
+    Rejection { spellings: if parted.is_empty() { old.spellings } else { parted } }
+  }
+}
+
+// Its spellings may have a keycap or ℹ in them.
+data RejectionV1 { spellings: List<Text> }
+pub RejectionV1 is store.Row
+
 pub data ScriptIndexes { letter: store.Index<Text> }
 
 pub ScriptIndexes is store.Indexes<Text, Script> {

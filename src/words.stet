@@ -25,6 +25,18 @@ pub fn continues_word(c: Char) -> Bool {
   starts_word(c) or is_mark(c) or is_invisible(c)
 }
 
+// Whether ℹ or a keycap, such as 1️⃣, starts here. What follows its first character starts no word.
+fn starts_emoji(chars: [Char], at: Size) -> Bool {
+  require at < chars.size
+  claim result == is_emoji_at(chars, at)
+
+  if chars[at] is not '0'..='9' { return chars[at] == 'ℹ' }
+
+  var next = at + 1
+  while next < chars.size and is_invisible(chars[next]) { next += 1 }
+  next < chars.size and chars[next] == '\u{20e3}'
+}
+
 // Leaves out what a reader can't see or wouldn't count: case, joiners, and whether a letter with a
 // mark was typed as one character or two.
 pub fn spelling_of(written: Str) -> Text {
@@ -205,8 +217,8 @@ pub fn Passage.new(text: Str) -> Passage {
 
     start = at
     at += 1
-    if not starts_word(chars[start]) { continue }
-    while at < chars.size and continues_word(chars[at]) {
+    if not starts_word(chars[start]) or starts_emoji(chars, start) { continue }
+    while at < chars.size and continues_word(chars[at]) and not starts_emoji(chars, at) {
       invariant start < at <= chars.size and every i in start..at { is_word_part_at(chars, i) }
 
       at += 1
