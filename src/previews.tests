@@ -66,8 +66,15 @@ test "highlights that overlap are cut at the same place" {
     == "leave for नवीन कोल्|नवीन कोल्|कोल्"
 }
 
-test "outside its highlights, a preview starts and ends just where its limits are" {
-  expect shown("सीता goes to Ram and सीता", [(3, 3)], 21) == "\u{93e} goes to Ram and सीत|Ram"
+test "outside its highlights too, a preview keeps each letter with its sign" {
+  expect shown("सीता goes to Ram and सीता", [(3, 3)], 21) == " goes to Ram and सीता|Ram"
+  expect shown("सीत\u{200d}\u{93e} comes,, Ram", [(2, 2)], 20) == " comes,, Ram|Ram"
+}
+
+test "a preview may start or end after a virama, and at the post's own start" {
+  expect shown("पक्का is by Ram, and कच्चा", [(3, 3)], 21) == "का is by Ram, and कच्|Ram"
+  expect shown("\u{93e}\u{902} Ram", [(0, 0)], 20) == "\u{93e}\u{902} Ram|Ram"
+  expect shown("क{"\u{901}".repeat(20)} Ram", [(1, 1)], 20) == " Ram|Ram"
 }
 
 test "a first letter whose marks don't fit is left out, though that leaves no highlight" {
@@ -140,6 +147,27 @@ test "a preview counts code points, and keeps a highlight's letter with its sign
       == sent(6, 33, " आज शाम 🙂 रामपुर से बस, राम", [first, found(24, 27, ids[0])])
     expect preview_at(reader, 28) == preview_at(reader, 27)
     expect preview_at(reader, 25) == sent(6, 30, " आज शाम 🙂 रामपुर से बस, ", [first])
+  })
+}
+
+test "a preview starts after a sign that it can't keep, and counts from there" with scenarios {
+  with_samples(() => {
+    (reader, ids) = reader_of("सीता goes to Rampur and सीता", ["Rampur", "Chennai"])
+    marked = [found(9, 15, ids[0])]
+    expect preview_at(reader, 24) == sent(4, 28, " goes to Rampur and सीता", marked)
+    expect preview_at(reader, 23) == sent(4, 26, " goes to Rampur and सी", marked)
+
+    _ = publish(log_in("writer"), "நாளை காலை முதல் சென்னையில் கனமழை")
+    expect preview_at(reader, 30) == sent(7, 32, "லை முதல் சென்னையில் கனமழை", [found(9, 19, ids[1])])
+  })
+}
+
+test "a preview's end doesn't turn one name into another" with scenarios {
+  with_samples(() => {
+    (reader, ids) = reader_of("सीता will speak to कमला", ["Sita"])
+    marked = [found(0, 4, ids[0])]
+    expect preview_at(reader, 22) == sent(0, 21, "सीता will speak to कम", marked)
+    expect preview_at(reader, 23) == sent(0, 23, "सीता will speak to कमला", marked)
   })
 }
 
