@@ -268,11 +268,11 @@ const signs = "\u{93e}\u{940}\u{bbe}\u{bcd}\u{9be}\u{9c0}\u{304}\u{200d}\u{fe0f}
 fn expect_preview(item: json.Node, length: Int) {
   (chars, places) = (item.at("post").at("text").text().char_list(), places_in(item))
   var first = 0
-  while places.all(it => it.0 - first > 10) { first += 1 }
+  while places.all(it => it.0 - first > 10) or signs.char_list().has(chars[first]) { first += 1 }
 
   var end = first
   for at in first..=chars.size {
-    parts_a_sign = places.any(it => it.0 < at < it.1) and signs.char_list().has(chars[at])
+    parts_a_sign = at < chars.size and signs.char_list().has(chars[at])
     if at - first <= length and not parts_a_sign { end = at }
   }
 

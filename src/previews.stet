@@ -13,20 +13,17 @@ pub data PreviewHighlight { start: Size, end: Size, search: Text?, mention: Size
 
 pub data Preview is Json { start: Size, end: Size, text: Text, highlights: List<PreviewHighlight> }
 
-// Whether a preview that ended at `at` would cut a highlight short just before a sign.
-spec fn cuts_before_sign(chars: [Char], marked: [Highlight], at: Int) -> Bool {
-  words.leads_to_sign(chars, at)
-    and any whole in marked { whole.excerpt.value.start < at < whole.excerpt.value.end }
-}
+// Whether a preview may start or end here.
+spec fn may_cut(chars: [Char], at: Int) -> Bool { at == 0 or not words.leads_to_sign(chars, at) }
 
-// Whether it starts as early as its limits allow, and goes on as far as they and the signs do.
+// Whether it starts as early as its limits and the signs allow, and then goes on as far as they do.
 spec fn Preview.is_widest(self, chars: [Char], marked: [Highlight], length: Int) -> Bool {
   (every whole in marked { @start <= whole.excerpt.value.start })
     and (any whole in marked { whole.excerpt.value.start <= @start + 10 })
-    and (@start == 0 or every whole in marked { @start + 10 <= whole.excerpt.value.start })
-    and every later in @end + 1..min(@start + length, chars.size) + 1 {
-      cuts_before_sign(chars, marked, later)
-    }
+    and (every earlier in 0..@start {
+      not may_cut(chars, earlier) or every whole in marked { earlier + 10 < whole.excerpt.value.start }
+    })
+    and every later in @end + 1..min(@start + length, chars.size) + 1 { not may_cut(chars, later) }
 }
 
 // Whether it has just the highlights that begin inside it, in order, and cut short at its end.
@@ -47,9 +44,12 @@ pub spec fn Preview.is_piece_of(self, chars: [Char], length: Int) -> Bool {
     and @end - @start <= length
 }
 
-// Whether each highlight marks some of the preview, and parts no letter from a sign at either end.
+// Whether it parts no letter from a sign at either end, and nor do its highlights, each of which
+// marks some of it.
 pub spec fn Preview.keeps_signs(self, chars: [Char]) -> Bool {
-  every cut in @highlights {
+  not words.parts_letter_from_sign(chars, @start)
+    and not words.parts_letter_from_sign(chars, @end)
+    and every cut in @highlights {
     cut.start < cut.end <= @end - @start
       and not words.parts_a_mark(chars, @start + cut.start)
       and not words.parts_a_mark(chars, @start + cut.end)
@@ -62,6 +62,7 @@ pub spec fn Preview.keeps_signs(self, chars: [Char]) -> Bool {
 pub fn preview_of(text: Str, marked: [Highlight], length: PreviewLength) -> Preview {
   proved require every whole in marked { whole.excerpt.value.is_faithful_to(text.char_list()) }
   claim result.is_piece_of(text.char_list(), length)
+  claim may_cut(text.char_list(), result.start) and may_cut(text.char_list(), result.end)
   claim result.is_widest(text.char_list(), marked, length)
   claim result.has_its_part_of(marked)
   claim result.keeps_signs(text.char_list())
