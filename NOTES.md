@@ -1,10 +1,10 @@
 # Notes
 
 ## Open questions
-- Should a preview's own edges also keep a letter with its vowel sign? Rule 1 is about highlights, and the ticket has a preview start as early and go on as far as it can. So today it only gives way inside a highlight. Elsewhere it may start with a bare vowel sign, or end just before one.
+- May a writer still choose someone for a bare number, such as `@10`, that an older release saved as a waiting mention? Rule 7 is taken to be about new mentions, as it was for `/@` and joined names. So today they may, though it notifies nobody by itself.
 
 ## Rules that must always hold
-1. A highlight points to exactly the characters that were written, and never separates a letter from its vowel sign. That goes for a preview's highlights too.
+1. A highlight points to exactly the characters that were written, and never separates a letter from its vowel sign. That goes for a preview's highlights too, and a preview's own edges never separate them either.
 2. A post that has the name I'm searching for is in my inbox, once, whichever script it's in. A name that differs by more than the editors' listed variations, and one of their listed endings, isn't.
 3. A spelling that I reject stops matching for me, and nothing changes for anybody else.
 4. A mention that could mean several people notifies nobody until its writer chooses, whatever else the writer does, and then only the person chosen. The same goes for one that's `unknown`.
@@ -33,8 +33,8 @@
 - No two scripts may list the same letter.
 - A change to the tables applies at once to every inbox, but never changes whom a mention has notified.
 - A reader's own posts can be in their inbox. It keeps no record of what's been read.
-- A preview starts 10 characters before its item's earliest highlight, or at the start of the post, and has as many as were asked for, from 20 to 200, or else the rest of the post. It has the highlights that begin inside it, cut short at its end.
-- If that would cut a highlight just before a mark, or before joiners that lead to one, the preview ends before the letter that the mark is on, since rule 1 outranks its length. It may still end after a virama. If a highlight's first letter has more marks than fit, the preview ends before that highlight, and so may have none, or be empty.
+- A preview neither starts nor ends just before a mark, or before joiners that lead to one, except at the post's own start. It may start or end after a virama.
+- Within that, it starts as early as it can, up to 10 characters before its item's earliest highlight. From there it goes on as far as it can, up to as many as were asked for, from 20 to 200. It has the highlights that begin inside it, cut short at its end. If a highlight's first letter has more marks than fit, the preview ends before that highlight, and so may have none, or be empty.
 - If a reader's searches have over 50,000 spellings and bases on the board, or take more than a second or two to look up, their pages go through the board's posts in turn, so many may be empty.
 - A rejection covers all of its reader's searches, and mentions of them, even one that its writer chose. The writer still sees `notified`, since rejections are private.
 - Rejecting a word also stops every phrase that contains it. Rejecting a phrase leaves its words alone. Both apply to older posts, and can be undone.

@@ -21,7 +21,8 @@ spec fn Preview.is_widest(self, chars: [Char], marked: [Highlight], length: Int)
   (every whole in marked { @start <= whole.excerpt.value.start })
     and (any whole in marked { whole.excerpt.value.start <= @start + 10 })
     and (every earlier in 0..@start {
-      not may_cut(chars, earlier) or every whole in marked { earlier + 10 < whole.excerpt.value.start }
+      not may_cut(chars, earlier)
+        or every whole in marked { earlier + 10 < whole.excerpt.value.start }
     })
     and every later in @end + 1..min(@start + length, chars.size) + 1 { not may_cut(chars, later) }
 }
@@ -50,12 +51,12 @@ pub spec fn Preview.keeps_signs(self, chars: [Char]) -> Bool {
   not words.parts_letter_from_sign(chars, @start)
     and not words.parts_letter_from_sign(chars, @end)
     and every cut in @highlights {
-    cut.start < cut.end <= @end - @start
-      and not words.parts_a_mark(chars, @start + cut.start)
-      and not words.parts_a_mark(chars, @start + cut.end)
-      and not words.parts_letter_from_sign(chars, @start + cut.start)
-      and not words.parts_letter_from_sign(chars, @start + cut.end)
-  }
+      cut.start < cut.end <= @end - @start
+        and not words.parts_a_mark(chars, @start + cut.start)
+        and not words.parts_a_mark(chars, @start + cut.end)
+        and not words.parts_letter_from_sign(chars, @start + cut.start)
+        and not words.parts_letter_from_sign(chars, @start + cut.end)
+    }
 }
 
 // `marked` has the post's highlights.
@@ -77,12 +78,9 @@ pub fn preview_of(text: Str, marked: [Highlight], length: PreviewLength) -> Prev
   }
 
   earliest = marked.map(it => it.excerpt.value.start).min() else panic("an item has a highlight")
-  start = max(earliest - lead_in, 0)
-  furthest = min(start + length, chars.size)
-
-  // A preview may end anywhere, but a highlight never separates a letter from its vowel sign.
-  cuts_one = marked.any(it => it.excerpt.value.start < furthest < it.excerpt.value.end)
-  end = if cuts_one { words.cut_keeping_marks(chars, start, furthest) } else { furthest }
+  var start = max(earliest - lead_in, 0)
+  while start > 0 and words.leads_to_mark(chars, start) { start += 1 }
+  end = words.cut_keeping_marks(chars, start, min(start + length, chars.size))
 
   inside = marked.filter(it => it.excerpt.value.start < end)
   Preview {

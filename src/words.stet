@@ -155,7 +155,7 @@ pub spec fn leads_to_sign(chars: [Char], at: Int) -> Bool {
 }
 
 // Whether there's a mark at `at`, or after nothing but joiners.
-fn leads_to_mark(chars: [Char], at: Size) -> Bool {
+pub fn leads_to_mark(chars: [Char], at: Size) -> Bool {
   claim result == leads_to_sign(chars, at)
 
   var next = at
