@@ -203,55 +203,81 @@ spec fn has_every_mention(
   }
 }
 
+// Whether it spells one of the reader's searches. It does so as written, or else through the first
+// base that the reader hasn't rejected, which it shows.
+spec fn Highlight.is_of_search(self, spelled: [Text], interests: Interests) -> Bool {
+  @mention is none and any search in interests.searches {
+    @search == some(search.id)
+      and if search.phrase.is_spelled_by(spelled) {
+        @base is none
+      } else {
+        any base: Text {
+          interests.is_first_base(search, spelled, base)
+            and if shown_with(spelled, base) returns shown { @base == some(shown) }
+        }
+      }
+  }
+}
+
+// Whether every match of a search is marked, unless it contains one of the reader's rejections.
+// What matches as written is marked whatever forms there are.
+spec fn has_every_match(
+  marked: [Highlight],
+  passage: Passage,
+  spellings: [Text],
+  interests: Interests,
+) -> Bool {
+  every search in interests.searches {
+    every first in 0..spellings.size {
+      every last in first..spellings.size {
+        run = spellings[first..last + 1]
+        if (search.phrase.is_spelled_by(run)
+              or any base: Text { interests.counts_base(search, run, base) })
+            and not interests.has_rejected_part_of(run) {
+          any highlight in marked {
+            highlight.search == some(search.id) and highlight.covers(passage, first, last)
+          }
+        }
+      }
+    }
+  }
+}
+
 // Returns them in the order that they start.
 pub fn highlights(text: Str, written: [Mention], interests: Interests) -> List<Highlight> {
   claim every highlight in result { highlight.excerpt.value.is_faithful_to(text.char_list()) }
 
   // No highlight's own text is, or contains, a spelling that the reader has rejected.
   claim every highlight in result {
-    not interests.has_rejected_part_of(words.spellings_in(highlight.excerpt.value.text))
-  }
-
-  // Whatever isn't a mention spells one of the reader's searches. It does so as written, or else
-  // through the first base that the reader hasn't rejected, which it shows.
-  claim every highlight in result {
-    spelled = words.spellings_in(highlight.excerpt.value.text)
-    highlight.mention is not none or any search in interests.searches {
-      highlight.search == some(search.id)
-        and if search.phrase.is_spelled_by(spelled) {
-          highlight.base is none
-        } else {
-          any base: Text {
-            interests.is_first_base(search, spelled, base)
-              and if shown_with(spelled, base) returns shown { highlight.base == some(shown) }
-          }
-        }
+    if words.spellings_in(highlight.excerpt.value.text) returns spelled {
+      not interests.has_rejected_part_of(spelled)
     }
   }
 
-  // A mention is only shown to the person whom it has notified.
+  // Nothing else is marked, so a mention is only shown to the person whom it has notified.
   claim every highlight in result {
-    highlight.mention is none or highlight.is_of_mention(written, interests.reader)
-  }
-
-  // A rejection hides nothing but the matches that contain it, whether of a search or a mention,
-  // and what matches as written is marked whatever forms there are.
-  claim every search in interests.searches {
-    every first in 0..words.spellings_in(text).size {
-      every last in first..words.spellings_in(text).size {
-        run = words.spellings_in(text)[first..last + 1]
-        if (search.phrase.is_spelled_by(run)
-              or any base: Text { interests.counts_base(search, run, base) })
-            and not interests.has_rejected_part_of(run) {
-          any highlight in result {
-            highlight.search == some(search.id) and highlight.covers(Passage(text), first, last)
-          }
-        }
-      }
+    if words.spellings_in(highlight.excerpt.value.text) returns spelled {
+      highlight.is_of_mention(written, interests.reader)
+        or highlight.is_of_search(spelled, interests)
     }
   }
 
+  // A rejection hides nothing but the matches that contain it.
+  claim has_every_match(result, Passage(text), words.spellings_in(text), interests)
   claim has_every_mention(result, text, written, interests)
+
+  all = search_highlights(text, interests) + mention_highlights(text, written, interests)
+  all.sorted_by(highlight => highlight.excerpt.value.start)
+}
+
+fn search_highlights(text: Str, interests: Interests) -> List<Highlight> {
+  claim has_every_match(result, Passage(text), words.spellings_in(text), interests)
+  claim every highlight in result {
+    highlight.excerpt.value.is_faithful_to(text.char_list())
+      and if words.spellings_in(highlight.excerpt.value.text) returns spelled {
+        highlight.is_of_search(spelled, interests) and not interests.has_rejected_part_of(spelled)
+      }
+  }
 
   passage = Passage(text)
   spellings = passage.spellings()
@@ -274,6 +300,16 @@ pub fn highlights(text: Str, written: [Mention], interests: Interests) -> List<H
   prove every i, found in all {
     any search in interests.searches {
       marked[i].search == some(search.id) and found.is_of_search(spellings, search, interests)
+    }
+  }
+
+  prove every i, found in all {
+    marked[i].is_of_search(spellings[found.first..found.last + 1], interests)
+  }
+
+  prove every i in 0..marked.size {
+    if words.spellings_in(marked[i].excerpt.value.text) returns spelled {
+      marked[i].is_of_search(spelled, interests)
     }
   }
 
@@ -316,25 +352,20 @@ pub fn highlights(text: Str, written: [Mention], interests: Interests) -> List<H
     some_base_is_first(interests, search, spellings[first..last + 1])
   }
 
-  (marked + mention_highlights(text, passage, written, interests)).sorted_by(
-    highlight => highlight.excerpt.value.start
-  )
+  marked
 }
 
-fn mention_highlights(
-  text: Str,
-  passage: Passage,
-  written: [Mention],
-  interests: Interests,
-) -> List<Highlight> {
-  proved require passage.chars == text.char_list()
+fn mention_highlights(text: Str, written: [Mention], interests: Interests) -> List<Highlight> {
   claim has_every_mention(result, text, written, interests)
   claim every highlight in result {
     highlight.is_of_mention(written, interests.reader)
-      and highlight.excerpt.value.is_faithful_to(passage.chars)
+      and highlight.excerpt.value.is_faithful_to(text.char_list())
       and not interests.has_rejected_part_of(words.spellings_in(highlight.excerpt.value.text))
   }
 
+  if not written.any(mention => mention.notice()?.person == some(interests.reader)) { return [] }
+
+  passage = Passage(text)
   var marked = List<Highlight>()
   for number, mention in written {
     if mention.notice() is some(notice)

@@ -109,26 +109,46 @@ pub fn written_in(passage: Passage) -> List<Mention> {
 
   var found = List<Mention>()
   for first in 0..passage.words.size {
-    at_sign = sign_before(passage, passage.words[first].start, '@') else continue
+    invariant every mention in found { mention.is_written_in(passage) }
 
-    // In "ram@example.com" the @ joins two words, and in "example.com/@ram" it's part of a link.
-    if is_joined(passage, first, '@') or sign_before(passage, at_sign, '/') is not none { continue }
-
-    var last = first
-    while last + 1 < passage.words.size
-        and joining_signs.any(sign => is_joined(passage, last + 1, sign)) {
-      last += 1
-    }
-
-    // "@10.30" is a time or a price.
-    name = passage.words[first..last + 1]
-    if name.any(word => passage.chars[word.start..word.end].any(c => unicode.is_letter(c))) {
-      (start, end) = (passage.words[first].start, passage.words[last].end)
-      found.push(Mention { start, end, addressee: :unknown })
-    }
+    last = end_of_name(passage, first) else continue
+    (start, end) = (passage.words[first].start, passage.words[last].end)
+    found.push(Mention { start, end, addressee: :unknown })
   }
 
   found
+}
+
+// Returns the last word of the mention that starts at word `first`, if one does.
+fn end_of_name(passage: Passage, first: Size) -> Size? {
+  require first < passage.words.size
+  claim if result is some(last) { is_name(passage, first, last) }
+  claim (result is not none)
+    == (begins_mention(passage, first) and is_more_than_a_number(passage, first))
+
+  at_sign = try sign_before(passage, passage.words[first].start, '@')
+
+  // In "ram@example.com" the @ joins two words, and in "example.com/@ram" it's part of a link.
+  if is_joined(passage, first, '@') or sign_before(passage, at_sign, '/') is not none {
+    return none
+  }
+
+  var last = first
+  while last + 1 < passage.words.size
+      and joining_signs.any(sign => is_joined(passage, last + 1, sign)) {
+    last += 1
+  }
+
+  // "@10.30" is a time or a price.
+  if any word in first..last + 1 { contains_letter(passage, word) } { last } else { none }
+}
+
+fn contains_letter(passage: Passage, at: Size) -> Bool {
+  require at < passage.words.size
+  claim result == has_letter(passage, at)
+
+  word = passage.words[at]
+  passage.chars[word.start..word.end].any(c => unicode.is_letter(c))
 }
 
 // Returns where the sign is, if it's the last character before `end` that's drawn.
