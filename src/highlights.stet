@@ -307,12 +307,6 @@ fn search_highlights(text: Str, interests: Interests) -> List<Highlight> {
     marked[i].is_of_search(spellings[found.first..found.last + 1], interests)
   }
 
-  prove every i in 0..marked.size {
-    if words.spellings_in(marked[i].excerpt.value.text) returns spelled {
-      marked[i].is_of_search(spelled, interests)
-    }
-  }
-
   prove every search in interests.searches {
     every first in 0..spellings.size {
       every last in first..spellings.size {

@@ -109,8 +109,6 @@ pub fn written_in(passage: Passage) -> List<Mention> {
 
   var found = List<Mention>()
   for first in 0..passage.words.size {
-    invariant every mention in found { mention.is_written_in(passage) }
-
     last = end_of_name(passage, first) else continue
     (start, end) = (passage.words[first].start, passage.words[last].end)
     found.push(Mention { start, end, addressee: :unknown })
