@@ -220,7 +220,8 @@ pub fn Matcher.sieve_for(self, phrases: [List<Text>]) -> Sieve {
   Sieve { sought }
 }
 
-// Compares the spelling and its bases with every word that's sought, whatever that costs.
+// Compares a spelling that can match, and its bases, with every word that's sought. It finishes
+// even if the budget is spent.
 pub fn Matcher.sift(self, edit sieve: Sieve, spelling: Str, bases: [Text], edit budget: Budget) {
   parts = @speller.pronounce(spelling)
   said = bases.filter(base => can_match(base)).map(base => (base, @speller.pronounce(base)))

@@ -86,6 +86,10 @@ def try_largest(admin):
         post = timed(f"a mention of {label}", lambda: publish(bo, text))
         assert [(it["end"], it["status"]) for it in post["mentions"]] == [(4000, "unknown")]
 
+    for label, text in [("1,000 prices", "@10 " * 1000), ("2,000 joined numbers", "@1" + "\u20101" * 1999),
+                        ("one long keycap", "@1" + "\ufe0f" * 3996 + "\u20e3a")]:
+        assert timed(f"a post of {label}", lambda: publish(bo, text))["mentions"] == []
+
     # Each of these signs may be silent, which keeps the most paths open.
     vague = "क" + "\u0901" * 62 + "म"
     timed("a post of vague mentions", lambda: publish(bo, f"@{vague}_{vague}_{vague} " * 20))
