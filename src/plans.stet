@@ -27,6 +27,9 @@ fn cost_of(spelling: Str) -> Int { 16 + spelling.size }
 // Comparing the spellings' sounds may take this many steps too, which is another second or two.
 const max_steps = 150_000_000
 
+// A scan gets fewer, since it may follow a lookup that has spent those, and has to finish its post.
+const max_scan_steps = 50_000_000
+
 // Following each of these in the index takes up to a kilobyte.
 const max_spellings = 50_000
 
@@ -91,7 +94,7 @@ fn by_scan(state: State, viewer: Viewer, before: Str?) -> Plan {
 
   // It takes posts until it can't afford more. So it takes at least one, and the inbox moves on.
   var ahead = copy leads, taken = 0, seen = Set<Text>(), sieve = matcher.sieve_for(saved)
-  var cost = 0, budget = Budget(max_steps)
+  var cost = 0, budget = Budget(max_scan_steps)
   while taken < max_leads and cost <= max_cost and not budget.is_spent() {
     lead = ahead.next(state) else break
     post = state.posts.get(lead.post) else panic("an indexed post is stored")
