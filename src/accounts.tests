@@ -1,7 +1,7 @@
 import json
 import tasks
 import server/scenarios { Reply, TestClient, anonymous, as_user, kill, start }
-import ./helpers { marked_in_inbox, publish, sign_up, with_server }
+import ./helpers { marked_in_inbox, publish, sign_up, with_empty_board }
 
 with scenarios
 
@@ -21,7 +21,7 @@ fn send_login(path: Str, name: Str, password: Str) -> Reply {
 fn inbox_status(client: TestClient) -> Int { client.get("/inbox").status() }
 
 test "a new password shuts out the old one and every earlier token, even after a restart" {
-  with_server(() => {
+  with_empty_board(() => {
     (writer, _, name) = (sign_up("writer"), sign_up("sita"), each("sita", "admin"))
     (earlier, former) = ([helpers.log_in(name), helpers.log_in(name)], "{name} password")
     _ = publish(writer, "@{name}")
@@ -50,7 +50,7 @@ test "a new password shuts out the old one and every earlier token, even after a
 }
 
 test "a new password is refused just when joining would refuse it" {
-  with_server(() => {
+  with_empty_board(() => {
     name = "sita.devi"
     (password, is_good) = each(
       ("", false),
@@ -70,7 +70,7 @@ test "a new password is refused just when joining would refuse it" {
 }
 
 test "whatever fails, a change of password shuts out those who race it with the old one" {
-  with_server(() => {
+  with_empty_board(() => {
     (clients, passwords) = ([sign_up("sita"), helpers.log_in("sita")], [fresh, "another password"])
     replies = simulate(() => tasks.map_index(3, i => {
       if i == 2 { return send_login("/login", "sita", "sita password") }

@@ -5,7 +5,9 @@
 import json
 import random { Rng }
 import server/scenarios { Reply, TestClient, kill, start }
-import ./helpers { choose, id_of, log_in, publish, save_search, sign_up, text_body, with_tables }
+import ./helpers {
+  choose, id_of, log_in, publish, save_search, sign_up, text_body, with_sample_sounds,
+}
 import ./plans
 import ./samples
 
@@ -444,7 +446,7 @@ fn Board.choose(edit self, which: Int, person: Int, now: Int, writer: TestClient
 }
 
 fn expect_agreement(steps: [Step]) {
-  with_tables(() => {
+  with_sample_sounds(() => {
     names = ["ann", "bo", "cy"]
     (writer, clients) = (sign_up("writer"), names.map(name => sign_up(name)))
     var board = Board { readers: names.map(name => Reader { id: id_of(name) }) }

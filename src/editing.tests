@@ -1,5 +1,5 @@
 import server/scenarios { anonymous }
-import ./helpers { log_in, sign_up, with_server, with_tables }
+import ./helpers { log_in, sign_up, with_empty_board, with_sample_sounds }
 
 with scenarios
 
@@ -10,7 +10,7 @@ fn parts_of(word: Str) -> Text {
 }
 
 test "an editor's tables and exceptions decide how a word is read" {
-  with_server(() => {
+  with_empty_board(() => {
     admin = log_in("admin")
     expect admin.put("/scripts/latin", latin).status() == 204
     expect anonymous().get("/scripts").json_at("scripts") == `["latin"]`
@@ -28,7 +28,7 @@ test "an editor's tables and exceptions decide how a word is read" {
 }
 
 test "a member edits only while the admin has them appointed" {
-  with_server(() => {
+  with_empty_board(() => {
     (admin, ann, _) = (log_in("admin"), sign_up("ann"), sign_up("bo"))
     expect ann.put("/scripts/latin", latin).status() == 403
     expect admin.put("/editors/ann", "").status() == 204
@@ -41,7 +41,7 @@ test "a member edits only while the admin has them appointed" {
 }
 
 test "a table that could be read two ways, or not at all, is refused" {
-  with_server(() => {
+  with_empty_board(() => {
     admin = log_in("admin")
     expect admin.put("/scripts/latin", latin).status() == 204
     expect admin.put("/scripts/other", `{"letters":{"X":["z"]}}`).status() == 409
@@ -64,7 +64,7 @@ test "a table that could be read two ways, or not at all, is refused" {
 }
 
 test "there are at most 32 scripts" {
-  with_server(() => {
+  with_empty_board(() => {
     admin = log_in("admin")
     for i in 0..32 { expect admin.put("/scripts/s{i}", `{}`).status() == 204 }
     expect admin.put("/scripts/more", `{}`).status() == 409
@@ -72,7 +72,7 @@ test "there are at most 32 scripts" {
 }
 
 test "the sample tables are accepted" {
-  with_tables(() => {
+  with_sample_sounds(() => {
     expect anonymous().get("/scripts").int_at("scripts.size") == 10
     expect parts_of("राम") == `[["r"],["aa"],["m"],["a",""]]`
   })
@@ -81,7 +81,7 @@ test "the sample tables are accepted" {
 const tamil = `{"endings":{"யில்":[""],"த்தில்":["ம்"]}}`
 
 test "editors keep a list of endings for each language, which anyone may read" {
-  with_server(() => {
+  with_empty_board(() => {
     (admin, reader) = (log_in("admin"), sign_up("reader"))
     expect reader.put("/endings/tamil", tamil).status() == 403
     expect anonymous().put("/endings/tamil", tamil).status() == 401
@@ -103,7 +103,7 @@ test "editors keep a list of endings for each language, which anyone may read" {
 fn numbered_endings(count: Int) -> Text { List.filled_by(count, i => "\"a{i}\":[\"\"]").join(",") }
 
 test "a malformed list of endings is refused, and the list is as it was" {
-  with_server(() => {
+  with_empty_board(() => {
     admin = log_in("admin")
     expect admin.put("/endings/tamil", tamil).status() == 204
     malformed: List<Text> = [
@@ -132,7 +132,7 @@ test "a malformed list of endings is refused, and the list is as it was" {
 }
 
 test "there are at most 32 lists of endings" {
-  with_server(() => {
+  with_empty_board(() => {
     admin = log_in("admin")
     for i in 0..32 { expect admin.put("/endings/l{i}", tamil).status() == 204 }
     expect admin.put("/endings/more", tamil).status() == 409

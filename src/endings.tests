@@ -2,7 +2,8 @@ import json
 import server/scenarios { TestClient, anonymous, kill, start }
 import server/store
 import ./helpers {
-  log_in, publish, put_endings, reject, save_search, sign_up, with_endings, with_tables,
+  log_in, publish, put_two_ending_lists, reject, save_search, sign_up, with_two_ending_lists,
+  with_sample_sounds,
 }
 import ./plans
 import ./tables { EndingList }
@@ -44,7 +45,7 @@ fn bases_shown(word: Str) -> Text {
 }
 
 test "a word's sounds come with its bases, unless it has an exception" with scenarios {
-  with_endings(() => {
+  with_two_ending_lists(() => {
     expect bases_shown("पुण्यात") == `["पुणा","पुणे","पुण्य","पुण्या"]`
     expect bases_shown("मध्ये") == "[]"
     expect bases_shown("नाशिकलाची") == `["नाशिकला"]`
@@ -81,12 +82,12 @@ fn publish_all(texts: [Str]) {
 }
 
 test "a change to the lists applies at once to older posts, and outlasts a restart" with scenarios {
-  with_tables(() => {
+  with_sample_sounds(() => {
     reader = searcher("reader", ["Pune", "Rameshwaram"])
     publish_all(["पुण्यात आणि ராமேஸ்வரத்தில்"])
     expect marks(reader).is_empty()
 
-    put_endings()
+    put_two_ending_lists()
     both: List<Text> = ["पुण्यात 0-7 पुणे, ராமேஸ்வரத்தில் 12-26 ராமேஸ்வரம்"]
     expect marks(reader) == both
     kill()
@@ -100,7 +101,7 @@ test "a change to the lists applies at once to older posts, and outlasts a resta
 }
 
 test "a post's word is shortened once, and a search's never" with scenarios {
-  with_endings(() => {
+  with_two_ending_lists(() => {
     reader = searcher("reader", ["Nashik", "पुण्यात"])
     publish_all(["नाशिक", "नाशिक\u{200c}मध्ये", "नाशिकलाची", "नाशिकरोड", "पुणे"])
     expect marks(reader) == ["नाशिक\u{200c}मध्ये 0-11 नाशिक", "नाशिक 0-5"]
@@ -109,7 +110,7 @@ test "a post's word is shortened once, and a search's never" with scenarios {
 }
 
 test "only a search's last word matches through a base" with scenarios {
-  with_endings(() => {
+  with_two_ending_lists(() => {
     reader = searcher("reader", ["Navi Mumbai"])
     publish_all(["नवी मुंबईत", "नवीत मुंबई", "नवीत मुंबईत", "मुंबईत नवी"])
     expect marks(reader) == ["नवी मुंबईत 0-10 नवी मुंबई"]
@@ -119,7 +120,7 @@ test "only a search's last word matches through a base" with scenarios {
 }
 
 test "a base is read by its exception" with scenarios {
-  with_endings(() => {
+  with_two_ending_lists(() => {
     reader = searcher("reader", ["Bombay"])
     publish_all(["मुंबईत"])
     expect marks(reader).is_empty()
@@ -129,7 +130,7 @@ test "a base is read by its exception" with scenarios {
 }
 
 test "an ending uses up no variation" with scenarios {
-  with_endings(() => {
+  with_two_ending_lists(() => {
     reader = searcher("reader", ["विकास"])
     publish_all(["बिकाशला", "बीकाशला"])
     expect marks(reader) == ["बिकाशला 0-7 बिकाश"]
@@ -137,7 +138,7 @@ test "an ending uses up no variation" with scenarios {
 }
 
 test "rejecting a base hides its forms, and rejecting a form hides just that" with scenarios {
-  with_endings(() => {
+  with_two_ending_lists(() => {
     (reader, writer) = (searcher("reader", ["Kamal"]), searcher("writer", ["Kamal"]))
     _ = publish(writer, "कमाल कमालची कमलची कमलला")
     all: List<Text> = ["कमाल 0-4, कमालची 5-11 कमाल, कमलची 12-17 कमल, कमलला 18-23 कमल"]
@@ -150,7 +151,7 @@ test "rejecting a base hides its forms, and rejecting a form hides just that" wi
 }
 
 test "a highlight shows the first base that isn't rejected" with scenarios {
-  with_endings(() => {
+  with_two_ending_lists(() => {
     reader = searcher("reader", ["Rama"])
     publish_all(["रामात"])
     expect marks(reader) == ["रामात 0-5 राम"]
@@ -162,7 +163,7 @@ test "a highlight shows the first base that isn't rejected" with scenarios {
 }
 
 test "a rejection or an exception stops a word that only seems to have an ending" with scenarios {
-  with_endings(() => {
+  with_two_ending_lists(() => {
     (reader, writer) = (searcher("reader", ["Bhar"]), sign_up("writer"))
     bharat = save_search(reader, "Bharat")
     _ = publish(writer, "भारत")
@@ -182,7 +183,7 @@ test "a rejection or an exception stops a word that only seems to have an ending
 }
 
 test "posts whose only base is rejected don't use up a page" with scenarios {
-  with_endings(() => {
+  with_two_ending_lists(() => {
     reader = searcher("reader", ["Bhar"])
     _ = publish(reader, "Bhar")
     for _ in 0..plans.max_leads { _ = publish(reader, "भारत") }

@@ -4,13 +4,14 @@ import server/scenarios { Reply, TestClient, anonymous, as_user }
 import ./main
 import ./samples
 
-pub fn with_server(scene: fn()) {
+// A board that has no tables, and no member but the admin.
+pub fn with_empty_board(scene: fn()) {
   scenarios.run(main.main, settings: ["ADMIN_NAME=admin", "ADMIN_PASSWORD=admin password"], scene)
 }
 
-// A server to which the admin has sent the sample tables.
-pub fn with_tables(scene: fn()) {
-  with_server(() => {
+// A board that has the sample scripts and variations, but no endings.
+pub fn with_sample_sounds(scene: fn()) {
+  with_empty_board(() => {
     admin = log_in("admin")
     for (file, contents) in samples.script_files {
       path = "/scripts/{file.trim_suffix(".json")}"
@@ -23,8 +24,8 @@ pub fn with_tables(scene: fn()) {
 }
 
 // The same, with the sample endings too.
-pub fn with_samples(scene: fn()) {
-  with_tables(() => {
+pub fn with_all_samples(scene: fn()) {
+  with_sample_sounds(() => {
     admin = log_in("admin")
     for (file, contents) in samples.ending_files {
       expect admin.put("/endings/{file.trim_suffix(".json")}", contents.utf8_lossy()).status()
@@ -35,8 +36,8 @@ pub fn with_samples(scene: fn()) {
   })
 }
 
-// Two short lists. A sign that starts an ending or a replacement is written as an escape.
-pub fn put_endings() {
+// A sign that starts an ending or a replacement is written as an escape.
+pub fn put_two_ending_lists() {
   marathi = """
     \{"endings": \{
       "मध्ये": [""], "त": [""], "\u{93e}त": [""], "ला": [""], "ची": [""],
@@ -48,9 +49,10 @@ pub fn put_endings() {
   expect admin.put("/endings/tamil", `{"endings":{"யில்":[""],"த்தில்":["ம்"]}}`).status() == 204
 }
 
-pub fn with_endings(scene: fn()) {
-  with_tables(() => {
-    put_endings()
+// A board that has the sample scripts and variations, and just those two short lists of endings.
+pub fn with_two_ending_lists(scene: fn()) {
+  with_sample_sounds(() => {
+    put_two_ending_lists()
     scene()
   })
 }

@@ -1,13 +1,13 @@
 import server/scenarios { TestClient, kill, start }
 import ./helpers {
   choose, id_of, log_in, marked_in_inbox, publish, reject, save_search, sign_up, text_body,
-  with_samples, with_server, with_tables,
+  with_all_samples, with_empty_board, with_sample_sounds,
 }
 
 with scenarios
 
 test "a search finds its name in every script, marked as it was written" {
-  with_tables(() => {
+  with_sample_sounds(() => {
     (ann, bo) = (sign_up("ann"), sign_up("bo"))
     _ = publish(bo, "🎉 कल रामपुर में मेला।")
     search = save_search(ann, "Rampur")
@@ -25,7 +25,7 @@ test "a search finds its name in every script, marked as it was written" {
 }
 
 test "a zero-width space doesn't part a letter from its vowel sign, or from the rest of a name" {
-  with_tables(() => {
+  with_sample_sounds(() => {
     (ann, bo) = (sign_up("ann"), sign_up("bo", "Ram"))
     for text in ["Ram", "Sita"] { _ = save_search(ann, text) }
     for text in ["सीत\u{200b}\u{93e}", "राम\u{200b}\u{942}", "राम\u{200b}पुर"] {
@@ -40,7 +40,7 @@ test "a zero-width space doesn't part a letter from its vowel sign, or from the 
 }
 
 test "a name is found after a keycap or ℹ, but not after a plain digit" {
-  with_samples(() => {
+  with_all_samples(() => {
     (reader, writer) = (sign_up("reader"), sign_up("writer"))
     _ = save_search(reader, "Rampur")
     for (text, start, end) in [
@@ -61,7 +61,7 @@ test "a name is found after a keycap or ℹ, but not after a plain digit" {
 }
 
 test "a keycap or ℹ is no part of a search or a rejection" {
-  with_samples(() => {
+  with_all_samples(() => {
     reader = sign_up("reader")
     emoji = each("📍", "1\u{fe0f}\u{20e3}", "\u{2139}")
     for path in ["/searches", "/rejections"] {
@@ -76,7 +76,7 @@ test "a keycap or ℹ is no part of a search or a rejection" {
 }
 
 test "a post that matches several searches comes once" {
-  with_tables(() => {
+  with_sample_sounds(() => {
     ann = sign_up("ann")
     for text in ["Ujjwala Yojana", "ಯೋಜನಾ", "रामपुर"] { _ = save_search(ann, text) }
     _ = publish(ann, "Rampur: उज्ज्वला  योजना")
@@ -86,7 +86,7 @@ test "a post that matches several searches comes once" {
 }
 
 test "the inbox follows the tables, the searches and the board as they change" {
-  with_tables(() => {
+  with_sample_sounds(() => {
     (ann, admin) = (sign_up("ann"), log_in("admin"))
     search = save_search(ann, "Lucknow")
     id = publish(ann, "लखनऊ").text_at("id")
@@ -103,7 +103,7 @@ test "the inbox follows the tables, the searches and the board as they change" {
 }
 
 test "a word of over 64 characters matches nothing, in a post or a name, though it sounds alike" {
-  with_tables(() => {
+  with_sample_sounds(() => {
     (ann, _) = (sign_up("ann"), sign_up("bo", "k".repeat(65)))
     _ = save_search(ann, "k".repeat(64))
     for size in [63, 64, 65] { _ = publish(ann, "k".repeat(size)) }
@@ -113,7 +113,7 @@ test "a word of over 64 characters matches nothing, in a post or a name, though 
 }
 
 test "pages list every post once, newest first" {
-  with_tables(() => {
+  with_sample_sounds(() => {
     ann = sign_up("ann")
     _ = save_search(ann, "Rampur")
     texts = ["rampur", "रामपुर raampur", "raampur", "rampur রামপুর", "रामपुर"]
@@ -124,7 +124,7 @@ test "pages list every post once, newest first" {
 }
 
 test "a page that has tried many posts ends early, and the next goes on from there" {
-  with_tables(() => {
+  with_sample_sounds(() => {
     ann = sign_up("ann")
     _ = save_search(ann, "Ram Nagar")
     _ = publish(ann, "राम नगर")
@@ -153,7 +153,7 @@ fn post_many(writer: TestClient, count: Int) -> (Text, Int) {
 }
 
 test "a page ends at 10,000 highlights, and the next ones have each other post once" {
-  with_server(() => {
+  with_empty_board(() => {
     ann = sign_up("ann")
     _ = save_search(ann, "a")
 
@@ -167,7 +167,7 @@ test "a page ends at 10,000 highlights, and the next ones have each other post o
 }
 
 test "a post with over 10,000 highlights comes whole and once, even if a late choice moved it" {
-  with_server(() => {
+  with_empty_board(() => {
     (ann, _) = (sign_up("ann", "Ram"), sign_up("bo", "Ram"))
     for _ in 0..6 { _ = save_search(ann, "a") }
     oldest = post_many(ann, 1).0
@@ -183,7 +183,7 @@ test "a post with over 10,000 highlights comes whole and once, even if a late ch
 }
 
 test "a page isn't huge when its few highlights are long" {
-  with_server(() => {
+  with_empty_board(() => {
     ann = sign_up("ann")
     for _ in 0..50 { _ = save_search(ann, "a a") }
     for _ in 0..50 { _ = publish(ann, "a{"🙂".repeat(3_998)}a") }

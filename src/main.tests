@@ -6,7 +6,7 @@ import server/request_search
 import server/scenarios { Reply, TestClient, anonymous }
 import server/two_worlds
 import ./helpers {
-  choose, id_of, log_in, publish, reject, save_search, sign_up, text_body, with_server,
+  choose, id_of, log_in, publish, reject, save_search, sign_up, text_body, with_empty_board,
 }
 
 fn post_with_key(writer: TestClient, i: Int) -> Reply {
@@ -15,7 +15,7 @@ fn post_with_key(writer: TestClient, i: Int) -> Reply {
 
 test "whatever fails, an acknowledged post is kept and a retry doesn't save it twice"
     with scenarios {
-  with_server(() => {
+  with_empty_board(() => {
     ann = sign_up("ann")
     replies = simulate(() => tasks.map_index(3, i => post_with_key(ann, i)))
 
@@ -75,7 +75,7 @@ test "each route keeps members apart" with scenarios {
   set_time_limit(5m)
 
   // The board, names and tables are public, and an inbox quotes the board.
-  access_test.run(with_server, set_up_customer, [
+  access_test.run(with_empty_board, set_up_customer, [
     :shared("GET /posts/*"),
     :shared_reply("GET /inbox"),
     :shared("GET /people/*"),
@@ -88,12 +88,12 @@ test "each route keeps members apart" with scenarios {
 }
 
 test "no sequence of requests breaks a rule" (seed: request_search.Seed) with scenarios {
-  request_search.run(with_server, seed, set_up_customer)
+  request_search.run(with_empty_board, seed, set_up_customer)
 }
 
 test "nobody else can tell what Ann searches for or rejects" with scenarios {
   set_time_limit(5m)
-  two_worlds.run(with_server, worlds => {
+  two_worlds.run(with_empty_board, worlds => {
     (ann, bo) = (set_up_customer("ann").people[0], set_up_customer("bo").people[0])
     _ = worlds.secretly(owner: ann, outsiders: [bo, anonymous()], () => {
       _ = save_search(ann, "rampur")

@@ -3,7 +3,8 @@ import tasks
 import server/scenarios { Reply, TestClient }
 import ./helpers {
   choose, id_of, log_in, marked_in_inbox, publish, reject, save_search, sign_up, text_body,
-  put_endings, with_endings, with_samples, with_server, with_tables,
+  put_two_ending_lists, with_two_ending_lists, with_all_samples, with_empty_board,
+  with_sample_sounds,
 }
 
 fn names_in(text: Str) -> List<Text> {
@@ -79,7 +80,7 @@ fn statuses(post: Reply) -> List<Text> {
 }
 
 test "a mention notifies the one person whom it could mean, in any script" with scenarios {
-  with_tables(() => {
+  with_sample_sounds(() => {
     (ann, bo, cy) = (sign_up("ann"), sign_up("bo", "Lakshmi Rao"), sign_up("cy", "Sita Rao"))
     post = publish(ann, "@லக்ஷ்மி और @Gita, सीता")
     expect statuses(post) == ["notified", "unknown"]
@@ -92,7 +93,7 @@ test "a mention notifies the one person whom it could mean, in any script" with 
 
 test "a mention that could mean several people notifies nobody, even if one is exact"
     with scenarios {
-  with_tables(() => {
+  with_sample_sounds(() => {
     (ann, kamal, bo) = (sign_up("ann"), sign_up("kamal"), sign_up("bo", "कमाल खान"))
     expect statuses(publish(ann, "@kamal")) == ["ambiguous"]
     expect marked_in_inbox(kamal).is_empty() and marked_in_inbox(bo).is_empty()
@@ -104,7 +105,7 @@ test "a mention that could mean several people notifies nobody, even if one is e
 }
 
 test "a second candidate is found behind people who only share the name's words" with scenarios {
-  with_tables(() => {
+  with_sample_sounds(() => {
     ann = sign_up("ann", "Ram Rao")
     for name in ["bo", "cy", "di"] { _ = sign_up(name, "Rao Ram") }
     _ = sign_up("ram", "Rao")  // A name doesn't run on from one of a person's into the other.
@@ -122,7 +123,7 @@ test "a second candidate is found behind people who only share the name's words"
 
 test "rejecting a spelling hides its mentions, and doesn't pass them to someone else"
     with scenarios {
-  with_tables(() => {
+  with_sample_sounds(() => {
     (ann, bo) = (sign_up("ann"), sign_up("bo", "Kamal"))
     _ = publish(ann, "@कमाल")
     _ = reject(bo, "कमाल")
@@ -135,7 +136,7 @@ test "rejecting a spelling hides its mentions, and doesn't pass them to someone 
 }
 
 test "mentions and searches share one inbox" with scenarios {
-  with_tables(() => {
+  with_sample_sounds(() => {
     ann = sign_up("ann", "Sita")
     _ = save_search(ann, "mela")
     for text in ["@सीता", "मेला", "@Sita mela @Seeta"] { _ = publish(ann, text) }
@@ -144,7 +145,7 @@ test "mentions and searches share one inbox" with scenarios {
 }
 
 test "a post has at most 20 mentions, and one that's too long means nobody" with scenarios {
-  with_tables(() => {
+  with_sample_sounds(() => {
     ann = sign_up("ann", "a b c d e f g")
     expect statuses(publish(ann, "@ann ".repeat(20))).size == 20
     expect ann.post("/posts", text_body("@ann ".repeat(21))).status() == 400
@@ -154,7 +155,7 @@ test "a post has at most 20 mentions, and one that's too long means nobody" with
 }
 
 test "its writer chooses once, among the people whom a mention could mean" with scenarios {
-  with_tables(() => {
+  with_sample_sounds(() => {
     (ann, bo, cy) = (sign_up("ann"), sign_up("bo", "Ram Rao"), sign_up("cy", "राम सिंह"))
     id = publish(ann, "@Ram, @Ram").text_at("id")
     for other in [bo, log_in("admin")] { expect choose(other, id, id_of("bo")).status() == 403 }
@@ -172,7 +173,7 @@ test "its writer chooses once, among the people whom a mention could mean" with 
 }
 
 test "a mention of nobody waits for its writer too" with scenarios {
-  with_tables(() => {
+  with_sample_sounds(() => {
     ann = sign_up("ann")
     id = publish(ann, "@Sita").text_at("id")
     bo = sign_up("bo", "सीता")
@@ -183,7 +184,7 @@ test "a mention of nobody waits for its writer too" with scenarios {
 }
 
 test "a late choice brings an old post to the top of the inbox, once" with scenarios {
-  with_tables(() => {
+  with_sample_sounds(() => {
     (ann, bo, _) = (sign_up("ann"), sign_up("bo", "Ram"), sign_up("cy", "Ram"))
     _ = save_search(bo, "mela")
     id = publish(ann, "@Ram mela").text_at("id")
@@ -196,7 +197,7 @@ test "a late choice brings an old post to the top of the inbox, once" with scena
 
 test "whatever fails, two choices at once notify at most one person, and the one acknowledged"
     with scenarios {
-  with_server(() => {
+  with_empty_board(() => {
     (ann, readers) = (sign_up("ann"), [sign_up("bo", "Ram"), sign_up("cy", "Ram")])
     (id, people) = (publish(ann, "@Ram").text_at("id"), [id_of("bo"), id_of("cy")])
     replies = simulate(() => tasks.map_index(2, i => choose(ann, id, people[i])))
@@ -211,8 +212,8 @@ test "whatever fails, two choices at once notify at most one person, and the one
 
 // Only `gs` is called Gopal, and both `ram.kumar` and `ann` are called Ram. The scene is given a
 // member who is none of those.
-fn with_members(scene: fn(TestClient)) {
-  with_tables(() => {
+fn with_two_rams_and_a_gopal(scene: fn(TestClient)) {
+  with_sample_sounds(() => {
     for name in ["ram.kumar", "sita"] { _ = sign_up(name) }
     for (name, full) in [("gs", "Gopal Singh"), ("ann", "Ram Rao"), ("maria", "Maria D'Costa")] {
       _ = sign_up(name, full)
@@ -231,7 +232,7 @@ fn outcomes(post: Reply) -> List<Text> {
 }
 
 test "the first part of a joined name notifies nobody" with scenarios {
-  with_members(writer => {
+  with_two_rams_and_a_gopal(writer => {
     post = publish(writer, "@Gopal-Rao")
     expect outcomes(post) == ["Gopal-Rao 1-10 unknown"]
     expect marked_in_inbox(log_in("gs")).is_empty()
@@ -245,7 +246,7 @@ test "the first part of a joined name notifies nobody" with scenarios {
 }
 
 test "a name goes on across one joining sign that has a word after it" with scenarios {
-  with_members(writer => {
+  with_two_rams_and_a_gopal(writer => {
     expect outcomes(publish(writer, "@ram.kumar, @Ram-Rao."))
       == ["ram.kumar 1-10 ram.kumar", "Ram-Rao 13-20 ann"]
     expect outcomes(publish(writer, "@Maria_D'Souza @D’Costa @Sita-ji"))
@@ -256,7 +257,7 @@ test "a name goes on across one joining sign that has a word after it" with scen
 }
 
 test "an @ straight after a slash, as in a link, mentions nobody" with scenarios {
-  with_members(writer => {
+  with_two_rams_and_a_gopal(writer => {
     expect outcomes(publish(writer, "https://example.com/@gopal")) == []
     expect outcomes(publish(writer, "https://example.com/@sita")) == []
     expect outcomes(publish(writer, "@Maria/@Sita")) == ["Maria 1-6 maria"]
@@ -266,7 +267,7 @@ test "an @ straight after a slash, as in a link, mentions nobody" with scenarios
 }
 
 test "a zero-width space beside a sign doesn't change who is told" with scenarios {
-  with_members(writer => {
+  with_two_rams_and_a_gopal(writer => {
     _ = sign_up("gr", "गोपाल Rao")
     expect outcomes(publish(writer, "@Gopal_\u{200b}Rao")) == ["Gopal_\u{200b}Rao 1-11 gr"]
     expect outcomes(publish(writer, "@\u{200b}Sita")) == ["Sita 2-6 sita"]
@@ -275,7 +276,7 @@ test "a zero-width space beside a sign doesn't change who is told" with scenario
 }
 
 test "a writer's change of name doesn't settle their mention" with scenarios {
-  with_members(_ => {
+  with_two_rams_and_a_gopal(_ => {
     (ann, other) = (log_in("ann"), log_in("ram.kumar"))
     id = publish(ann, "@Ram").text_at("id")
     for name in ["Ram Verma", "Ann Verma"] {
@@ -287,7 +288,7 @@ test "a writer's change of name doesn't settle their mention" with scenarios {
 }
 
 test "nor does any other request of theirs, even a choice for another mention" with scenarios {
-  with_server(() => {
+  with_empty_board(() => {
     // The admin may use every route. "Ram" could mean them or Bo, and "Sita" comes to mean them.
     (writer, bo, _) = (log_in("admin"), sign_up("bo", "Ram"), sign_up("cy", "Ram"))
     _ = writer.put("/me", `{"full_name":"Ram"}`)
@@ -331,7 +332,7 @@ fn people_meant(asker: TestClient, name: Str) -> List<Text> {
 
 test "a mention with an ending waits for its writer, even if it could mean just one person"
     with scenarios {
-  with_endings(() => {
+  with_two_ending_lists(() => {
     (writer, gs, ram, ramla) =
       (sign_up("writer"), sign_up("gs", "Gopal Singh"), sign_up("ram"), sign_up("ramla"))
     post = publish(writer, "@गोपालला")
@@ -355,7 +356,7 @@ test "a mention with an ending waits for its writer, even if it could mean just 
 }
 
 test "only a mention's last word is shortened, and never a person's name" with scenarios {
-  with_endings(() => {
+  with_two_ending_lists(() => {
     writer = sign_up("writer")
     for (name, full) in [("gs", "Gopal Singh"), ("bo", "सीताला"), ("cy", "Ram रामला")] {
       _ = sign_up(name, full)
@@ -371,13 +372,13 @@ test "only a mention's last word is shortened, and never a person's name" with s
 
 test "a saved mention keeps its status as the lists change, and may be chosen through a new one"
     with scenarios {
-  with_tables(() => {
+  with_sample_sounds(() => {
     (writer, gs, _, ramla) =
       (sign_up("writer"), sign_up("gs", "Gopal"), sign_up("ram"), sign_up("ramla"))
     id = publish(writer, "@गोपालला @रामला").text_at("id")
     expect choose(writer, id, id_of("gs")).status() == 409
 
-    put_endings()
+    put_two_ending_lists()
     expect statuses(writer.get("/posts/{id}")) == ["unknown", "notified"]
     expect marked_in_inbox(gs).is_empty() and marked_in_inbox(ramla) == ["रामला"]
     expect choose(writer, id, id_of("gs")).status() == 200
@@ -387,7 +388,7 @@ test "a saved mention keeps its status as the lists change, and may be chosen th
 }
 
 test "a mention that races a change to the lists never notifies through an ending" with scenarios {
-  with_server(() => {
+  with_empty_board(() => {
     (writer, gopal, admin) = (sign_up("writer"), sign_up("gopal"), log_in("admin"))
     _ = simulate(() => tasks.map_index(3, i => match i {
       0 => admin.put("/endings/latin", `{"endings":{"ji":[""]}}`)
@@ -400,12 +401,14 @@ test "a mention that races a change to the lists never notifies through an endin
 }
 
 // The scene is given `writer`, and then `sita_10` and `gsingh`, whose full name is Gopal Singh.
-fn with_neighbors(scene: fn(TestClient, TestClient, TestClient)) {
-  with_samples(() => scene(sign_up("writer"), sign_up("sita_10"), sign_up("gsingh", "Gopal Singh")))
+fn with_sita_10_and_gsingh(scene: fn(TestClient, TestClient, TestClient)) {
+  with_all_samples(
+    () => scene(sign_up("writer"), sign_up("sita_10"), sign_up("gsingh", "Gopal Singh"))
+  )
 }
 
 test "a time or a price isn't a mention" with scenarios {
-  with_neighbors((writer, sita, _) => {
+  with_sita_10_and_gsingh((writer, sita, _) => {
     for text in ["Meeting @10 in the hall", "बैठक @१० बजे", "Bus @10.30, onions @40/kg"] {
       expect outcomes(publish(writer, text)) == []
     }
@@ -423,7 +426,7 @@ test "a time or a price isn't a mention" with scenarios {
 }
 
 test "a price doesn't count towards a post's 20 mentions" with scenarios {
-  with_neighbors((writer, _, gopal) => {
+  with_sita_10_and_gsingh((writer, _, gopal) => {
     prices = List.filled_by(21, i => "item{i + 1} @{101 + i}").join(" ")
     expect outcomes(publish(writer, "{prices} ask @Gopal")) == ["Gopal 248-253 gsingh"]
     expect gopal.get("/inbox").int_at("items.0.highlights.0.mention") == 0
@@ -431,7 +434,7 @@ test "a price doesn't count towards a post's 20 mentions" with scenarios {
 }
 
 test "Unicode's hyphens and the abbreviation dot join a name, and a dash ends it" with scenarios {
-  with_neighbors((writer, _, gopal) => {
+  with_sita_10_and_gsingh((writer, _, gopal) => {
     for name in ["Gopal\u{2010}Rao", "Gopal\u{2011}Rao", "गोपाल॰राव"] {
       expect outcomes(publish(writer, "@{name}")) == ["{name} 1-10 unknown"]
     }
@@ -444,7 +447,7 @@ test "Unicode's hyphens and the abbreviation dot join a name, and a dash ends it
 }
 
 test "a keycap or ℹ parts words in a mention and in a person's name" with scenarios {
-  with_neighbors((writer, _, _) => {
+  with_sita_10_and_gsingh((writer, _, _) => {
     expect outcomes(publish(writer, "1\u{fe0f}\u{20e3}@Gopal")) == ["Gopal 4-9 gsingh"]
     expect outcomes(publish(writer, "@Gopal2\u{20e3}Rao @\u{2139}Gopal")) == ["Gopal 1-6 gsingh"]
 

@@ -1,5 +1,5 @@
 import server/scenarios { TestClient, anonymous }
-import ./helpers { id_of, log_in, publish, sign_up, with_tables }
+import ./helpers { id_of, log_in, publish, sign_up, with_sample_sounds }
 
 with scenarios
 
@@ -14,7 +14,7 @@ fn names_found(asker: TestClient, name: Str) -> List<Text> {
 }
 
 test "people are found by any part of either name, in any script, and once each" {
-  with_tables(() => {
+  with_sample_sounds(() => {
     ann = sign_up("ann", "राम कुमार")
     _ = sign_up("bo", "Kumar Raam")
     _ = sign_up("ram_7", "ராம்")
@@ -27,7 +27,7 @@ test "people are found by any part of either name, in any script, and once each"
 }
 
 test "a member changes their full name, which their posts show" {
-  with_tables(() => {
+  with_sample_sounds(() => {
     ann = sign_up("ann", "Sita")
     id = publish(ann, "mela").text_at("id")
     expect ann.put("/me", `{"full_name":"Gita"}`).status() == 200

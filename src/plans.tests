@@ -1,6 +1,6 @@
 import server/scenarios { TestClient }
 import ./helpers {
-  choose, id_of, marked_in_inbox, publish, reject, save_search, sign_up, with_tables,
+  choose, id_of, marked_in_inbox, publish, reject, save_search, sign_up, with_sample_sounds,
 }
 
 with scenarios
@@ -22,7 +22,7 @@ fn is_scanned(reader: TestClient) -> Bool {
 
 test "a flood makes only its own readers scan, and they still get each post once and in order" {
   set_time_limit(120s)
-  with_tables(() => {
+  with_sample_sounds(() => {
     (ann, bo, mal) = (sign_up("ann", "Sita"), sign_up("bo", "Sita"), sign_up("mal"))
     for ward in 0..50 { _ = save_search(ann, "Rampur ward {ward} mela ki khabar") }
     _ = save_search(bo, "mela")

@@ -1,10 +1,10 @@
 import server/scenarios { anonymous }
-import ./helpers { log_in, publish, sign_up, text_body, with_server }
+import ./helpers { log_in, publish, sign_up, text_body, with_empty_board }
 
 with scenarios
 
 test "anyone can read the board, newest first, exactly as it was written" {
-  with_server(() => {
+  with_empty_board(() => {
     ann = sign_up("ann")
     texts = ["one", " \u{95b}िला\r\n", "three"]
     for text in texts { _ = publish(ann, text) }
@@ -18,7 +18,7 @@ test "anyone can read the board, newest first, exactly as it was written" {
 }
 
 test "a post needs a member, and 1 to 4,000 characters" {
-  with_server(() => {
+  with_empty_board(() => {
     ann = sign_up("ann")
     expect anonymous().post("/posts", text_body("mela")).status() == 401
     expect ann.post("/posts", text_body("")).status() == 400
@@ -28,7 +28,7 @@ test "a post needs a member, and 1 to 4,000 characters" {
 }
 
 test "only its writer or an editor can delete a post" {
-  with_server(() => {
+  with_empty_board(() => {
     (ann, bo) = (sign_up("ann"), sign_up("bo"))
     path = "/posts/{publish(ann, "mela").text_at("id")}"
     expect bo.delete(path).status() == 403

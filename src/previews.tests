@@ -1,7 +1,9 @@
 import format
 import json
 import server/scenarios { TestClient }
-import ./helpers { log_in, publish, reject, save_search, sign_up, with_samples, with_server }
+import ./helpers {
+  log_in, publish, reject, save_search, sign_up, with_all_samples, with_empty_board,
+}
 import ./words { Passage }
 
 // A preview's text, and then what each of its highlights marks, with "|" between. Each of `runs` is
@@ -112,7 +114,7 @@ fn own_highlight(reader: TestClient, length: Int, number: Int) -> (Int, Int, Tex
 }
 
 test "each request may ask for a different length" with scenarios {
-  with_samples(() => {
+  with_all_samples(() => {
     (reader, ids) = reader_of("The weekly market at Rampur will be closed on Monday.", ["Rampur"])
     marked = [found(10, 16, ids[0])]
     expect preview_at(reader, 30) == sent(11, 41, "market at Rampur will be close", marked)
@@ -127,7 +129,7 @@ test "each request may ask for a different length" with scenarios {
 }
 
 test "a highlight is cut short in the preview, and stays whole in the item" with scenarios {
-  with_samples(() => {
+  with_all_samples(() => {
     (reader, ids) = reader_of("Rampur and Sitapur, Rampur", ["Rampur"])
     expect preview_at(reader, 20) == sent(0, 20, "Rampur and Sitapur, ", [found(0, 6, ids[0])])
     expect preview_at(reader, 23)
@@ -137,7 +139,7 @@ test "a highlight is cut short in the preview, and stays whole in the item" with
 }
 
 test "a preview counts code points, and keeps a highlight's letter with its sign" with scenarios {
-  with_samples(() => {
+  with_all_samples(() => {
     (reader, ids) = reader_of("कल रामपुर में मेला", ["Rampur"])
     expect preview_at(reader, 20) == sent(0, 18, "कल रामपुर में मेला", [found(3, 9, ids[0])])
 
@@ -151,7 +153,7 @@ test "a preview counts code points, and keeps a highlight's letter with its sign
 }
 
 test "a preview starts after a sign that it can't keep, and counts from there" with scenarios {
-  with_samples(() => {
+  with_all_samples(() => {
     (reader, ids) = reader_of("सीता goes to Rampur and सीता", ["Rampur", "Chennai"])
     marked = [found(9, 15, ids[0])]
     expect preview_at(reader, 24) == sent(4, 28, " goes to Rampur and सीता", marked)
@@ -163,7 +165,7 @@ test "a preview starts after a sign that it can't keep, and counts from there" w
 }
 
 test "a preview's end doesn't turn one name into another" with scenarios {
-  with_samples(() => {
+  with_all_samples(() => {
     (reader, ids) = reader_of("सीता will speak to कमला", ["Sita"])
     marked = [found(0, 4, ids[0])]
     expect preview_at(reader, 22) == sent(0, 21, "सीता will speak to कम", marked)
@@ -172,7 +174,7 @@ test "a preview's end doesn't turn one name into another" with scenarios {
 }
 
 test "a preview moves on from a spelling that's rejected" with scenarios {
-  with_samples(() => {
+  with_all_samples(() => {
     (reader, ids) = reader_of("कमाल! The prize this year goes to Kamal of Ward 4.", ["Kamal"])
     expect preview_at(reader, 20) == sent(0, 20, "कमाल! The prize this", [found(0, 4, ids[0])])
     _ = reject(reader, "कमाल")
@@ -181,7 +183,7 @@ test "a preview moves on from a spelling that's rejected" with scenarios {
 }
 
 test "a preview's highlight has its search or mention, and no base or text" with scenarios {
-  with_samples(() => {
+  with_all_samples(() => {
     (reader, ids) = reader_of("Tomorrow at 10 नाशिकमध्ये, ask @reader for a seat", ["Nashik"])
     first = found(10, 20, ids[0])
     expect preview_at(reader, 25) == sent(5, 30, "row at 10 नाशिकमध्ये, ask", [first])
@@ -193,7 +195,7 @@ test "a preview's highlight has its search or mention, and no base or text" with
 }
 
 test "a preview has each search's highlight, where they overlap" with scenarios {
-  with_samples(() => {
+  with_all_samples(() => {
     (reader, ids) = reader_of("Buses leave for Navi Mumbai at six", ["Navi Mumbai", "Mumbai"])
     expect preview_at(reader, 20)
       == sent(6, 26, "leave for Navi Mumba", [found(10, 20, ids[0]), found(15, 20, ids[1])])
@@ -201,7 +203,7 @@ test "a preview has each search's highlight, where they overlap" with scenarios 
 }
 
 test "a length that isn't a whole number from 20 to 200 gets 400" with scenarios {
-  with_server(() => {
+  with_empty_board(() => {
     reader = sign_up("reader")
     for value in ["19", "201", "-30", "30.5", "wide", "", "0", "3e1", "9".repeat(30)] {
       expect reader.get("/inbox?preview={value}").status() == 400
@@ -212,7 +214,7 @@ test "a length that isn't a whole number from 20 to 200 gets 400" with scenarios
 }
 
 test "pages are the same with previews as without, but for those" with scenarios {
-  with_samples(() => {
+  with_all_samples(() => {
     (reader, _) = reader_of("Rampur", ["Rampur"])
     for text in ["कल रामपुर में मेला", "The weekly market at Rampur is closed"] {
       _ = publish(log_in("writer"), text)

@@ -1,11 +1,13 @@
 import tasks
 import server/scenarios
-import ./helpers { marked_in_inbox, publish, reject, save_search, sign_up, text_body, with_tables }
+import ./helpers {
+  marked_in_inbox, publish, reject, save_search, sign_up, text_body, with_sample_sounds,
+}
 
 with scenarios
 
 test "a rejected spelling stops matching for that reader only, until they take it back" {
-  with_tables(() => {
+  with_sample_sounds(() => {
     (ann, bo) = (sign_up("ann"), sign_up("bo"))
     for reader in [ann, bo] { _ = save_search(reader, "Kamal") }
     _ = publish(bo, "क्या कमाल है")
@@ -22,7 +24,7 @@ test "a rejected spelling stops matching for that reader only, until they take i
 }
 
 test "case, a joiner or another encoding doesn't get a spelling past a rejection" {
-  with_tables(() => {
+  with_sample_sounds(() => {
     ann = sign_up("ann")
     _ = save_search(ann, "Zila")
     _ = publish(ann, "JILA ji\u{200d}la \u{95b}िला ज\u{93c}िला जिला")
@@ -32,7 +34,7 @@ test "case, a joiner or another encoding doesn't get a spelling past a rejection
 }
 
 test "a rejected word spoils any phrase, and a rejected phrase spares its words" {
-  with_tables(() => {
+  with_sample_sounds(() => {
     ann = sign_up("ann")
     for text in ["Ram Nagar", "Nagar"] { _ = save_search(ann, text) }
     _ = publish(ann, "रम नगर, Ram नागर, Ram नगर")
@@ -42,7 +44,7 @@ test "a rejected word spoils any phrase, and a rejected phrase spares its words"
 }
 
 test "a spelling that's rejected twice at once is stored once" {
-  with_tables(() => {
+  with_sample_sounds(() => {
     ann = sign_up("ann")
     statuses = simulate(only: [], () => {
       tasks.map_index(2, _ => ann.post("/rejections", text_body("kamaal")).status())

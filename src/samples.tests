@@ -2,7 +2,7 @@
 import json
 import server/scenarios { anonymous }
 import server/store
-import ./helpers { log_in, marked_in_inbox, publish, save_search, sign_up, with_samples }
+import ./helpers { log_in, marked_in_inbox, publish, save_search, sign_up, with_all_samples }
 import ./matching { Leeway, Pattern }
 import ./sounds { Speller }
 import ./tables { Exceptions, Script, Variations }
@@ -82,7 +82,7 @@ const forms: List<Text> = [
 
 test "with the sample endings, a search marks its name's forms, and no other name's"
     with scenarios {
-  with_samples(() => {
+  with_all_samples(() => {
     expect anonymous().get("/endings").int_at("languages.size") == 7
     reader = sign_up("reader")
     _ = publish(log_in("admin"), forms.map(line => line.cut(' ').1 else "").join(" "))

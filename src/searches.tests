@@ -1,10 +1,10 @@
 import server/scenarios
-import ./helpers { save_search, sign_up, text_body, with_server }
+import ./helpers { save_search, sign_up, text_body, with_empty_board }
 
 with scenarios
 
 test "a reader lists and deletes their own searches, and nobody else's" {
-  with_server(() => {
+  with_empty_board(() => {
     (ann, bo) = (sign_up("ann"), sign_up("bo"))
     id = save_search(ann, "Ram Nagar")
     expect ann.get("/searches").text_at("searches.0.text") == "Ram Nagar"
@@ -16,7 +16,7 @@ test "a reader lists and deletes their own searches, and nobody else's" {
 }
 
 test "a search has 1 to 6 words that could match" {
-  with_server(() => {
+  with_empty_board(() => {
     ann = sign_up("ann")
     for text in ["", " ?! ", "a b c d e f g", "क".repeat(65)] {
       expect ann.post("/searches", text_body(text)).status() == 400
@@ -27,7 +27,7 @@ test "a search has 1 to 6 words that could match" {
 }
 
 test "a reader has at most 50 searches" {
-  with_server(() => {
+  with_empty_board(() => {
     ann = sign_up("ann")
     for i in 0..50 { _ = save_search(ann, "ward {i}") }
     expect ann.post("/searches", text_body("more")).status() == 409
