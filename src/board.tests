@@ -6,7 +6,7 @@ import json
 import random { Rng }
 import server/scenarios { Reply, TestClient, kill, start }
 import ./helpers {
-  choose, id_of, log_in, publish, save_search, sign_up, text_body, with_sample_sounds,
+  choose, id_of, log_in, pages_of, publish, save_search, sign_up, text_body, with_sample_sounds,
 }
 import ./plans
 import ./samples
@@ -291,10 +291,9 @@ fn inbox_of(
   first_cursor: Str,
   preview: Int? = none,
 ) -> List<(Text, List<Mark>)> {
-  var items = List<(Text, List<Mark>)>(), from = copy first_cursor
+  var items = List<(Text, List<Mark>)>()
   option = preview.map(length => "&preview={length}") else ""
-  loop {
-    page = json.parse(client.get("/inbox?limit=2&from={from}{option}").body)
+  for page in pages_of(client, "/inbox?limit=2{option}", first_cursor) {
     for item in page.at("items").items() {
       marks = item.at("highlights").items().map(it => {
         mark_in(it, reason_in(it) + (it.at("base").opt_text() else ""))
@@ -304,9 +303,9 @@ fn inbox_of(
       expect marks.map(it => it.0).is_sorted()
       items.push((item.at("post").at("id").text(), marks.sorted()))
     }
-
-    from = page.at("next").opt_text() else return items
   }
+
+  items
 }
 
 fn Board.expect_mentions(self, post: Post, reply: Reply) {

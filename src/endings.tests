@@ -2,7 +2,7 @@ import json
 import server/scenarios { TestClient, anonymous, kill, start }
 import server/store
 import ./helpers {
-  log_in, publish, put_two_ending_lists, reject, save_search, sign_up, with_two_ending_lists,
+  log_in, publish, put_two_ending_lists, reader_of, reject, save_search, with_two_ending_lists,
   with_sample_sounds,
 }
 import ./plans
@@ -56,7 +56,7 @@ test "a word's sounds come with its bases, unless it has an exception" with scen
   })
 }
 
-// For each post in the inbox, each highlight's text and positions, and then any base.
+// For each post on the inbox's first page, each highlight's text and positions, and then any base.
 fn marks(reader: TestClient) -> List<Text> {
   json.parse(reader.get("/inbox").body).at("items").items().map(item => {
     item.at("highlights")
@@ -69,22 +69,9 @@ fn marks(reader: TestClient) -> List<Text> {
   })
 }
 
-// A new member who has saved these searches.
-fn searcher(name: Str, texts: [Str]) -> TestClient {
-  member = sign_up(name)
-  for text in texts { _ = save_search(member, text) }
-  member
-}
-
-fn publish_all(texts: [Str]) {
-  writer = sign_up("writer")
-  for text in texts { _ = publish(writer, text) }
-}
-
 test "a change to the lists applies at once to older posts, and outlasts a restart" with scenarios {
   with_sample_sounds(() => {
-    reader = searcher("reader", ["Pune", "Rameshwaram"])
-    publish_all(["पुण्यात आणि ராமேஸ்வரத்தில்"])
+    (reader, _) = reader_of(["पुण्यात आणि ராமேஸ்வரத்தில்"], ["Pune", "Rameshwaram"])
     expect marks(reader).is_empty()
 
     put_two_ending_lists()
@@ -102,8 +89,8 @@ test "a change to the lists applies at once to older posts, and outlasts a resta
 
 test "a post's word is shortened once, and a search's never" with scenarios {
   with_two_ending_lists(() => {
-    reader = searcher("reader", ["Nashik", "पुण्यात"])
-    publish_all(["नाशिक", "नाशिक\u{200c}मध्ये", "नाशिकलाची", "नाशिकरोड", "पुणे"])
+    (reader, _) =
+      reader_of(["नाशिक", "नाशिक\u{200c}मध्ये", "नाशिकलाची", "नाशिकरोड", "पुणे"], ["Nashik", "पुण्यात"])
     expect marks(reader) == ["नाशिक\u{200c}मध्ये 0-11 नाशिक", "नाशिक 0-5"]
     expect not reader.get("/inbox").json_at("items.1.highlights").contains("base")
   })
@@ -111,8 +98,7 @@ test "a post's word is shortened once, and a search's never" with scenarios {
 
 test "only a search's last word matches through a base" with scenarios {
   with_two_ending_lists(() => {
-    reader = searcher("reader", ["Navi Mumbai"])
-    publish_all(["नवी मुंबईत", "नवीत मुंबई", "नवीत मुंबईत", "मुंबईत नवी"])
+    (reader, _) = reader_of(["नवी मुंबईत", "नवीत मुंबई", "नवीत मुंबईत", "मुंबईत नवी"], ["Navi Mumbai"])
     expect marks(reader) == ["नवी मुंबईत 0-10 नवी मुंबई"]
     _ = reject(reader, each("नवी मुंबई", "नवी", "मुंबई", "मुंबईत"))
     expect marks(reader).is_empty()
@@ -121,8 +107,7 @@ test "only a search's last word matches through a base" with scenarios {
 
 test "a base is read by its exception" with scenarios {
   with_two_ending_lists(() => {
-    reader = searcher("reader", ["Bombay"])
-    publish_all(["मुंबईत"])
+    (reader, _) = reader_of(["मुंबईत"], ["Bombay"])
     expect marks(reader).is_empty()
     put_exception("मुंबई", ["m u m b a ii", "b o m b a y"])
     expect marks(reader) == ["मुंबईत 0-6 मुंबई"]
@@ -131,16 +116,16 @@ test "a base is read by its exception" with scenarios {
 
 test "an ending uses up no variation" with scenarios {
   with_two_ending_lists(() => {
-    reader = searcher("reader", ["विकास"])
-    publish_all(["बिकाशला", "बीकाशला"])
+    (reader, _) = reader_of(["बिकाशला", "बीकाशला"], ["विकास"])
     expect marks(reader) == ["बिकाशला 0-7 बिकाश"]
   })
 }
 
 test "rejecting a base hides its forms, and rejecting a form hides just that" with scenarios {
   with_two_ending_lists(() => {
-    (reader, writer) = (searcher("reader", ["Kamal"]), searcher("writer", ["Kamal"]))
-    _ = publish(writer, "कमाल कमालची कमलची कमलला")
+    (reader, _) = reader_of(["कमाल कमालची कमलची कमलला"], ["Kamal"])
+    writer = log_in("writer")
+    _ = save_search(writer, "Kamal")
     all: List<Text> = ["कमाल 0-4, कमालची 5-11 कमाल, कमलची 12-17 कमल, कमलला 18-23 कमल"]
     expect marks(reader) == all and marks(writer) == all
     _ = reject(reader, "कमाल")
@@ -152,8 +137,7 @@ test "rejecting a base hides its forms, and rejecting a form hides just that" wi
 
 test "a highlight shows the first base that isn't rejected" with scenarios {
   with_two_ending_lists(() => {
-    reader = searcher("reader", ["Rama"])
-    publish_all(["रामात"])
+    (reader, _) = reader_of(["रामात"], ["Rama"])
     expect marks(reader) == ["रामात 0-5 राम"]
     _ = reject(reader, "राम")
     expect marks(reader) == ["रामात 0-5 रामा"]
@@ -164,9 +148,8 @@ test "a highlight shows the first base that isn't rejected" with scenarios {
 
 test "a rejection or an exception stops a word that only seems to have an ending" with scenarios {
   with_two_ending_lists(() => {
-    (reader, writer) = (searcher("reader", ["Bhar"]), sign_up("writer"))
-    bharat = save_search(reader, "Bharat")
-    _ = publish(writer, "भारत")
+    (reader, ids) = reader_of(["भारत"], ["Bhar", "Bharat"])
+    bharat = ids[1]
     expect marks(reader) == ["भारत 0-4 भार, भारत 0-4"]
     expect reader.get("/inbox").text_at("items.0.highlights.1.search") == bharat
 
@@ -176,7 +159,7 @@ test "a rejection or an exception stops a word that only seems to have an ending
     put_exception("भारत", ["bh aa r a t"])
     expect marks(reader) == ["भारत 0-4"]
 
-    _ = publish(writer, "भारतात")
+    _ = publish(log_in("writer"), "भारतात")
     expect marks(reader) == ["भारतात 0-6 भारत", "भारत 0-4"]
     expect reader.get("/inbox").text_at("items.0.highlights.0.search") == bharat
   })
@@ -184,8 +167,7 @@ test "a rejection or an exception stops a word that only seems to have an ending
 
 test "posts whose only base is rejected don't use up a page" with scenarios {
   with_two_ending_lists(() => {
-    reader = searcher("reader", ["Bhar"])
-    _ = publish(reader, "Bhar")
+    (reader, _) = reader_of(["Bhar"], ["Bhar"])
     for _ in 0..plans.max_leads { _ = publish(reader, "भारत") }
     _ = reject(reader, "भार")
     expect marks(reader) == ["Bhar 0-4"]

@@ -99,15 +99,42 @@ pub fn reject(reader: TestClient, text: Str) -> Text {
   reply.text_at("id")
 }
 
+// Signs up `reader`, who saves the searches, and `writer`, who then writes the posts. Returns the
+// reader and the ids of their searches.
+pub fn reader_of(posts: [Text], searches: [Text]) -> (TestClient, List<Text>) {
+  (reader, writer) = (sign_up("reader"), sign_up("writer"))
+  ids = searches.map(search => save_search(reader, search))
+  for text in posts { _ = publish(writer, text) }
+  (reader, ids)
+}
+
+// Reads a list's pages in turn, until one has no `next`. The path has to have a query.
+pub fn pages_of(client: TestClient, path: Str, first_cursor: Str = "") -> List<json.Doc> {
+  var pages = List<json.Doc>(), from = copy first_cursor
+  loop {
+    page = json.parse(client.get("{path}&from={from}").body)
+    next = page.at("next").opt_text()
+    pages.push(page)
+    from = next else return pages
+  }
+}
+
 // For each post in the whole inbox, what's highlighted, with "|" between.
 pub fn marked_in_inbox(reader: TestClient, limit: Int = 50) -> List<Text> {
-  var marked = List<Text>(), from = ""
-  loop {
-    page = json.parse(reader.get("/inbox?limit={limit}&from={from}").body)
-    for item in page.at("items").items() {
-      marked.push(item.at("highlights").items().map(it => it.at("text").text()).join("|"))
-    }
+  pages_of(reader, "/inbox?limit={limit}").flat_map(page => page.at("items").items().map(item => {
+    item.at("highlights").items().map(it => it.at("text").text()).join("|")
+  }))
+}
 
-    from = page.at("next").opt_text() else return marked
-  }
+// The login names of everyone whom a mention of the name could mean. They have to be the same on
+// one page as when they're read one at a time.
+pub fn people_meant(asker: TestClient, name: Str) -> List<Text> {
+  path = "/people?name={name.percent_encode()}"
+  names = login_names_in(json.parse(asker.get(path).body))
+  expect pages_of(asker, "{path}&limit=1").flat_map(page => login_names_in(page)) == names
+  names.sorted()
+}
+
+fn login_names_in(page: json.Doc) -> List<Text> {
+  page.at("people").items().map(person => person.at("name").text())
 }

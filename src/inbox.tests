@@ -1,7 +1,7 @@
 import server/scenarios { TestClient, kill, start }
 import ./helpers {
-  choose, id_of, log_in, marked_in_inbox, publish, reject, save_search, sign_up, text_body,
-  with_all_samples, with_empty_board, with_sample_sounds,
+  choose, id_of, log_in, marked_in_inbox, pages_of, publish, reject, save_search, sign_up,
+  text_body, with_all_samples, with_empty_board, with_sample_sounds,
 }
 
 with scenarios
@@ -135,16 +135,10 @@ test "a page that has tried many posts ends early, and the next goes on from the
 }
 
 // For each page, the id of each post and how many highlights it has.
-fn pages_of(reader: TestClient) -> List<List<(Text, Int)>> {
-  var pages = List<List<(Text, Int)>>(), from = ""
-  loop {
-    page = json.parse(reader.get("/inbox?from={from}").body)
-    pages.push(page.at("items").items().map(item => {
-      (item.at("post").at("id").text(), Int(item.at("highlights").items().count()))
-    }))
-
-    from = page.at("next").opt_text() else return pages
-  }
+fn highlight_counts(reader: TestClient) -> List<List<(Text, Int)>> {
+  pages_of(reader, "/inbox?limit=50").map(page => page.at("items").items().map(item => {
+    (item.at("post").at("id").text(), Int(item.at("highlights").items().count()))
+  }))
 }
 
 // Posts "a" that many times, and returns the post's id with the count.
@@ -162,7 +156,7 @@ test "a page ends at 10,000 highlights, and the next ones have each other post o
     full: List<Int> = [2_000, 2_000, 2_000, 2_000]
     counts = [full + [2_000], full + [1_999, 2], full + [2_000]]
     posted = counts.reversed().map(page => page.reversed().map(count => post_many(ann, count)))
-    expect pages_of(ann) == posted.reversed().map(page => page.reversed())
+    expect highlight_counts(ann) == posted.reversed().map(page => page.reversed())
   })
 }
 
@@ -173,12 +167,12 @@ test "a post with over 10,000 highlights comes whole and once, even if a late ch
     oldest = post_many(ann, 1).0
     large = publish(ann, "@Ram" + " a".repeat(1_998)).text_at("id")
     newest = post_many(ann, 1).0
-    expect pages_of(ann) == [[(newest, 6), (large, 11_988)], [(oldest, 6)]]
+    expect highlight_counts(ann) == [[(newest, 6), (large, 11_988)], [(oldest, 6)]]
 
     // The first page now ends at the choice. The second meets the post again at its old place, and
     // ends there without listing it.
     expect choose(ann, large, id_of("ann")).status() == 200
-    expect pages_of(ann) == [[(large, 11_989)], [(newest, 6)], [(oldest, 6)]]
+    expect highlight_counts(ann) == [[(large, 11_989)], [(newest, 6)], [(oldest, 6)]]
   })
 }
 
@@ -188,6 +182,6 @@ test "a page isn't huge when its few highlights are long" {
     for _ in 0..50 { _ = save_search(ann, "a a") }
     for _ in 0..50 { _ = publish(ann, "a{"🙂".repeat(3_998)}a") }
     expect ann.get("/inbox").body.size < 3_000_000
-    expect pages_of(ann).map(page => page.map(it => it.1)) == List.filled(25, [50, 50])
+    expect highlight_counts(ann).map(page => page.map(it => it.1)) == List.filled(25, [50, 50])
   })
 }

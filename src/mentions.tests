@@ -2,8 +2,8 @@ import json
 import tasks
 import server/scenarios { Reply, TestClient }
 import ./helpers {
-  choose, id_of, log_in, marked_in_inbox, publish, reject, save_search, sign_up, text_body,
-  put_two_ending_lists, with_two_ending_lists, with_all_samples, with_empty_board,
+  choose, id_of, log_in, marked_in_inbox, people_meant, publish, reject, save_search, sign_up,
+  text_body, put_two_ending_lists, with_two_ending_lists, with_all_samples, with_empty_board,
   with_sample_sounds,
 }
 
@@ -322,12 +322,6 @@ test "nor does any other request of theirs, even a choice for another mention" w
       expect marked_in_inbox(log_in("admin")).is_empty() and marked_in_inbox(bo).is_empty()
     }
   })
-}
-
-// The login names of everyone whom a mention of the name could mean.
-fn people_meant(asker: TestClient, name: Str) -> List<Text> {
-  page = json.parse(asker.get("/people?name={name.percent_encode()}").body)
-  page.at("people").items().map(person => person.at("name").text()).sorted()
 }
 
 test "a mention with an ending waits for its writer, even if it could mean just one person"

@@ -1,9 +1,7 @@
 import format
 import json
 import server/scenarios { TestClient }
-import ./helpers {
-  log_in, publish, reject, save_search, sign_up, with_all_samples, with_empty_board,
-}
+import ./helpers { log_in, publish, reader_of, reject, sign_up, with_all_samples, with_empty_board }
 import ./words { Passage }
 
 // A preview's text, and then what each of its highlights marks, with "|" between. Each of `runs` is
@@ -86,14 +84,6 @@ test "a first letter whose marks don't fit is left out, though that leaves no hi
   expect shown(heavy, [(0, 0)], 21) == "{heavy}|{heavy}"
 }
 
-// Returns the reader and the ids of their searches, once the writer has posted the text.
-fn reader_of(text: Str, searches: [Text]) -> (TestClient, List<Text>) {
-  reader = sign_up("reader")
-  ids = searches.map(search => save_search(reader, search))
-  _ = publish(sign_up("writer"), text)
-  (reader, ids)
-}
-
 // The newest item's preview, as it's sent.
 fn preview_at(reader: TestClient, length: Int) -> Text {
   reader.get("/inbox?preview={length}").json_at("items.0.preview")
@@ -115,7 +105,7 @@ fn own_highlight(reader: TestClient, length: Int, number: Int) -> (Int, Int, Tex
 
 test "each request may ask for a different length" with scenarios {
   with_all_samples(() => {
-    (reader, ids) = reader_of("The weekly market at Rampur will be closed on Monday.", ["Rampur"])
+    (reader, ids) = reader_of(["The weekly market at Rampur will be closed on Monday."], ["Rampur"])
     marked = [found(10, 16, ids[0])]
     expect preview_at(reader, 30) == sent(11, 41, "market at Rampur will be close", marked)
     expect preview_at(reader, 200)
@@ -130,7 +120,7 @@ test "each request may ask for a different length" with scenarios {
 
 test "a highlight is cut short in the preview, and stays whole in the item" with scenarios {
   with_all_samples(() => {
-    (reader, ids) = reader_of("Rampur and Sitapur, Rampur", ["Rampur"])
+    (reader, ids) = reader_of(["Rampur and Sitapur, Rampur"], ["Rampur"])
     expect preview_at(reader, 20) == sent(0, 20, "Rampur and Sitapur, ", [found(0, 6, ids[0])])
     expect preview_at(reader, 23)
       == sent(0, 23, "Rampur and Sitapur, Ram", [found(0, 6, ids[0]), found(20, 23, ids[0])])
@@ -140,7 +130,7 @@ test "a highlight is cut short in the preview, and stays whole in the item" with
 
 test "a preview counts code points, and keeps a highlight's letter with its sign" with scenarios {
   with_all_samples(() => {
-    (reader, ids) = reader_of("कल रामपुर में मेला", ["Rampur"])
+    (reader, ids) = reader_of(["कल रामपुर में मेला"], ["Rampur"])
     expect preview_at(reader, 20) == sent(0, 18, "कल रामपुर में मेला", [found(3, 9, ids[0])])
 
     _ = publish(log_in("writer"), "सूचना: आज शाम 🙂 रामपुर से बस, रामपुर तक")
@@ -154,7 +144,7 @@ test "a preview counts code points, and keeps a highlight's letter with its sign
 
 test "a preview starts after a sign that it can't keep, and counts from there" with scenarios {
   with_all_samples(() => {
-    (reader, ids) = reader_of("सीता goes to Rampur and सीता", ["Rampur", "Chennai"])
+    (reader, ids) = reader_of(["सीता goes to Rampur and सीता"], ["Rampur", "Chennai"])
     marked = [found(9, 15, ids[0])]
     expect preview_at(reader, 24) == sent(4, 28, " goes to Rampur and सीता", marked)
     expect preview_at(reader, 23) == sent(4, 26, " goes to Rampur and सी", marked)
@@ -166,7 +156,7 @@ test "a preview starts after a sign that it can't keep, and counts from there" w
 
 test "a preview's end doesn't turn one name into another" with scenarios {
   with_all_samples(() => {
-    (reader, ids) = reader_of("सीता will speak to कमला", ["Sita"])
+    (reader, ids) = reader_of(["सीता will speak to कमला"], ["Sita"])
     marked = [found(0, 4, ids[0])]
     expect preview_at(reader, 22) == sent(0, 21, "सीता will speak to कम", marked)
     expect preview_at(reader, 23) == sent(0, 23, "सीता will speak to कमला", marked)
@@ -175,7 +165,7 @@ test "a preview's end doesn't turn one name into another" with scenarios {
 
 test "a preview moves on from a spelling that's rejected" with scenarios {
   with_all_samples(() => {
-    (reader, ids) = reader_of("कमाल! The prize this year goes to Kamal of Ward 4.", ["Kamal"])
+    (reader, ids) = reader_of(["कमाल! The prize this year goes to Kamal of Ward 4."], ["Kamal"])
     expect preview_at(reader, 20) == sent(0, 20, "कमाल! The prize this", [found(0, 4, ids[0])])
     _ = reject(reader, "कमाल")
     expect preview_at(reader, 20) == sent(24, 44, "r goes to Kamal of W", [found(10, 15, ids[0])])
@@ -184,7 +174,7 @@ test "a preview moves on from a spelling that's rejected" with scenarios {
 
 test "a preview's highlight has its search or mention, and no base or text" with scenarios {
   with_all_samples(() => {
-    (reader, ids) = reader_of("Tomorrow at 10 नाशिकमध्ये, ask @reader for a seat", ["Nashik"])
+    (reader, ids) = reader_of(["Tomorrow at 10 नाशिकमध्ये, ask @reader for a seat"], ["Nashik"])
     first = found(10, 20, ids[0])
     expect preview_at(reader, 25) == sent(5, 30, "row at 10 नाशिकमध्ये, ask", [first])
     expect preview_at(reader, 40) == sent(5, 45, "row at 10 नाशिकमध्ये, ask @reader for a ", [
@@ -196,7 +186,7 @@ test "a preview's highlight has its search or mention, and no base or text" with
 
 test "a preview has each search's highlight, where they overlap" with scenarios {
   with_all_samples(() => {
-    (reader, ids) = reader_of("Buses leave for Navi Mumbai at six", ["Navi Mumbai", "Mumbai"])
+    (reader, ids) = reader_of(["Buses leave for Navi Mumbai at six"], ["Navi Mumbai", "Mumbai"])
     expect preview_at(reader, 20)
       == sent(6, 26, "leave for Navi Mumba", [found(10, 20, ids[0]), found(15, 20, ids[1])])
   })
@@ -215,11 +205,8 @@ test "a length that isn't a whole number from 20 to 200 gets 400" with scenarios
 
 test "pages are the same with previews as without, but for those" with scenarios {
   with_all_samples(() => {
-    (reader, _) = reader_of("Rampur", ["Rampur"])
-    for text in ["कल रामपुर में मेला", "The weekly market at Rampur is closed"] {
-      _ = publish(log_in("writer"), text)
-    }
-
+    posts: List<Text> = ["Rampur", "कल रामपुर में मेला", "The weekly market at Rampur is closed"]
+    (reader, _) = reader_of(posts, ["Rampur"])
     next = reader.get("/inbox?limit=2").text_at("next")
     for (from, count) in [("", 2), (next, 1)] {
       path = "/inbox?limit=2&from={from}"
