@@ -1,5 +1,5 @@
 """What the scripts share: starting the built server, and calling it."""
-import http.client, json, os, pathlib, subprocess, tarfile, time, urllib.parse
+import contextlib, http.client, json, os, pathlib, subprocess, tarfile, time, urllib.parse
 from concurrent.futures import ThreadPoolExecutor
 
 TABLES = pathlib.Path(__file__).resolve().parent.parent / "tables"
@@ -32,21 +32,53 @@ def in_parallel(work, items, at_once=4):
         return list(pool.map(work, items))
 
 
-def start(**more_settings):
-    settings = dict(os.environ, ADMIN_NAME="admin", ADMIN_PASSWORD=PASSWORD, **more_settings)
-    server = subprocess.Popen(
-        [os.environ["PROGRAM"]], env=settings, stdout=subprocess.PIPE, stderr=open("log", "a"))
-    assert server.stdout.readline(), "the server didn't start"
-    return server
+class Server:
+    """The built server, which runs for the length of a `with` block."""
+
+    def __init__(self, **more_settings):
+        self.settings = dict(os.environ, ADMIN_NAME="admin", ADMIN_PASSWORD=PASSWORD, **more_settings)
+
+    def __enter__(self):
+        self.start()
+        return self
+
+    def __exit__(self, *_):
+        self.kill()
+
+    def start(self):
+        self.process = subprocess.Popen(
+            [os.environ["PROGRAM"]], env=self.settings, stdout=subprocess.PIPE, stderr=open("log", "a"))
+        assert self.process.stdout.readline(), "the server didn't start"
+
+    def kill(self):
+        self.process.kill()
+        self.process.wait()
+
+    def restart(self):
+        self.kill()
+        self.start()
 
 
-def start_on(archive):
-    """Starts the server on the data that an older release saved."""
+@contextlib.contextmanager
+def sample_board(**more_settings):
+    """Runs a new board that has all the sample tables. Gives its server and the admin's token."""
+    with Server(**more_settings) as server:
+        admin = log_in("admin")
+        for file in sorted(TABLES.glob("*/*.json")):
+            call("PUT", f"/{file.parent.name}/{file.stem}", json.loads(file.read_text()), admin)
+        call("PUT", "/variations", json.loads((TABLES / "variations.json").read_text()), admin)
+        yield server, admin
+
+
+@contextlib.contextmanager
+def saved_board(archive):
+    """Runs the server on the data that an older release saved."""
     with tarfile.open(pathlib.Path(__file__).with_name(archive)) as saved:
         os.mkdir("data", 0o700)
         for file in saved:
             pathlib.Path(file.name).write_bytes(saved.extractfile(file).read())
-    return start(DATA="data")
+    with Server(DATA="data"):
+        yield
 
 
 def log_in(name):
@@ -72,9 +104,3 @@ def inbox_pages(token):
         pages.append(page["items"])
         after = page["next"]
     return pages
-
-
-def load_tables(admin):
-    for file in sorted(TABLES.glob("*/*.json")):
-        call("PUT", f"/{file.parent.name}/{file.stem}", json.loads(file.read_text()), admin)
-    call("PUT", "/variations", json.loads((TABLES / "variations.json").read_text()), admin)

@@ -1,7 +1,7 @@
 #!/usr/bin/env python3
 """Times the built server with the sample endings and 20,000 posts, and then with the largest lists."""
 import json, random
-from board import TABLES, call, in_parallel, join, load_tables, log_in, publish, start, timed
+from board import TABLES, call, in_parallel, join, publish, sample_board, timed
 
 SCRIPT_OF = {"marathi": "devanagari"}
 FORMS = {"Pune": "पुण्यात", "Madurai": "மதுரையில்", "Kolkata": "কলকাতার", "Surat": "સુરતમાં",
@@ -66,10 +66,8 @@ def try_word(label, writer, reader, word, bases):
     assert [mark["base"] for mark in page["items"][0]["highlights"]] == [shown[-1]] * 20
 
 
-server = start()
-try:
-    admin, reader = log_in("admin"), join("reader")["token"]
-    load_tables(admin)
+with sample_board() as (_, admin):
+    reader = join("reader")["token"]
     writers = [join(f"writer{i}")["token"] for i in range(4)]
     forms = list(FORMS.values())
     posts = [(writers[i % 4], sentence() + ("" if i % 99 else " " + forms[i % 5])) for i in range(20_000)]
@@ -87,5 +85,3 @@ try:
     word = brahmi(17)
     put_lists(admin, lambda: {word[-size:]: replacements() for size in range(1, 17)})
     try_word("the most bases", writers[0], reader, word, 32 * 16 * 4)
-finally:
-    server.kill()

@@ -1,7 +1,7 @@
 #!/usr/bin/env python3
 """Fills the built server's table of exceptions, and crowds each route that reads words."""
 import random
-from board import call, in_parallel, join, load_tables, log_in, publish, start, timed
+from board import call, in_parallel, join, publish, sample_board, timed
 from flooding import ids_in, quick_page
 
 SOUNDS = ["k", "m", "r", "aa", "i", "sh"]
@@ -13,11 +13,9 @@ def add_longest_exception(number):
     call("PUT", f"/exceptions/x{number}", {"readings": readings}, admin)
 
 
-server = start(STET_MEMORY="512M")
-try:
-    admin, ann = log_in("admin"), join("ann", "Ram")["token"]
+with sample_board(STET_MEMORY="512M") as (_, admin):
+    ann = join("ann", "Ram")["token"]
     bo = join("bo", "Ram")["id"]
-    load_tables(admin)
     call("POST", "/searches", {"text": "Ram"}, ann)
     waiting = [publish(ann, "@Ram")["id"] for _ in range(200)]
     in_parallel(add_longest_exception, range(5000))
@@ -39,5 +37,3 @@ try:
         call("POST", "/searches", {"text": " ".join(f"x{number}y{i}" for i in range(6))}, ann)
     newest = publish(ann, "Ram")["id"]
     assert ids_in(quick_page(ann, "limit=1")) == [newest]
-finally:
-    server.kill()

@@ -1,7 +1,7 @@
 #!/usr/bin/env python3
 """Has one member flood the built server's board, and checks that others still get their inboxes."""
 import itertools
-from board import call, join, load_tables, log_in, publish, start, timed
+from board import call, join, publish, sample_board, timed
 from flooding import flood, reader_of
 
 KINDS = {"": "matches", "x": "near misses", "ला": "forms"}
@@ -16,14 +16,10 @@ def try_first_page(name, signs, ending):
     assert [item["post"]["id"] for item in page["items"][:2]] == news[::-1]
 
 
-server = start()
-try:
-    load_tables(log_in("admin"))
+with sample_board():
 
     # Words that match cost memory, and those that only fail at their last letter cost time.
     kinds = itertools.product([6, 58], ["", "x"])
     for name, (signs, ending) in zip(["gaya", "pune", "doda", "sira"], kinds):
         try_first_page(name, signs, ending)
     try_first_page("kota", 6, "ला")
-finally:
-    server.kill()

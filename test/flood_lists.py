@@ -4,7 +4,7 @@
 SEED draws other lists, names and floods.
 """
 import os
-from board import call, in_parallel, join, load_tables, log_in, publish, start
+from board import call, in_parallel, join, publish, sample_board
 from flooding import SOUNDS, ids_in, quick_page, rng
 
 rng.seed(int(os.environ.get("SEED", 1)))
@@ -59,15 +59,10 @@ def try_flood(number, searches):
     in_parallel(lambda post: call("DELETE", "/posts/" + post, token=mal), flood + [newest])
 
 
-server = start()
-try:
-    admin = log_in("admin")
-    load_tables(admin)
+with sample_board() as (_, admin):
     counts = rng.sample([1, 5, 50], 3)
     for number, (kind, draw_pair) in enumerate(KINDS.items()):
         searches = [name(rng.randint(7, 20)) for _ in range(counts[number])]
         print(f"{kind}, against {len(searches)} searches:")
         call("PUT", "/variations", draw_list(draw_pair), admin)
         try_flood(number, searches)
-finally:
-    server.kill()

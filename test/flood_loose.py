@@ -1,6 +1,6 @@
 #!/usr/bin/env python3
 """Floods a board whose list of variations is loose, and checks that each page of an inbox is quick."""
-from board import call, in_parallel, join, load_tables, log_in, publish, start
+from board import call, in_parallel, join, publish, sample_board
 from flooding import SOUNDS, ids_in, quick_page, rng
 
 PAIRS = [(sound, "") for sound in SOUNDS] + [
@@ -17,10 +17,7 @@ def first_pages(reader, newest):
     return pages[-1]
 
 
-server = start()
-try:
-    admin = log_in("admin")
-    load_tables(admin)
+with sample_board() as (server, admin):
     pairs = [{"one": one, "other": other} for one, other in PAIRS]
     assert len(pairs) == 167
     call("PUT", "/variations", {"max_per_word": 3, "pairs": pairs}, admin)
@@ -31,13 +28,9 @@ try:
     newest = publish(writer, "चंदननगर")["id"]
     first_pages(reader, newest)
 
-    server.kill()
-    server.wait()
-    server = start()
+    server.restart()
     page, later = first_pages(reader, newest), []
     while page["next"]:
         page = quick_page(reader, "from=" + page["next"])
         later += ids_in(page)
     assert later == [oldest]
-finally:
-    server.kill()

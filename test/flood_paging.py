@@ -1,6 +1,6 @@
 #!/usr/bin/env python3
 """Floods the built server's board, and checks that an inbox's pages have every post once."""
-from board import inbox_pages, join, load_tables, log_in, publish, start, timed
+from board import inbox_pages, join, publish, sample_board, timed
 from flooding import flood, reader_of
 
 
@@ -12,9 +12,5 @@ def try_whole_inbox():
     assert [item["post"]["id"] for page in pages for item in page] == posted + [mention]
 
 
-server = start()
-try:
-    load_tables(log_in("admin"))
+with sample_board():
     try_whole_inbox()
-finally:
-    server.kill()

@@ -4,8 +4,7 @@
 POSTS sets the number of ordinary posts, for timing a larger board by hand.
 """
 import json, os, random
-from board import (
-    PASSWORD, TABLES, call, in_parallel, inbox_pages, join, load_tables, log_in, publish, start, timed)
+from board import PASSWORD, TABLES, call, in_parallel, inbox_pages, join, publish, sample_board, timed
 
 SCRIPTS = [json.loads(file.read_text()) for file in sorted(TABLES.glob("scripts/*.json"))]
 LONGEST_PASSWORD = "k7#q" * 1024
@@ -36,7 +35,6 @@ def longest_previews(label, token):
 
 
 def fill(admin):
-    load_tables(admin)
     exceptions = [(f"x{i}", " ".join(rng.choices("kmprsaiu", k=12))) for i in range(5000)]
     in_parallel(lambda it: call("PUT", "/exceptions/" + it[0], {"readings": [it[1]]}, admin), exceptions)
     call("PUT", "/exceptions/more", {"readings": ["m"]}, admin, status=409)
@@ -125,18 +123,12 @@ def try_previews():
     assert preview["text"] == "7 " * 100 and len(preview["highlights"]) == 5000
 
 
-server = start()
-try:
-    admin = log_in("admin")
+with sample_board() as (server, admin):
     timed("filling the board", lambda: fill(admin))
     try_largest(admin)
     try_previews()
     newest = call("GET", "/posts")
-    server.kill()
-    server.wait()
-    server = timed("starting again", start)
+    timed("starting again", server.restart)
     assert call("GET", "/posts") == newest
     call("POST", "/login", {"name": "admin", "password": PASSWORD}, status=401)
     call("POST", "/login", {"name": "admin", "password": LONGEST_PASSWORD})
-finally:
-    server.kill()

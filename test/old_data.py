@@ -3,10 +3,9 @@
 
 Its members are writer, gs (Gopal Singh), ann (Ram Rao) and ram.kumar, and it has four posts.
 """
-from board import call, inbox_pages, log_in, outcomes, publish, start_on
+from board import call, inbox_pages, log_in, outcomes, publish, saved_board
 
-server = start_on("old_data.tar.xz")
-try:
+with saved_board("old_data.tar.xz"):
     posts = call("GET", "/posts")["posts"]
     assert [(post["text"], outcomes(post)) for post in posts] == [
         ("@Ram-ji", [("Ram", 1, 4, "ambiguous")]),
@@ -19,5 +18,3 @@ try:
     [inbox] = inbox_pages(log_in("gs"))
     assert [item["post"] for item in inbox] == posts[1:]
     assert inbox[-1]["highlights"] == [{"start": 1, "end": 6, "text": "Gopal", "mention": 0}]
-finally:
-    server.kill()

@@ -6,7 +6,7 @@ It has the sample tables. Its members are reader, writer, sita_10, gsingh (Gopal
 desk, whose full name is "ℹ️Meera 2️⃣". Reader searches for Rampur. Picky searches for 1️⃣, ℹ️ and
 1️⃣Sitapur, and has rejected 1️⃣ and 1️⃣Seetapur. Desk has rejected 2️⃣. Kota and 1️⃣Kota have exceptions.
 """
-from board import call, inbox_pages, join, log_in, outcomes, publish, start_on
+from board import call, inbox_pages, join, log_in, outcomes, publish, saved_board
 
 ONE, TWO, INFO = "1\ufe0f\u20e3", "2\ufe0f\u20e3", "\u2139\ufe0f"
 POSTS = [
@@ -61,13 +61,10 @@ def check_exceptions():
     assert [it["word"] for it in call("GET", "/exceptions")["exceptions"]] == ["kota"]
 
 
-server = start_on("old_emoji.tar.xz")
-try:
+with saved_board("old_emoji.tar.xz"):
     saved = call("GET", "/posts")["posts"][::-1]
     assert [(post["text"], outcomes(post)) for post in saved] == POSTS
     posts = [post["id"] for post in saved]
     check_searches_and_rejections()
     check_exceptions()
     check_mentions()
-finally:
-    server.kill()
