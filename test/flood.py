@@ -2,14 +2,14 @@
 """Has one member flood the built server's board, and checks that others still get their inboxes."""
 import itertools
 from board import call, join, publish, sample_board, timed
-from flooding import flood, reader_of
+from flooding import flood, reader_of, with_wards
 
 KINDS = {"": "matches", "x": "near misses", "ला": "forms"}
 
 
 def try_first_page(name, signs, ending):
-    reader, writer = reader_of(name, searches=50), join("mal_" + name)["token"]
-    flood(writer, name, signs, ending)
+    reader, writer = reader_of("reader_" + name, with_wards(name, 50)), join("mal_" + name)["token"]
+    flood(writer, [name], len(name + ending) + signs, ending)
     news = [publish(writer, text)["id"] for text in [name, "@reader_" + name]]
     label = f"50 searches, and a flood of {KINDS[ending]} of {signs} signs"
     page = timed(label, lambda: call("GET", "/inbox", token=reader))

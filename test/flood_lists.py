@@ -5,7 +5,7 @@ SEED draws other lists, names and floods.
 """
 import os
 from board import call, in_parallel, join, publish, sample_board
-from flooding import SOUNDS, ids_in, quick_page, rng
+from flooding import SOUNDS, flood, ids_in, quick_page, reader_of, rng
 
 rng.seed(int(os.environ.get("SEED", 1)))
 CONSONANTS = dict(zip("कगचजतदनपबमरलस", "k g c j t d n p b m r l s".split()))
@@ -40,23 +40,16 @@ def name(size):
 
 def try_flood(number, searches):
     """The flood's words start as the first search does, and only fail at their last letter."""
-    reader, mal = join(f"reader{number}")["token"], join(f"mal{number}")["token"]
-    for text in searches:
-        call("POST", "/searches", {"text": text}, reader)
-
-    def word():
-        beginning = searches[0][:rng.randint(1, 3)]
-        return beginning + "".join(rng.choices(SIGNS, k=63 - len(beginning))) + "x"
-
-    texts = [" ".join(word() for _ in range(61)) for _ in range(1500)]
-    flood = in_parallel(lambda text: publish(mal, text)["id"], texts)
+    reader, mal = reader_of(f"reader{number}", searches), join(f"mal{number}")["token"]
+    beginnings = [searches[0][:size] for size in [1, 2, 3]]
+    posted = flood(mal, beginnings, size=64, ending="x", signs=SIGNS)
     newest = publish(mal, searches[0])["id"]
     first = quick_page(reader, "")
     assert ids_in(first) == [newest]
     if first["next"]:
         second = quick_page(reader, "from=" + first["next"])
         assert ids_in(second) == [] and second["next"] != first["next"]
-    in_parallel(lambda post: call("DELETE", "/posts/" + post, token=mal), flood + [newest])
+    in_parallel(lambda post: call("DELETE", "/posts/" + post, token=mal), posted + [newest])
 
 
 with sample_board() as (_, admin):

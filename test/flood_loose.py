@@ -1,14 +1,10 @@
 #!/usr/bin/env python3
 """Floods a board whose list of variations is loose, and checks that each page of an inbox is quick."""
-from board import call, in_parallel, join, publish, sample_board
-from flooding import SOUNDS, ids_in, quick_page, rng
+from board import call, join, publish, sample_board
+from flooding import SOUNDS, flood, ids_in, quick_page, reader_of
 
 PAIRS = [(sound, "") for sound in SOUNDS] + [
     (one, other) for one in ["n", "h", "a"] for other in SOUNDS if other not in ["n", "h", "a"]]
-
-
-def crafted():
-    return " ".join("can" + "".join(rng.choices("\u0901\u0981\u0a01\u0a81", k=60)) + "x" for _ in range(60))
 
 
 def first_pages(reader, newest):
@@ -21,10 +17,9 @@ with sample_board() as (server, admin):
     pairs = [{"one": one, "other": other} for one, other in PAIRS]
     assert len(pairs) == 167
     call("PUT", "/variations", {"max_per_word": 3, "pairs": pairs}, admin)
-    reader, writer, mal = [join(name)["token"] for name in ["reader", "writer", "mal"]]
-    call("POST", "/searches", {"text": "चंदननगर"}, reader)
+    reader, writer, mal = reader_of("reader", ["चंदननगर"]), join("writer")["token"], join("mal")["token"]
     oldest = publish(writer, "old चंदननगर")["id"]
-    in_parallel(lambda text: publish(mal, text), [crafted() for _ in range(3000)])
+    flood(mal, ["can"], size=64, ending="x", signs="\u0901\u0981\u0a01\u0a81", posts=3000)
     newest = publish(writer, "चंदननगर")["id"]
     first_pages(reader, newest)
 

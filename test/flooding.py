@@ -10,19 +10,27 @@ rng = random.Random(1)
 
 
 def reader_of(name, searches):
-    token = join("reader_" + name)["token"]
-    for text in [name] + [f"{name} {ward}" for ward in range(1, searches)]:
+    token = join(name)["token"]
+    for text in searches:
         call("POST", "/searches", {"text": text}, token)
     return token
 
 
-def flood(writer, beginning, signs, ending):
-    """Posts 1,500 full posts of different words, and returns their ids, newest first."""
-    def word():
-        return beginning + "".join(rng.choices(SILENT, k=signs)) + ending
+def with_wards(name, count):
+    """Returns that many searches: the name alone, and then with one number after another."""
+    return [name] + [f"{name} {ward}" for ward in range(1, count)]
 
-    count = 4000 // (len(word()) + 1)
-    texts = [" ".join(word() for _ in range(count)) for _ in range(1500)]
+
+def flood(writer, beginnings, size, ending="", signs=SILENT, posts=1500):
+    """Writes posts that are full of different words, and returns their ids, newest first.
+
+    Each word has `size` characters: one of the beginnings, then random signs, and then the ending.
+    """
+    def word():
+        beginning = rng.choice(beginnings)
+        return beginning + "".join(rng.choices(signs, k=size - len(beginning + ending))) + ending
+
+    texts = [" ".join(word() for _ in range(4000 // (size + 1))) for _ in range(posts)]
     return sorted(in_parallel(lambda text: publish(writer, text)["id"], texts), reverse=True)
 
 
