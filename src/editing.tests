@@ -1,5 +1,7 @@
-import server/scenarios { anonymous }
-import ./helpers { log_in, sign_up, with_empty_board, with_sample_sounds }
+import server/scenarios { anonymous, start }
+import ./helpers {
+  log_in, pages_of, sign_up, with_all_samples, with_empty_board, with_sample_sounds,
+}
 
 with scenarios
 
@@ -137,5 +139,43 @@ test "there are at most 32 lists of endings" {
     for i in 0..32 { expect admin.put("/endings/l{i}", tamil).status() == 204 }
     expect admin.put("/endings/more", tamil).status() == 409
     expect admin.put("/endings/l0", tamil).status() == 204
+  })
+}
+
+test "a keycap is no part of a word that's looked up" {
+  with_all_samples(() => {
+    (reader, keycap) = (sign_up("reader"), "1\u{fe0f}\u{20e3}".percent_encode())
+    expect reader.get("/sounds/{keycap}Rampur").text_at("spelling") == "rampur"
+    expect reader.get("/sounds/Ram{keycap}pur").status() == 400
+    expect reader.get("/people?name={keycap}").status() == 400
+  })
+}
+
+test "exceptions come in pages, in the order of their spellings" {
+  with_all_samples(() => {
+    admin = log_in("admin")
+    for word in ["Pune", "Agra", "Kota"] {
+      expect admin.put("/exceptions/{word}", `{"readings":["a"]}`).status() == 204
+    }
+
+    listed = pages_of(anonymous(), "/exceptions?limit=2").map(page => {
+      page.at("exceptions").items().map(it => it.at("word").text()).join(" ")
+    })
+
+    expect listed == ["agra kota", "pune"]
+    next = anonymous().get("/exceptions?limit=2").text_at("next")
+    expect anonymous().get("/exceptions?limit=2&from={next}").json_at("next") == "null"
+  })
+}
+
+test "a second admin edits too, and neither can dismiss the other" {
+  with_all_samples(() => {
+    start(["ADMIN_NAME=chief", "ADMIN_PASSWORD=chief password"])
+    for (name, other) in [("admin", "chief"), ("chief", "admin")] {
+      admin = log_in(name)
+      expect admin.put("/variations", `{"max_per_word":1,"pairs":[]}`).status() == 204
+      refusal = admin.delete("/editors/{other}")
+      expect refusal.status() == 409 and refusal.text_at("error") == "is_an_admin"
+    }
   })
 }

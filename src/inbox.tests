@@ -1,7 +1,7 @@
 import server/scenarios { TestClient, kill, start }
 import ./helpers {
-  choose, id_of, log_in, marked_in_inbox, pages_of, publish, reject, save_search, sign_up,
-  text_body, with_all_samples, with_empty_board, with_sample_sounds,
+  choose, id_of, log_in, marked_in_inbox, pages_of, publish, reader_of, reject, save_search,
+  sign_up, text_body, with_all_samples, with_empty_board, with_sample_sounds,
 }
 
 with scenarios
@@ -36,6 +36,19 @@ test "a zero-width space doesn't part a letter from its vowel sign, or from the 
 
     _ = publish(ann, "@राम\u{200b}\u{942}")
     expect marked_in_inbox(bo).is_empty()
+  })
+}
+
+test "a name is found with a zero-width space in it, but not with Korean's filler" {
+  with_all_samples(() => {
+    text = each("Ram_pur", "Rampur_")
+    (reader, _) =
+      reader_of([text.replace("_", "\u{200b}"), text.replace("_", "\u{3164}")], ["Rampur"])
+    expect marked_in_inbox(reader) == [text.replace("_", "\u{200b}")]
+
+    page = reader.get("/inbox")
+    expect page.int_at("items.0.highlights.0.start") == 0
+    expect page.int_at("items.0.highlights.0.end") == 7
   })
 }
 

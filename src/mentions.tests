@@ -449,3 +449,35 @@ test "a keycap or ℹ parts words in a mention and in a person's name" with scen
     expect outcomes(publish(writer, "@Meera")) == ["Meera 1-6 desk"]
   })
 }
+
+test "someone whose login name is a number is mentioned by their full name" with scenarios {
+  with_sita_10_and_gsingh((writer, _, _) => {
+    meera = sign_up("108", "Meera")
+    expect outcomes(publish(writer, "@108")) == []
+    expect outcomes(publish(writer, "@Meera")) == ["Meera 1-6 108"]
+    expect marked_in_inbox(meera) == ["Meera"]
+    expect people_meant(writer, "108") == ["108"]
+  })
+}
+
+test "an @ in a link's query is a mention, and a second @ ends a name" with scenarios {
+  with_sita_10_and_gsingh((writer, _, gopal) => {
+    expect outcomes(publish(writer, "https://x.org/?u=@gopal")) == ["gopal 18-23 gsingh"]
+    expect outcomes(publish(writer, "@Gopal@mastodon.social")) == ["Gopal 1-6 gsingh"]
+    expect marked_in_inbox(gopal) == ["Gopal", "gopal"]
+  })
+}
+
+test "a post that's taken down leaves every inbox, and takes no more choices" with scenarios {
+  with_sita_10_and_gsingh((writer, _, gopal) => {
+    reader = sign_up("reader")
+    _ = save_search(reader, "Rampur")
+    post = publish(writer, "@Gopal @गोपालला Rampur")
+    expect outcomes(post) == ["Gopal 1-6 gsingh", "गोपालला 8-15 ambiguous"]
+    expect marked_in_inbox(reader) == ["Rampur"] and marked_in_inbox(gopal) == ["Gopal"]
+
+    expect log_in("admin").delete("/posts/{post.text_at("id")}").status() == 204
+    expect marked_in_inbox(reader).is_empty() and marked_in_inbox(gopal).is_empty()
+    expect choose(writer, post.text_at("id"), id_of("gsingh"), number: 1).status() == 404
+  })
+}

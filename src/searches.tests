@@ -1,5 +1,5 @@
 import server/scenarios
-import ./helpers { save_search, sign_up, text_body, with_empty_board }
+import ./helpers { reader_of, save_search, sign_up, text_body, with_all_samples, with_empty_board }
 
 with scenarios
 
@@ -31,5 +31,20 @@ test "a reader has at most 50 searches" {
     ann = sign_up("ann")
     for i in 0..50 { _ = save_search(ann, "ward {i}") }
     expect ann.post("/searches", text_body("more")).status() == 409
+  })
+}
+
+test "a search that's saved twice is two searches, each with its own highlight" {
+  with_all_samples(() => {
+    (reader, ids) = reader_of(["कल रामपुर में मेला"], ["Rampur", "Rampur"])
+    expect ids[0] != ids[1]
+
+    marks = ids.map(id => "\{\"start\":3,\"end\":9,\"text\":\"रामपुर\",\"search\":\"{id}\"}")
+    page = reader.get("/inbox")
+    expect page.int_at("items.size") == 1
+    expect page.json_at("items.0.highlights") == "[{marks[0]},{marks[1]}]"
+
+    expect reader.delete("/searches/{ids[0]}").status() == 204
+    expect reader.get("/inbox").json_at("items.0.highlights") == "[{marks[1]}]"
   })
 }
