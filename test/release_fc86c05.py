@@ -1,5 +1,5 @@
 #!/usr/bin/env python3
-"""Opens a board that an older release saved, in which a keycap or ℹ was part of a word, a number
+"""Opens a board that release fc86c05 saved, in which a keycap or ℹ was part of a word, a number
 could be a mention, and U+2010 ended a name.
 
 It has the sample tables. Its members are reader, writer, sita_10, gsingh (Gopal Singh), picky, and
@@ -61,7 +61,7 @@ def check_exceptions():
     assert [it["word"] for it in call("GET", "/exceptions")["exceptions"]] == ["kota"]
 
 
-with saved_board("old_emoji.tar.xz"):
+with saved_board("release_fc86c05.tar.xz"):
     saved = call("GET", "/posts")["posts"][::-1]
     assert [(post["text"], outcomes(post)) for post in saved] == POSTS
     posts = [post["id"] for post in saved]

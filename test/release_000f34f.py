@@ -1,11 +1,11 @@
 #!/usr/bin/env python3
-"""Opens a board that an older release saved, in which only an underscore joined a mention's words.
+"""Opens a board that release 000f34f saved, in which only an underscore joined a mention's words.
 
 Its members are writer, gs (Gopal Singh), ann (Ram Rao) and ram.kumar, and it has four posts.
 """
 from board import call, inbox_pages, log_in, outcomes, publish, saved_board
 
-with saved_board("old_data.tar.xz"):
+with saved_board("release_000f34f.tar.xz"):
     posts = call("GET", "/posts")["posts"]
     assert [(post["text"], outcomes(post)) for post in posts] == [
         ("@Ram-ji", [("Ram", 1, 4, "ambiguous")]),
