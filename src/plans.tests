@@ -1,6 +1,7 @@
 import server/scenarios { TestClient }
 import ./helpers {
-  choose, id_of, marked_in_inbox, publish, reject, save_search, sign_up, with_sample_sounds,
+  choose, id_of, marked_in_inbox, pages_of, publish, put_two_ending_lists, reader_of, reject,
+  save_search, sign_up, with_sample_sounds,
 }
 
 with scenarios
@@ -48,5 +49,26 @@ test "a flood makes only its own readers scan, and they still get each post once
     expect is_scanned(ann) and not is_scanned(bo)
     expect 1 < ann.get("/inbox").int_at("items.size") < 15
     expect marked_in_inbox(ann) == expected.reversed()
+  })
+}
+
+// How many posts each page of a scan takes, of posts that all match.
+fn scanned_sizes(reader: TestClient) -> List<Int> {
+  pages_of(reader, "/inbox?limit=200", scan_mark).map(page => Int(page.at("items").items().count()))
+}
+
+test "a scan's page ends sooner once there are bases to read too" {
+  set_time_limit(120s)
+  with_sample_sounds(() => {
+    searches: List<Text> = List.filled(50, "mela ki khabar aaj ka din")
+    posts = List.filled_by(
+      24,
+      number => "{many_spellings("x", number).replace(" ", "ला ")} {searches[0]}",
+    )
+    (reader, _) = reader_of(posts, searches)
+    expect scanned_sizes(reader) == [10, 10, 4]
+
+    put_two_ending_lists()
+    expect scanned_sizes(reader) == [8, 8, 8]
   })
 }
