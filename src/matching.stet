@@ -216,7 +216,7 @@ fn Pattern.after_sounds(self, before: Reach, heard: [Text], edit budget: Budget)
 fn Pattern.after_sound(self, before: Reach, sound: Str, edit budget: Budget) -> Reach {
   var reach = Reach()
   first_prefix = @prefixes[0].longer.get(sound)
-  budget.spend(before.size)
+  budget.spend_steps(before.size)
   for place in before {
     if place.prefix != 0 {
       prefix = @prefixes[place.prefix].longer.get(sound) else continue
@@ -260,7 +260,7 @@ fn Pattern.vary(self, edit reach: Reach, place: Place, edit budget: Budget) {
 // Adds the place, and those that silence leads to from there.
 // allow(may-not-terminate): a silent arc leads on through the word, and is never part of a cycle
 fn Pattern.arrive(self, edit reach: Reach, place: Place, edit budget: Budget) {
-  budget.spend(1)
+  budget.spend_steps(1)
   if place.swaps > @max_swaps { return }
   at = reach.partition_point(it => (it.prefix, it.node) < (place.prefix, place.node))
   if at < reach.size and reach[at].prefix == place.prefix and reach[at].node == place.node {

@@ -87,6 +87,7 @@ fn Matcher.alike_spellings(
   usable = (@alphabet + Set.of(wanted.join("").char_list()).keys()).sorted()
   var found = Set<Text>(), from = ""
   while not budget.is_spent() and first_from(from) is some(spelling) {
+    budget.spend_reading(spelling)
     verdict = pattern.judge(@speller.pronounce_by_tables(spelling), edit budget)
     if verdict is :alike and not @speller.exceptions.has(spelling) { _ = found.add(spelling) }
     from = match verdict {
@@ -96,7 +97,10 @@ fn Matcher.alike_spellings(
   }
 
   for spelling in @alike_exceptions(pattern, edit budget) {
-    if first_from(spelling) == some(spelling) { _ = found.add(spelling) }
+    if budget.is_spent() { break }
+    nearest = first_from(spelling) else continue
+    budget.spend_reading(nearest)
+    if nearest == spelling { _ = found.add(spelling) }
   }
 
   found
@@ -106,12 +110,11 @@ fn Matcher.alike_spellings(
 pub type Forms = Map<Text, List<Text>>
 
 // Walks the index as `alike_spellings` does, but a jump stops wherever an ending could start.
-// `first_from` is also given the bases that have just been compared, so that it can count the cost.
 pub fn Matcher.forms_of(
   self,
   wanted: Str,
   edit budget: Budget,
-  first_from: fn(Str, [Text]) -> Text?,
+  first_from: fn(Str) -> Text?,
 ) -> Forms {
   claim @shortener.has_lists() or result.is_empty()
 
@@ -122,11 +125,13 @@ pub fn Matcher.forms_of(
     (@alike_exceptions(pattern, edit budget).sorted(), @shortener.merged_characters())
   usable =
     Set.of(@alphabet + (wanted + exceptions.join("")).char_list()).union(merged).keys().sorted()
-  var forms = Forms(), from = "", bases = List<Text>()
-  while not budget.is_spent() and first_from(from, bases) is some(spelling) {
+  var forms = Forms(), from = ""
+  while not budget.is_spent() and first_from(from) is some(spelling) {
+    budget.spend_reading(spelling)
     verdict = pattern.judge(@speller.pronounce_by_tables(spelling), edit budget)
     ruled_out = no_base_starting(spelling, verdict, exceptions, merged)
     bases = @shortener.bases_cut_in(spelling, ruled_out else spelling.size)
+    for base in bases { budget.spend_reading(base) }
     alike = bases.filter(base => {
       can_match(base) and pattern.judge(@speller.pronounce(base), edit budget) is :alike
     })
@@ -179,7 +184,7 @@ const steps_to_find_reading = 250
 fn Matcher.alike_exceptions(self, pattern: Pattern, edit budget: Budget) -> List<Text> {
   var found = List<Text>(), from = ""
   while not budget.is_spent() and @first_reading(from) is some(reading) {
-    budget.spend(steps_to_find_reading + reading.size)
+    budget.spend_steps(steps_to_find_reading + reading.size)
     heard = sounds.sounds_in(reading)
     verdict = pattern.judge_sounds(heard, edit budget)
     if verdict is :alike {
@@ -206,7 +211,12 @@ data Sought { pattern: Pattern, is_last: Bool, alike: Set<Text> = Set(), forms: 
 
 // Finds what `look_up` and `forms_of` would, but is given the words one by one, in any order. So it
 // can't jump over any, but its results are whole wherever it stops.
-pub type Sieve { sought: Map<Text, Sought> }
+pub type Sieve {
+  sought: Map<Text, Sought>,
+  // It's charged for reading a spelling once in each of the walks that it stands in for.
+  word_walks: Size,
+  form_walks: Size,
+}
 
 pub fn Matcher.sieve_for(self, phrases: [List<Text>]) -> Sieve {
   var sought = Map<Text, Sought>()
@@ -217,12 +227,20 @@ pub fn Matcher.sieve_for(self, phrases: [List<Text>]) -> Sieve {
     }
   }
 
-  Sieve { sought }
+  Sieve {
+    sought,
+    word_walks: phrases.sum(phrase => phrase.size),
+    form_walks: if @shortener.has_lists() { phrases.size } else { 0 },
+  }
 }
 
 // Compares a spelling that can match, and its bases, with every word that's sought. It finishes
 // even if the budget is spent.
-pub fn Matcher.sift(self, edit sieve: Sieve, spelling: Str, bases: [Text], edit budget: Budget) {
+pub fn Matcher.sift(self, edit sieve: Sieve, spelling: Str, edit budget: Budget) {
+  bases = @shortener.bases_of(spelling)
+  budget.spend_reading(spelling, times: sieve.word_walks + sieve.form_walks)
+  for base in bases { budget.spend_reading(base, times: sieve.form_walks) }
+
   parts = @speller.pronounce(spelling)
   said = bases.filter(base => can_match(base)).map(base => (base, @speller.pronounce(base)))
   for _, edit word in sieve.sought {

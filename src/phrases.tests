@@ -1,5 +1,6 @@
 import random { Rng }
 import server/store
+import ./budget { Work }
 import ./samples
 import ./tables { EndingList, Exceptions }
 
@@ -83,13 +84,14 @@ test "a lookup jumps over characters that are in no table, and still finds its o
 test "a lookup stops once its budget is spent, among the words or the exceptions" {
   index = List.filled_by(50, i => "k{"\u{94d}".repeat(i)}x")
   matcher = sample_matcher(List.filled_by(50, i => ("y{i}", "k")), [("x", "")])
-  var visits = 0, budget = Budget(0)
+  var visits = 0
+  var budget = Budget(each(Work { bytes: 0, steps: 1 << 40 }, Work { bytes: 1 << 40, steps: 0 }))
   _ = matcher.look_up(["k"], edit budget, from => {
     visits += 1
     first_in(index, from)
   })
 
-  _ = matcher.forms_of("k", edit budget, (from, _) => {
+  _ = matcher.forms_of("k", edit budget, from => {
     visits += 1
     first_in(index, from)
   })
@@ -97,12 +99,23 @@ test "a lookup stops once its budget is spent, among the words or the exceptions
   expect visits == 1 and budget.is_spent()
 }
 
+test "walks and a sieve are charged alike for each spelling and base that they read" {
+  (matcher, index) = (sample_matcher(endings: [("m", "")]), words.spellings_in("ram"))
+  var walked = Budget.unlimited(), sieved = Budget.unlimited()
+  _ = matcher.look_up(["ram"], edit walked, from => first_in(index, from))
+  _ = matcher.forms_of("ram", edit walked, from => first_in(index, from))
+  var sieve = matcher.sieve_for([["ram"]])
+  matcher.sift(edit sieve, "ram", edit sieved)
+
+  // Both walks read "ram", and the second reads its base "ra" too.
+  expect walked.spent.bytes == 19 + 19 + 18 and sieved.spent.bytes == walked.spent.bytes
+}
+
 // What a sieve finds for the word, even with a budget that's soon spent.
 fn sifted(matcher: Matcher, wanted: Str, index: [Text]) -> (Phrase, Forms) {
-  var sieve = matcher.sieve_for([[wanted, "other"], [wanted]]), budget = Budget(0)
-  for word in Set.of(index) {
-    matcher.sift(edit sieve, word, matcher.shortener.bases_of(word), edit budget)
-  }
+  var sieve = matcher.sieve_for([[wanted, "other"], [wanted]])
+  var budget = Budget(Work { bytes: 0, steps: 0 })
+  for word in Set.of(index) { matcher.sift(edit sieve, word, edit budget) }
 
   sieve.found_for([wanted])
 }
@@ -150,9 +163,7 @@ test "jumping ahead finds just what trying every word would" (
 fn forms_in(matcher: Matcher, wanted: Str, text: Str) -> List<Text> {
   index = words.spellings_in(text).sorted()
   var budget = Budget.unlimited()
-  matcher
-    .forms_of(words.spelling_of(wanted), edit budget, (from, _) => first_in(index, from))
-    .keys()
+  matcher.forms_of(words.spelling_of(wanted), edit budget, from => first_in(index, from)).keys()
 }
 
 test "a form is found behind words that start as it does, even if its base is an exception" {
@@ -189,7 +200,7 @@ test "a lookup of forms visits few of the index's words too" {
   index += List.filled_by(10_000, i => "{Char.of(u32(0x4e00 + i)) else panic("it's Chinese")}")
 
   matcher = sample_matcher(endings: [("pur", ""), ("kkk", "m"), ("\u{9be}র", "\u{9be}")])
-  forms = matcher.forms_of("राम", edit budget, (from, _) => {
+  forms = matcher.forms_of("राम", edit budget, from => {
     visits += 1
     first_in(index, from)
   })
@@ -242,7 +253,7 @@ test "jumping ahead finds just the forms that trying every word would" {
     matcher = sample_matcher(some_bases[..3].map(base => (base, "a")), endings)
     for wanted in some_bases {
       expected = forms_by_trying(matcher, wanted, index)
-      expect matcher.forms_of(wanted, edit budget, (from, _) => first_in(index, from)) == expected
+      expect matcher.forms_of(wanted, edit budget, from => first_in(index, from)) == expected
       expect sifted(matcher, wanted, index).1 == expected
     }
   }

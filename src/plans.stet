@@ -4,7 +4,7 @@
 // can post millions of spellings of a name. Where a lookup meets such a flood, the inbox *scans*
 // instead: each page takes the next few posts, and looks the searches up among their words alone.
 import ./access { Viewer }
-import ./budget { Budget }
+import ./budget { Budget, Work }
 import ./highlights { Interests, SavedSearch }
 import ./leads { Leads }
 import ./phrases { Forms, Phrase }
@@ -18,17 +18,12 @@ pub data Plan { interests: Interests, leads: Leads, max_leads: Size, is_scan: Bo
 
 pub const max_leads = 500
 
-// A page's lookups may cost this much, which takes a second or two.
-const max_cost = 32_000_000
+// Reading this many bytes takes a second or two, and so does taking this many steps.
+const index_limit = Work { bytes: 32_000_000, steps: 150_000_000 }
 
-// Finding and reading a spelling takes a fixed time, and then more for each byte.
-fn cost_of(spelling: Str) -> Int { 16 + spelling.size }
-
-// Comparing the spellings' sounds may take this many steps too, which is another second or two.
-const max_steps = 150_000_000
-
-// A scan gets fewer, since it may follow a lookup that has spent those, and has to finish its post.
-const max_scan_steps = 50_000_000
+// A scan gets fewer steps, since it may follow a lookup that has spent those, and has to finish its
+// post.
+const scan_limit = Work { ..index_limit, steps: 50_000_000 }
 
 // Following each of these in the index takes up to a kilobyte.
 const max_spellings = 50_000
@@ -55,15 +50,13 @@ fn by_index(state: State, viewer: Viewer, before: Str?) -> Plan? {
   claim if result is some(plan) { belong_to(plan.interests, state, viewer) }
 
   matcher = state.matcher()
-  var cost = 0, budget = Budget(max_steps)
+  var budget = Budget(index_limit)
   interests = interests_among(
     state,
     viewer,
     phrase => (
-      matcher.look_up(phrase, edit budget, from => next_word(state, from, [], edit cost)),
-      matcher.forms_of(phrase[phrase.size - 1], edit budget, (from, compared) => {
-        next_word(state, from, compared, edit cost)
-      }),
+      matcher.look_up(phrase, edit budget, from => state.first_posted_word(from)),
+      matcher.forms_of(phrase[phrase.size - 1], edit budget, from => state.first_posted_word(from)),
     ),
   )
 
@@ -71,17 +64,8 @@ fn by_index(state: State, viewer: Viewer, before: Str?) -> Plan? {
     search.phrase.words.sum(word => word.size) + search.forms.values().sum(bases => bases.size)
   })
 
-  if cost > max_cost or budget.is_spent() or found > max_spellings { return none }
+  if budget.is_spent() or found > max_spellings { return none }
   Plan { leads: Leads.by_spelling(state, interests, before), interests, max_leads, is_scan: false }
-}
-
-// Returns the board's first spelling from there on, unless the lookups have cost too much.
-fn next_word(state: State, from: Str, compared: [Text], edit cost: Int) -> Text? {
-  cost += compared.sum(base => cost_of(base))
-  if cost > max_cost { return none }
-  spelling = try state.first_posted_word(from)
-  cost += cost_of(spelling)
-  spelling
 }
 
 fn by_scan(state: State, viewer: Viewer, before: Str?) -> Plan {
@@ -89,24 +73,18 @@ fn by_scan(state: State, viewer: Viewer, before: Str?) -> Plan {
 
   leads = Leads.to_every_post(state, viewer.id(), before)
   saved = searches.saved_by(state, viewer).map(search => words.spellings_in(search.text))
-  (matcher, shortener) = (state.matcher(), state.shortener())
-  lookups = saved.sum(phrase => phrase.size)
+  matcher = state.matcher()
 
   // It takes posts until it can't afford more. So it takes at least one, and the inbox moves on.
   var ahead = copy leads, taken = 0, seen = Set<Text>(), sieve = matcher.sieve_for(saved)
-  var cost = 0, budget = Budget(max_scan_steps)
-  while taken < max_leads and cost <= max_cost and not budget.is_spent() {
+  var budget = Budget(scan_limit)
+  while taken < max_leads and not budget.is_spent() {
     lead = ahead.next(state) else break
     post = state.posts.get(lead.post) else panic("an indexed post is stored")
     taken += 1
     for spelling in words.spellings_in(post.text) {
       if words.can_match(spelling) and seen.add(spelling) {
-        bases = shortener.bases_of(spelling)
-        matcher.sift(edit sieve, spelling, bases, edit budget)
-        cost += lookups * cost_of(spelling)
-        if shortener.has_lists() {
-          cost += saved.size * (cost_of(spelling) + bases.sum(it => cost_of(it)))
-        }
+        matcher.sift(edit sieve, spelling, edit budget)
       }
     }
   }
