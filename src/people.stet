@@ -4,8 +4,9 @@ import json { Json }
 import server/http { Anyone, Request, Response, SignedIn }
 import server/verbs { Verbs }
 import ./budget { Budget }
+import ./lookups { Matcher }
 import ./paging { Paging }
-import ./phrases { Matcher, Phrase, PhraseText }
+import ./phrases { Phrase, PhraseText }
 import ./state { database, FullName, Person, State }
 import ./words
 

@@ -10,6 +10,7 @@ import ./leads { Leads }
 import ./phrases { Forms, Phrase }
 import ./rejections
 import ./searches
+import ./sieve { Sieve }
 import ./state { State }
 import ./words
 
@@ -74,19 +75,15 @@ fn by_scan(state: State, viewer: Viewer, before: Str?) -> Plan {
   leads = Leads.to_every_post(state, viewer.id(), before)
   saved = searches.saved_by(state, viewer).map(search => words.spellings_in(search.text))
   matcher = state.matcher()
+  var sieve = Sieve(matcher, saved), budget = Budget(scan_limit)
 
   // It takes posts until it can't afford more. So it takes at least one, and the inbox moves on.
-  var ahead = copy leads, taken = 0, seen = Set<Text>(), sieve = matcher.sieve_for(saved)
-  var budget = Budget(scan_limit)
+  var ahead = copy leads, taken = 0
   while taken < max_leads and not budget.is_spent() {
     lead = ahead.next(state) else break
     post = state.posts.get(lead.post) else panic("an indexed post is stored")
     taken += 1
-    for spelling in words.spellings_in(post.text) {
-      if words.can_match(spelling) and seen.add(spelling) {
-        matcher.sift(edit sieve, spelling, edit budget)
-      }
-    }
+    for spelling in words.spellings_in(post.text) { sieve.sift(matcher, spelling, edit budget) }
   }
 
   interests = interests_among(state, viewer, phrase => sieve.found_for(phrase))

@@ -4,10 +4,11 @@ import format
 import json { Json }
 import server/http { Anyone, Created, Reply, Request, Response, SignedIn }
 import server/verbs { Verbs }
+import ./lookups { Matcher }
 import ./mentions { Addressee, Mention }
 import ./paging { Paging }
 import ./people { fits_as_written, may_be_meant, PersonView }
-import ./phrases { Matcher }
+import ./phrases
 import ./state { database, editor_role, Post, PostText, State }
 import ./words { Excerpt, Passage }
 

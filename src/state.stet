@@ -4,10 +4,10 @@ import server/saved_state { Tx }
 import server/store
 import ./choices { Choices }
 import ./endings { Shortener }
+import ./lookups { Matcher }
 import ./matching { Leeway }
 import ./mentions { Addressee, Mention }
 import ./people { could_mean, look_up, Name }
-import ./phrases { Matcher }
 import ./sounds { Speller }
 import ./tables { EndingLists, Exceptions, Script, Variations }
 import ./words { Passage, Word }

@@ -2,6 +2,7 @@ import random { Rng }
 import server/store
 import ./budget { Work }
 import ./samples
+import ./sieve { Sieve }
 import ./tables { EndingList, Exceptions }
 
 // Takes each exception's spelling and reading, and each ending and its replacement.
@@ -104,8 +105,8 @@ test "walks and a sieve are charged alike for each spelling and base that they r
   var walked = Budget.unlimited(), sieved = Budget.unlimited()
   _ = matcher.look_up(["ram"], edit walked, from => first_in(index, from))
   _ = matcher.forms_of("ram", edit walked, from => first_in(index, from))
-  var sieve = matcher.sieve_for([["ram"]])
-  matcher.sift(edit sieve, "ram", edit sieved)
+  var sieve = Sieve(matcher, [["ram"]])
+  sieve.sift(matcher, "ram", edit sieved)
 
   // Both walks read "ram", and the second reads its base "ra" too.
   expect walked.spent.bytes == 19 + 19 + 18 and sieved.spent.bytes == walked.spent.bytes
@@ -113,9 +114,9 @@ test "walks and a sieve are charged alike for each spelling and base that they r
 
 // What a sieve finds for the word, even with a budget that's soon spent.
 fn sifted(matcher: Matcher, wanted: Str, index: [Text]) -> (Phrase, Forms) {
-  var sieve = matcher.sieve_for([[wanted, "other"], [wanted]])
+  var sieve = Sieve(matcher, [[wanted, "other"], [wanted]])
   var budget = Budget(Work { bytes: 0, steps: 0 })
-  for word in Set.of(index) { matcher.sift(edit sieve, word, edit budget) }
+  for word in index { sieve.sift(matcher, word, edit budget) }
 
   sieve.found_for([wanted])
 }
