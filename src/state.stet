@@ -6,11 +6,12 @@ import ./choices { Choices }
 import ./endings { Shortener }
 import ./lookups { Matcher }
 import ./matching { Leeway }
-import ./mentions { Addressee, Mention }
+import ./mentions { Mention }
+import ./older_data
 import ./people { could_mean, look_up, Name }
 import ./sounds { Speller }
 import ./tables { EndingLists, Exceptions, Script, Variations }
-import ./words { Passage, Word }
+import ./words { Passage }
 
 pub const editor_role = 1
 pub const admin_role = 2
@@ -52,70 +53,7 @@ pub data Post { writer: Text, text: PostText, posted_at: Moment, mentions: List<
 
 pub Post is store.Row {
   version = 3
-  fn upgrade(take old: PostV2) -> Post {
-    mentions = placed(old.mentions, old.text)
-    Post { writer: old.writer, text: old.text, posted_at: old.posted_at, mentions }
-  }
-}
-
-// Words `first` to `last` of a post are the name.
-data NumberedMention { first: Size, last: Size, addressee: Addressee }
-
-data PostV2 {
-  writer: Text,
-  text: PostText,
-  posted_at: Moment,
-  mentions: List<NumberedMention> = [],
-}
-
-pub PostV2 is store.Row {
-  version = 2
-  fn upgrade(take old: PostV1) -> PostV2 {
-    mentions = renumbered(old.mentions, old.text)
-    PostV2 { writer: old.writer, text: old.text, posted_at: old.posted_at, mentions }
-  }
-}
-
-// Its mentions count words as if a zero-width space ended one.
-data PostV1 {
-  writer: Text,
-  text: PostText,
-  posted_at: Moment,
-  mentions: List<NumberedMention> = [],
-}
-
-pub PostV1 is store.Row
-
-// The words that saved numbers count. To them, ℹ is like any letter and U+20E3 like any mark.
-fn numbered_words(text: Str) -> List<Word> {
-  Passage(text.replace("\u{2139}", "i").replace("\u{20e3}", "\u{20dd}")).words
-}
-
-fn placed(mentions: [NumberedMention], text: Str) -> List<Mention> {
-  if mentions.is_empty() { return [] }
-
-  // No row has a number past its last word, but an upgrade can't panic.
-  all = numbered_words(text)
-  mentions.map(mention => Mention {
-    start: all.get(mention.first)?.start else 0,
-    end: all.get(mention.last)?.end else 0,
-    addressee: mention.addressee,
-  })
-}
-
-fn renumbered(mentions: [NumberedMention], text: Str) -> List<NumberedMention> {
-  (split, whole) = (numbered_words(text.replace("\u{200b}", " ")), numbered_words(text))
-  mentions.map(mention => NumberedMention {
-    ..mention,
-    first: word_holding(whole, split, mention.first),
-    last: word_holding(whole, split, mention.last),
-  })
-}
-
-// Returns the number of the word in `whole` that contains word `number` of `split`.
-fn word_holding(whole: [Word], split: [Word], number: Size) -> Size {
-  part = split.get(number) else return number  // No row has that, but an upgrade can't panic.
-  whole.count(word => word.end <= part.start)
+  fn upgrade(take old: older_data.PostV2) -> Post { old.upgraded() }
 }
 
 pub data PostIndexes {
@@ -147,17 +85,8 @@ pub data Rejection { spellings: List<Text> }
 
 pub Rejection is store.Row {
   version = 2
-
-  // One that's all emoji stays as it is, so that its reader can tell it. No word is spelled so.
-  fn upgrade(take old: RejectionV1) -> Rejection {
-    parted = words.spellings_in(old.spellings.join(" "))
-    Rejection { spellings: if parted.is_empty() { old.spellings } else { parted } }
-  }
+  fn upgrade(take old: older_data.RejectionV1) -> Rejection { old.upgraded() }
 }
-
-// Its spellings may have a keycap or ℹ in them.
-data RejectionV1 { spellings: List<Text> }
-pub RejectionV1 is store.Row
 
 pub data ScriptIndexes { letter: store.Index<Text> }
 

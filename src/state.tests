@@ -130,13 +130,3 @@ test "only its reader removes a search or a rejection, and nobody removes a pers
   expect is_allowed(user_id, state => state.rejections.remove(("ann", "0"))) == (user_id == "ann")
   expect not is_allowed(user_id, state => state.people.remove("ann"))
 }
-
-test "a mention that was saved when a zero-width space ended a word keeps its name" {
-  mentions =
-    [(2, 3), (5, 5)].map(((first, last)) => NumberedMention { first, last, addressee: :unknown })
-  text = "पु\u{200b}लिस @Ram_Rao\u{200b}ji @Sita"
-  passage = Passage(text)
-  expect placed(renumbered(mentions, text), text)
-      .map(it => passage.excerpt_at(it.start, it.end).text)
-    == ["Ram_Rao\u{200b}ji", "Sita"]
-}
