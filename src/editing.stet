@@ -3,6 +3,7 @@ import error
 import json { Json }
 import server/http { Anyone, Request, Response, Staff }
 import server/verbs { Verbs }
+import ./older_data
 import ./paging { Paging }
 import ./state { database }
 import ./tables { EndingList, Script, TableName, Variations, WordReadings }
@@ -108,9 +109,7 @@ fn put_exception(editor: Staff<Text>, request: Request, word: Str, new: NewExcep
 
 fn delete_exception(editor: Staff<Text>, request: Request, word: Str) -> Response {
   database.write(request, editor, (state, _) => {
-    // An older exception may have a keycap or ℹ in it, and so no longer be a word.
-    whole = words.spelling_of(word)
-    spelling = if state.exceptions.has(whole) { whole } else { one_spelling(word) }
+    spelling = older_data.exception_saved_as(state.exceptions, word) else one_spelling(word)
     if not state.exceptions.has(spelling) { fail error.not_found() }
     state.exceptions.remove(spelling)
     http.empty(204)

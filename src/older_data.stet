@@ -2,13 +2,25 @@
 //
 // Rows that are upgraded as they're read:
 // - A post's mentions were saved as word numbers (`PostV1`, `PostV2`), and are now characters.
-// - A rejection's spellings could have a keycap or ℹ in them (`RejectionV1`).
+// - A rejection's spellings could have a keycap or ℹ in them (`RejectionV1`). So once
+//   it's upgraded, its reader may have the same one twice, and has to delete both.
+//
+// Rows that stay as they were saved, and that a route has to allow for:
+// - A search may be all emoji, and so have no word (`words_of_search`).
+// - An exception may have an emoji in it, and so not be a word (`exception_saved_as`).
+//
+// Rows that stay as they were saved, and need no code:
+// - A mention may be a number, a link's `/@` or part of a joined name. So the rule that refuses
+//   those is only about new posts.
+// - A rejection that the first release saved has two words where a zero-width space parted one, so
+//   it no longer hides that word.
 //
 // Each of test/release_*.py opens a board that the release in its name saved.
 import unicode
 import server/store
 import ./mentions { Addressee, Mention }
 import ./state { Post, PostText, Rejection }
+import ./tables { Exceptions }
 import ./words
 
 // Words `first` to `last` of a post are the name, as `numbered_words` counts them.
@@ -104,4 +116,16 @@ pub RejectionV1 is store.Row
 pub fn RejectionV1.upgraded(self) -> Rejection {
   parted = words.spellings_in(@spellings.join(" "))
   Rejection { spellings: if parted.is_empty() { @spellings } else { parted } }
+}
+
+// Returns none if the search has no word, and so nothing to look up.
+pub fn words_of_search(text: Str) -> List<Text>? {
+  spellings = words.spellings_in(text)
+  if spellings.is_empty() { none } else { spellings }
+}
+
+// Finds an exception by the whole text, without first splitting that into words.
+pub fn exception_saved_as(exceptions: Exceptions, text: Str) -> Text? {
+  spelling = words.spelling_of(text)
+  if exceptions.has(spelling) { spelling } else { none }
 }

@@ -7,6 +7,7 @@ import ./access { Viewer }
 import ./budget { Budget, Work }
 import ./highlights { Interests, SavedSearch }
 import ./leads { Leads }
+import ./older_data
 import ./phrases { Forms, Phrase }
 import ./rejections
 import ./searches
@@ -90,7 +91,7 @@ fn by_scan(state: State, viewer: Viewer, before: Str?) -> Plan {
   Plan { interests, leads, max_leads: taken, is_scan: true }
 }
 
-// Whether it's one of the reader's searches, and has a word. An older one may be just emoji.
+// Whether it's one of the reader's searches, and has a word.
 spec fn is_sought(state: State, viewer: Viewer, id: Text) -> Bool {
   searches.own(state, viewer, id) is some(search) and not words.spellings_in(search.text).is_empty()
 }
@@ -135,8 +136,7 @@ fn looked_up(
 
   var found = List<SavedSearch>()
   for search in searches.saved_by(state, viewer) {
-    spellings = words.spellings_in(search.text)
-    if spellings.is_empty() { continue }
+    spellings = older_data.words_of_search(search.text) else continue
     (phrase, forms) = look_up(spellings)
     found.push(SavedSearch { id: search.id, phrase, forms })
   }

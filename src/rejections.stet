@@ -49,7 +49,8 @@ fn list(caller: SignedIn<Text>, request: Request) -> RejectionList {
 
 data NewRejection is Json { text: PhraseText }
 
-// A spelling is only stored once, so that one DELETE always brings it back.
+// This never stores a spelling that the reader has rejected already, so that one DELETE brings it
+// back. An upgrade may have left them two, as older_data.stet says.
 fn create(caller: SignedIn<Text>, request: Request, new: NewRejection) -> Response {
   rejection = Rejection { spellings: words.spellings_in(new.text) }
   database.write(request, caller, (state, tx) => {
