@@ -1,9 +1,10 @@
-// These tests break each rule in `State.rules` on purpose. The routes never do, so nothing else
+// These tests break each rule on purpose. The routes never do, so nothing else
 // would notice if a rule were weakened or removed.
 
 import ./choices
 import ./mentions { Addressee, Notice }
-import ./tables { EndingList }
+import ./state { Person, Rejection, Search }
+import ./tables { EndingList, Script, Variations }
 
 fn notice_to(person: Str) -> Addressee { :notified(Notice { person, arrival: "0" }) }
 
