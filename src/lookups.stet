@@ -5,6 +5,7 @@ import unicode
 import ./budget { Budget }
 import ./endings { Shortener }
 import ./matching { Leeway, Pattern, Verdict }
+import ./merging
 import ./phrases { Forms, Phrase }
 import ./sounds { Speller }
 import ./words { can_match }
@@ -140,7 +141,7 @@ fn no_base_starting(
   :no_word_starting(by_tables) = verdict else return none
   for (at, c) in unicode.char_indices(spelling) {
     start = spelling[..at + c.utf8_size()]
-    if start.size < by_tables or merged.has(c) or words.is_sorted_sign(c) { continue }
+    if start.size < by_tables or merged.has(c) or merging.is_sorted_sign(c) { continue }
     nearest = exceptions.get(exceptions.partition_point(it => it < start)) else return start.size
     if not nearest.starts_with(start) { return start.size }
   }

@@ -80,7 +80,7 @@ pub fn preview_of(text: Str, marked: [Highlight], length: PreviewLength) -> Prev
   earliest = marked.map(it => it.excerpt.value.start).min() else panic("an item has a highlight")
   var start = max(earliest - lead_in, 0)
   while start > 0 and words.leads_to_mark(chars, start) { start += 1 }
-  end = words.cut_keeping_marks(chars, start, min(start + length, chars.size))
+  end = cut_keeping_marks(chars, start, min(start + length, chars.size))
 
   inside = marked.filter(it => it.excerpt.value.start < end)
   Preview {
@@ -94,4 +94,21 @@ pub fn preview_of(text: Str, marked: [Highlight], length: PreviewLength) -> Prev
       mention: it.mention,
     }),
   }
+}
+
+// Returns `at`, unless the next character that's drawn is a mark. Then it returns the place of the
+// letter that the mark is on, or `start` if that's later.
+fn cut_keeping_marks(chars: [Char], start: Size, at: Size) -> Size {
+  require start <= at <= chars.size
+  claim start <= result <= at
+  claim result == start or not words.leads_to_sign(chars, result)
+  claim result == start
+    or not (words.parts_a_mark(chars, result) or words.parts_letter_from_sign(chars, result))
+  claim every later in result + 1..at + 1 { words.leads_to_sign(chars, later) }
+
+  if not words.leads_to_mark(chars, at) { return at }
+
+  var cut = at
+  while cut > start and words.needs_letter(chars[cut]) { cut -= 1 }
+  cut
 }

@@ -1,6 +1,7 @@
 // What editors supply: a table for each script, the exceptions, the variations and the endings.
 import json { Json }
 import server/store
+import ./merging
 import ./words
 
 fn is_reading(text: Str) -> Bool {
@@ -105,6 +106,6 @@ pub EndingIndexes is store.Indexes<Text, EndingList> {
       }
     }
 
-    for c in words.merged_by(added) { @merged.add("{c}") }
+    for c in merging.merged_by(added) { @merged.add("{c}") }
   }
 }

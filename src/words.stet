@@ -25,6 +25,9 @@ pub fn continues_word(c: Char) -> Bool {
   starts_word(c) or is_mark(c) or is_invisible(c)
 }
 
+// Whether it can only be in a word that something else has started.
+pub fn needs_letter(c: Char) -> Bool { is_mark(c) or is_invisible(c) }
+
 // Whether ℹ or a keycap, such as 1️⃣, starts here. What follows its first character starts no word.
 fn starts_emoji(chars: [Char], at: Size) -> Bool {
   require at < chars.size
@@ -42,39 +45,6 @@ fn starts_emoji(chars: [Char], at: Size) -> Bool {
 pub fn spelling_of(written: Str) -> Text {
   unicode.name_key(text_of(written.char_list().filter(c => not is_invisible(c))))
 }
-
-// Each character that's also spelled as several, with those.
-const composites = all_composites()
-
-fn all_composites() -> List<(Char, List<Char>)> {
-  var found = List<(Char, List<Char>)>()
-  for code in 0..0x20000 {
-    c = Char.of(u32(code)) else continue
-    parts = unicode.nfd("{c}").char_list()
-    if parts.size > 1 { found.push((c, parts)) }
-  }
-
-  found
-}
-
-// Returns the characters that may merge into others when one of these texts is added to a spelling,
-// as "a" does with a macron.
-pub fn merged_by(added: [Text]) -> Set<Char> {
-  signs = Set.of(added.join("").char_list().map(c => unicode.nfd("{c}").char_list()[0]))
-  roots = Set.of(composites.filter_map(((_, parts)) => {
-    if parts[1..].any(part => signs.has(part)) { parts[0] } else { none }
-  }))
-
-  Set.of(composites.flat_map(((whole, parts)) => if roots.has(parts[0]) {
-    parts + [whole]
-  } else {
-    []
-  }))
-}
-
-// Whether it's a sign, such as a nukta or a virama, that a spelling may put after one that was
-// typed later. Unicode sorts all of those before U+0345.
-pub fn is_sorted_sign(c: Char) -> Bool { not unicode.nfd("\u{345}{c}").starts_with("\u{345}") }
 
 fn text_of(chars: [Char]) -> Text {
   claim result.char_list() == chars
@@ -161,23 +131,6 @@ pub fn leads_to_mark(chars: [Char], at: Size) -> Bool {
   var next = at
   while next < chars.size and not is_mark(chars[next]) and is_invisible(chars[next]) { next += 1 }
   next < chars.size and is_mark(chars[next])
-}
-
-// Returns `at`, unless the next character that's drawn is a mark. Then it returns the place of the
-// letter that the mark is on, or `start` if that's later.
-pub fn cut_keeping_marks(chars: [Char], start: Size, at: Size) -> Size {
-  require start <= at <= chars.size
-  claim start <= result <= at
-  claim result == start or not leads_to_sign(chars, result)
-  claim result == start
-    or not (parts_a_mark(chars, result) or parts_letter_from_sign(chars, result))
-  claim every later in result + 1..at + 1 { leads_to_sign(chars, later) }
-
-  if not leads_to_mark(chars, at) { return at }
-
-  var cut = at
-  while cut > start and (is_mark(chars[cut]) or is_invisible(chars[cut])) { cut -= 1 }
-  cut
 }
 
 // Positions count Unicode code points from 0, and `end` is just past the word.
