@@ -47,36 +47,23 @@ pub spec fn Preview.is_piece_of(self, chars: [Char], length: Int) -> Bool {
 
 // Whether it parts no letter from a sign at either end, and nor do its highlights, each of which
 // marks some of it.
-pub spec fn Preview.keeps_signs(self, chars: [Char]) -> Bool {
-  not words.parts_letter_from_sign(chars, @start)
-    and not words.parts_letter_from_sign(chars, @end)
-    and every cut in @highlights {
-      cut.start < cut.end <= @end - @start
-        and not words.parts_a_mark(chars, @start + cut.start)
-        and not words.parts_a_mark(chars, @start + cut.end)
-        and not words.parts_letter_from_sign(chars, @start + cut.start)
-        and not words.parts_letter_from_sign(chars, @start + cut.end)
-    }
+spec fn Preview.keeps_signs(self, chars: [Char]) -> Bool {
+  may_cut(chars, @start) and may_cut(chars, @end) and every cut in @highlights {
+    cut.start < cut.end <= @end - @start
+      and not words.leads_to_sign(chars, @start + cut.start)
+      and not words.leads_to_sign(chars, @start + cut.end)
+  }
 }
 
 // `marked` has the post's highlights.
 pub fn preview_of(text: Str, marked: [Highlight], length: PreviewLength) -> Preview {
   proved require every whole in marked { whole.excerpt.value.is_faithful_to(text.char_list()) }
   claim result.is_piece_of(text.char_list(), length)
-  claim may_cut(text.char_list(), result.start) and may_cut(text.char_list(), result.end)
   claim result.is_widest(text.char_list(), marked, length)
   claim result.has_its_part_of(marked)
   claim result.keeps_signs(text.char_list())
 
   chars = text.char_list()
-
-  // The item's highlights are whole words, so only one that's cut short could lose a sign.
-  prove every whole in marked {
-    not words.leads_to_sign(chars, whole.excerpt.value.start)
-      and not words.parts_letter_from_sign(chars, whole.excerpt.value.start)
-      and not words.parts_letter_from_sign(chars, whole.excerpt.value.end)
-  }
-
   earliest = marked.map(it => it.excerpt.value.start).min() else panic("an item has a highlight")
   var start = max(earliest - lead_in, 0)
   while start > 0 and words.leads_to_mark(chars, start) { start += 1 }
@@ -102,8 +89,6 @@ fn cut_keeping_marks(chars: [Char], start: Size, at: Size) -> Size {
   require start <= at <= chars.size
   claim start <= result <= at
   claim result == start or not words.leads_to_sign(chars, result)
-  claim result == start
-    or not (words.parts_a_mark(chars, result) or words.parts_letter_from_sign(chars, result))
   claim every later in result + 1..at + 1 { words.leads_to_sign(chars, later) }
 
   if not words.leads_to_mark(chars, at) { return at }

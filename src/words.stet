@@ -94,33 +94,34 @@ spec fn is_word_part_at(chars: [Char], at: Int) -> Bool {
   is_word_part(chars[at]) and not is_emoji_at(chars, at)
 }
 
-// Whether cutting before `chars[at]` would part a mark from the letter that it's written on.
-pub spec fn parts_a_mark(chars: [Char], at: Int) -> Bool {
-  0 <= at < chars.size and is_sign(chars[at])
-}
+// Two rules say where a text mustn't be cut, and neither covers the other. Nothing is ever cut
+// where that `leads_to_sign`. A highlight isn't cut where that `parts_a_word` either, though a
+// preview may be.
 
-// Whether cutting before `chars[at]` would part a letter from the signs, joiners and letters that
-// follow it, however many those are. So it's true on both sides of a joiner or a virama in a word.
-pub spec fn parts_a_word(chars: [Char], at: Int) -> Bool {
-  at < chars.size and any letter in 0..at {
-    is_letter_or_digit(chars[letter]) and every i in letter..at + 1 { is_word_part_at(chars, i) }
+// Whether there's a sign at `at`, or nothing but joiners between there and one.
+pub spec fn leads_to_sign(chars: [Char], at: Int) -> Bool {
+  0 <= at and any sign in at..chars.size {
+    is_sign(chars[sign]) and every i in at..sign { is_sign_or_joiner(chars[i]) }
   }
 }
 
-// Whether cutting before `chars[at]` would put a letter on one side, and one of the signs that are
-// written on it on the other.
-pub spec fn parts_letter_from_sign(chars: [Char], at: Int) -> Bool {
-  at < chars.size and any letter in 0..at {
+// This is the harm that the first rule is there to stop. Any other cut isn't just before a sign,
+// and doesn't put a letter on one side and one of the signs that are written on it on the other.
+pub proof fn other_cuts_keep_every_sign(chars: [Char], at: Int) {
+  require 0 <= at < chars.size and not leads_to_sign(chars, at)
+  claim not is_sign(chars[at])
+  claim not any letter in 0..at {
     is_letter_or_digit(chars[letter]) and any sign in at..chars.size {
       is_sign(chars[sign]) and every i in letter + 1..sign + 1 { is_sign_or_joiner(chars[i]) }
     }
   }
 }
 
-// Whether there's a sign at `at`, or nothing but joiners between there and one.
-pub spec fn leads_to_sign(chars: [Char], at: Int) -> Bool {
-  0 <= at and any sign in at..chars.size {
-    is_sign(chars[sign]) and every i in at..sign { is_sign_or_joiner(chars[i]) }
+// Whether cutting before `chars[at]` would part a letter from the signs, joiners and letters that
+// follow it, however many those are. So it's true on both sides of a joiner or a virama in a word.
+spec fn parts_a_word(chars: [Char], at: Int) -> Bool {
+  at < chars.size and any letter in 0..at {
+    is_letter_or_digit(chars[letter]) and every i in letter..at + 1 { is_word_part_at(chars, i) }
   }
 }
 
@@ -200,8 +201,7 @@ pub spec fn Excerpt.is_faithful_to(self, chars: [Char]) -> Bool {
   @start < @end <= chars.size
     and @text.char_list() == chars[@start..@end]
     and is_letter_or_digit(chars[@start])
-    and not parts_a_mark(chars, @start)
-    and not parts_a_mark(chars, @end)
+    and not leads_to_sign(chars, @start)
     and not leads_to_sign(chars, @end)
     and not parts_a_word(chars, @start)
     and not parts_a_word(chars, @end)
