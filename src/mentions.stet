@@ -38,32 +38,32 @@ pub fn addressee_among(candidates: [Text], is_guess: Bool, arrival: Str) -> Addr
   }
 }
 
-// Whether the sign is at `at`, and nothing else is drawn between there and `end`.
-spec fn is_last_seen(passage: Passage, sign: Char, at: Int, end: Int) -> Bool {
+// Whether the symbol is at `at`, and nothing else is drawn between there and `end`.
+spec fn is_last_seen(passage: Passage, symbol: Char, at: Int, end: Int) -> Bool {
   0 <= at < end <= passage.chars.size
-    and passage.chars[at] == sign
+    and passage.chars[at] == symbol
     and every i in at + 1..end { unicode.is_default_ignorable(passage.chars[i]) }
 }
 
-// Whether the sign is all that a reader sees between word `at` and the word before it. Whatever is
-// unseen before the sign is part of that word.
-spec fn is_tied_by(passage: Passage, at: Int, sign: Char) -> Bool {
+// Whether the symbol is all that a reader sees between word `at` and the word before it. Whatever
+// is unseen before the symbol is part of that word.
+spec fn is_tied_by(passage: Passage, at: Int, symbol: Char) -> Bool {
   0 < at < passage.words.size
-    and is_last_seen(passage, sign, passage.words[at - 1].end, passage.words[at].start)
+    and is_last_seen(passage, symbol, passage.words[at - 1].end, passage.words[at].start)
 }
 
 // Whether word `at` goes on with a name that the word before it is in.
 spec fn continues_name(passage: Passage, at: Int) -> Bool {
-  any sign in ['_', '-', '\u{2010}', '\u{2011}', '.', '॰', '\'', '’'] {
-    is_tied_by(passage, at, sign)
+  any symbol in ['_', '-', '\u{2010}', '\u{2011}', '.', '॰', '\'', '’'] {
+    is_tied_by(passage, at, symbol)
   }
 }
 
 // Whether a reader sees word `at` straight after an @, and that after neither a word nor a slash.
 spec fn begins_mention(passage: Passage, at: Int) -> Bool {
-  not is_tied_by(passage, at, '@') and any at_sign in 0..passage.words[at].start {
-    is_last_seen(passage, '@', at_sign, passage.words[at].start)
-      and not any slash in 0..at_sign { is_last_seen(passage, '/', slash, at_sign) }
+  not is_tied_by(passage, at, '@') and any at_symbol in 0..passage.words[at].start {
+    is_last_seen(passage, '@', at_symbol, passage.words[at].start)
+      and not any slash in 0..at_symbol { is_last_seen(passage, '/', slash, at_symbol) }
   }
 }
 
@@ -97,7 +97,7 @@ pub spec fn Mention.is_written_in(self, passage: Passage) -> Bool {
 }
 
 // U+2010 and U+2011 are hyphens that look like the first, and ॰ is Devanagari's abbreviation dot.
-const joining_signs = ['_', '-', '\u{2010}', '\u{2011}', '.', '॰', '\'', '’']
+const joining_symbols = ['_', '-', '\u{2010}', '\u{2011}', '.', '॰', '\'', '’']
 
 // Finds each name such as "@Ram", "@ram.kumar" or "@राम_कुमार", without deciding whom it means.
 pub fn written_in(passage: Passage) -> List<Mention> {
@@ -124,16 +124,16 @@ fn end_of_name(passage: Passage, first: Size) -> Size? {
   claim (result is not none)
     == (begins_mention(passage, first) and is_more_than_a_number(passage, first))
 
-  at_sign = try sign_before(passage, passage.words[first].start, '@')
+  at_symbol = try symbol_before(passage, passage.words[first].start, '@')
 
   // In "ram@example.com" the @ joins two words, and in "example.com/@ram" it's part of a link.
-  if is_joined(passage, first, '@') or sign_before(passage, at_sign, '/') is not none {
+  if is_joined(passage, first, '@') or symbol_before(passage, at_symbol, '/') is not none {
     return none
   }
 
   var last = first
   while last + 1 < passage.words.size
-      and joining_signs.any(sign => is_joined(passage, last + 1, sign)) {
+      and joining_symbols.any(symbol => is_joined(passage, last + 1, symbol)) {
     last += 1
   }
 
@@ -149,14 +149,15 @@ fn contains_letter(passage: Passage, at: Size) -> Bool {
   passage.chars[word.start..word.end].any(c => unicode.is_letter(c))
 }
 
-// Returns where the sign is, if it's the last character before `end` that's drawn.
-fn sign_before(passage: Passage, end: Size, sign: Char) -> Size? {
+// Returns where the symbol is, if it's the last character before `end` that's drawn.
+fn symbol_before(passage: Passage, end: Size, symbol: Char) -> Size? {
   at = try passage.chars[..end].find_last_where(c => not unicode.is_default_ignorable(c))
-  if passage.chars[at] == sign { at } else { none }
+  if passage.chars[at] == symbol { at } else { none }
 }
 
-// Whether the sign is all that's drawn between this word and the one before.
-fn is_joined(passage: Passage, word: Size, sign: Char) -> Bool {
+// Whether the symbol is all that's drawn between this word and the one before.
+fn is_joined(passage: Passage, word: Size, symbol: Char) -> Bool {
   word > 0
-    and sign_before(passage, passage.words[word].start, sign) == some(passage.words[word - 1].end)
+    and symbol_before(passage, passage.words[word].start, symbol)
+      == some(passage.words[word - 1].end)
 }

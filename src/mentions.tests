@@ -12,7 +12,7 @@ fn names_in(text: Str) -> List<Text> {
   written_in(passage).map(mention => passage.excerpt_at(mention.start, mention.end).text)
 }
 
-test "a mention is an @ and a name, whose words are joined by single signs" {
+test "a mention is an @ and a name, whose words are joined by single symbols" {
   expect names_in("@राम_कुमार, (@Sita) ❤\u{fe0f}@Gita_ ji") == ["राम_कुमार", "Sita", "Gita"]
   expect names_in("@Ram Kumar @Ram__Kumar") == ["Ram", "Ram"]
   expect names_in("@a_b-c.d'e’f. @Ram-.Kumar @Ram,Kumar") == ["a_b-c.d'e’f", "Ram", "Ram"]
@@ -245,7 +245,7 @@ test "the first part of a joined name notifies nobody" with scenarios {
   })
 }
 
-test "a name goes on across one joining sign that has a word after it" with scenarios {
+test "a name goes on across one joining symbol that has a word after it" with scenarios {
   with_two_rams_and_a_gopal(writer => {
     expect outcomes(publish(writer, "@ram.kumar, @Ram-Rao."))
       == ["ram.kumar 1-10 ram.kumar", "Ram-Rao 13-20 ann"]
@@ -266,7 +266,7 @@ test "an @ straight after a slash, as in a link, mentions nobody" with scenarios
   })
 }
 
-test "a zero-width space beside a sign doesn't change who is told" with scenarios {
+test "a zero-width space beside a symbol doesn't change who is told" with scenarios {
   with_two_rams_and_a_gopal(writer => {
     _ = sign_up("gr", "गोपाल Rao")
     expect outcomes(publish(writer, "@Gopal_\u{200b}Rao")) == ["Gopal_\u{200b}Rao 1-11 gr"]

@@ -66,8 +66,8 @@ pub fn preview_of(text: Str, marked: [Highlight], length: PreviewLength) -> Prev
   chars = text.char_list()
   earliest = marked.map(it => it.excerpt.value.start).min() else panic("an item has a highlight")
   var start = max(earliest - lead_in, 0)
-  while start > 0 and words.leads_to_mark(chars, start) { start += 1 }
-  end = cut_keeping_marks(chars, start, min(start + length, chars.size))
+  while start > 0 and words.sign_comes_next(chars, start) { start += 1 }
+  end = cut_keeping_signs(chars, start, min(start + length, chars.size))
 
   inside = marked.filter(it => it.excerpt.value.start < end)
   Preview {
@@ -83,15 +83,15 @@ pub fn preview_of(text: Str, marked: [Highlight], length: PreviewLength) -> Prev
   }
 }
 
-// Returns `at`, unless the next character that's drawn is a mark. Then it returns the place of the
-// letter that the mark is on, or `start` if that's later.
-fn cut_keeping_marks(chars: [Char], start: Size, at: Size) -> Size {
+// Returns `at`, unless the next character that's drawn is a sign. Then it returns the place of the
+// letter that the sign is on, or `start` if that's later.
+fn cut_keeping_signs(chars: [Char], start: Size, at: Size) -> Size {
   require start <= at <= chars.size
   claim start <= result <= at
   claim result == start or not words.leads_to_sign(chars, result)
   claim every later in result + 1..at + 1 { words.leads_to_sign(chars, later) }
 
-  if not words.leads_to_mark(chars, at) { return at }
+  if not words.sign_comes_next(chars, at) { return at }
 
   var cut = at
   while cut > start and words.needs_letter(chars[cut]) { cut -= 1 }

@@ -44,7 +44,7 @@ test "a preview ends early rather than cut a highlight between a letter and its 
   expect shown(text, runs, 23) == "Ram and the bus to सीता|Ram|सीता"
 }
 
-test "a letter stays with all of its marks, whatever joiners are among them" {
+test "a letter stays with all of its signs, whatever joiners are among them" {
   letter = each("ज\u{93c}िं", "क\u{200d}ि", "क\u{200b}\u{200c}ि", "க\u{bc6}\u{bbe}", "a\u{304}", "क्")
   stem = "k".repeat(19)
   for length in 20..19 + letter.char_count() {
@@ -55,7 +55,7 @@ test "a letter stays with all of its marks, whatever joiners are among them" {
     == "{stem}{letter}|{stem}{letter}"
 }
 
-test "a joiner that leads to no mark doesn't shorten a preview" {
+test "a joiner that leads to no sign doesn't shorten a preview" {
   stem = "k".repeat(20)
   expect shown(stem + each("\u{ad}k", "\u{200d}", "\u{200b} k"), [(0, 0)], 20) == "{stem}|{stem}"
 }
@@ -77,7 +77,7 @@ test "a preview may start or end after a virama, and at the post's own start" {
   expect shown("क{"\u{901}".repeat(20)} Ram", [(1, 1)], 20) == " Ram|Ram"
 }
 
-test "a first letter whose marks don't fit is left out, though that leaves no highlight" {
+test "a first letter whose signs don't fit is left out, though that leaves no highlight" {
   heavy = "क" + "\u{901}".repeat(20)
   expect shown("to {heavy}", [(1, 1)], 23) == "to "
   expect shown(heavy, [(0, 0)], 20) == ""

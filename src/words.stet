@@ -6,8 +6,9 @@ import unicode
 // Longer words stay in a post, but nothing matches them.
 pub fn can_match(spelling: Str) -> Bool { spelling.char_count() <= 64 }
 
-// Vowel signs, viramas, nuktas and accents are all marks.
-pub fn is_mark(c: Char) -> Bool {
+// A *sign* is any of Unicode's combining marks, such as a vowel sign, a virama, a nukta or an
+// accent.
+fn counts_as_sign(c: Char) -> Bool {
   unicode.category(c) is :nonspacing_mark | :spacing_mark | :enclosing_mark
 }
 
@@ -22,11 +23,11 @@ fn is_invisible(c: Char) -> Bool { unicode.is_default_ignorable(c) and not start
 pub fn continues_word(c: Char) -> Bool {
   claim result == is_word_part(c)
 
-  starts_word(c) or is_mark(c) or is_invisible(c)
+  starts_word(c) or counts_as_sign(c) or is_invisible(c)
 }
 
 // Whether it can only be in a word that something else has started.
-pub fn needs_letter(c: Char) -> Bool { is_mark(c) or is_invisible(c) }
+pub fn needs_letter(c: Char) -> Bool { counts_as_sign(c) or is_invisible(c) }
 
 // Whether ℹ or a keycap, such as 1️⃣, starts here. What follows its first character starts no word.
 fn starts_emoji(chars: [Char], at: Size) -> Bool {
@@ -41,7 +42,7 @@ fn starts_emoji(chars: [Char], at: Size) -> Bool {
 }
 
 // Leaves out what a reader can't see or wouldn't count: case, joiners, and whether a letter with a
-// mark was typed as one character or two.
+// sign was typed as one character or two.
 pub fn spelling_of(written: Str) -> Text {
   unicode.name_key(text_of(written.char_list().filter(c => not is_invisible(c))))
 }
@@ -125,13 +126,16 @@ spec fn parts_a_word(chars: [Char], at: Int) -> Bool {
   }
 }
 
-// Whether there's a mark at `at`, or after nothing but joiners.
-pub fn leads_to_mark(chars: [Char], at: Size) -> Bool {
+// Whether the next character that's drawn, from `at` on, is a sign.
+pub fn sign_comes_next(chars: [Char], at: Size) -> Bool {
   claim result == leads_to_sign(chars, at)
 
   var next = at
-  while next < chars.size and not is_mark(chars[next]) and is_invisible(chars[next]) { next += 1 }
-  next < chars.size and is_mark(chars[next])
+  while next < chars.size and not counts_as_sign(chars[next]) and is_invisible(chars[next]) {
+    next += 1
+  }
+
+  next < chars.size and counts_as_sign(chars[next])
 }
 
 // Positions count Unicode code points from 0, and `end` is just past the word.
@@ -196,7 +200,7 @@ pub fn spellings_in(text: Str) -> List<Text> { Passage(text).spellings() }
 // Some whole words of a passage, as they were written.
 pub data Excerpt is Json { start: Size, end: Size, text: Text }
 
-// Whether the excerpt is exactly the characters at its place, with no word or mark cut at an end.
+// Whether the excerpt is exactly the characters at its place, with no word or sign cut at an end.
 pub spec fn Excerpt.is_faithful_to(self, chars: [Char]) -> Bool {
   @start < @end <= chars.size
     and @text.char_list() == chars[@start..@end]
@@ -217,11 +221,11 @@ pub fn Passage.excerpt(self, first: Size, last: Size) -> Excerpt {
   Excerpt { start, end, text: text_of(@chars[start..end]) }
 }
 
-// Whether these characters start at a letter or a digit, and have no word or mark cut at an end.
+// Whether these characters start at a letter or a digit, and have no word or sign cut at an end.
 fn Passage.can_quote(self, start: Size, end: Size) -> Bool {
   start < end <= @chars.size
     and starts_word(@chars[start])
-    and not leads_to_mark(@chars, end)
+    and not sign_comes_next(@chars, end)
     and not @words.any(word => word.start < start < word.end or word.start < end < word.end)
 }
 
