@@ -365,7 +365,7 @@ fn mention_highlights(text: Str, written: [Mention], interests: Interests) -> Li
     if mention.notice() is some(notice)
         and notice.person == interests.reader
         and not interests.rejects_part_of(mention.name_in(text)) {
-      excerpt = format.Flat(passage.excerpt_at(mention.start, mention.end))
+      excerpt = format.Flat(mention.excerpt_in(passage))
       marked.push(Highlight { excerpt, search: none, mention: number, base: none })
     }
   }

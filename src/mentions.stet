@@ -1,6 +1,6 @@
 // What a mention is, and whom it notifies.
 import unicode
-import ./words { Passage }
+import ./words { Excerpt, Passage }
 
 // `arrival` is an id from the change that notified them, and places the post in their inbox.
 pub data Notice { person: Text, arrival: Text }
@@ -14,6 +14,15 @@ pub data Mention { start: Size, end: Size, addressee: Addressee }
 // Returns the spellings of the name's words.
 pub fn Mention.name_in(self, text: Str) -> List<Text> {
   words.spellings_in(words.text_between(text.char_list(), @start, @end))
+}
+
+// Returns the name as it was written.
+pub fn Mention.excerpt_in(self, passage: Passage) -> Excerpt {
+  require passage.can_quote(@start, @end)
+  claim result.is_faithful_to(passage.chars)
+  claim result.start == @start and result.end == @end
+
+  passage.excerpt_at(@start, @end)
 }
 
 pub fn Mention.notice(self) -> Notice? {

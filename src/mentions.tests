@@ -9,7 +9,7 @@ import ./helpers {
 
 fn names_in(text: Str) -> List<Text> {
   passage = Passage(text)
-  written_in(passage).map(mention => passage.excerpt_at(mention.start, mention.end).text)
+  written_in(passage).map(mention => mention.excerpt_in(passage).text)
 }
 
 test "a mention is an @ and a name, whose words are joined by single symbols" {

@@ -5,8 +5,7 @@ test "a mention that was saved when a zero-width space ended a word keeps its na
     [(2, 3), (5, 5)].map(((first, last)) => NumberedMention { first, last, addressee: :unknown })
   text = "पु\u{200b}लिस @Ram_Rao\u{200b}ji @Sita"
   passage = Passage(text)
-  expect placed(renumbered(mentions, text), text)
-      .map(it => passage.excerpt_at(it.start, it.end).text)
+  expect placed(renumbered(mentions, text), text).map(it => it.excerpt_in(passage).text)
     == ["Ram_Rao\u{200b}ji", "Sita"]
 }
 

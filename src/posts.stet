@@ -43,7 +43,7 @@ pub fn view(state: State, id: Str, post: Post) -> PostView {
 
 fn mention_view(state: State, passage: Passage, mention: Mention) -> MentionView {
   MentionView {
-    name: format.Flat(passage.excerpt_at(mention.start, mention.end)),
+    name: format.Flat(mention.excerpt_in(passage)),
     status: match mention.addressee {
       :unknown => :unknown
       :ambiguous => :ambiguous

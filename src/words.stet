@@ -200,15 +200,27 @@ pub fn spellings_in(text: Str) -> List<Text> { Passage(text).spellings() }
 // Some whole words of a passage, as they were written.
 pub data Excerpt is Json { start: Size, end: Size, text: Text }
 
-// Whether the excerpt is exactly the characters at its place, with no word or sign cut at an end.
+// Whether these characters start at a letter or a digit, and have no word or sign cut at an end.
+pub spec fn is_whole(chars: [Char], start: Int, end: Int) -> Bool {
+  0 <= start < end <= chars.size
+    and is_letter_or_digit(chars[start])
+    and not leads_to_sign(chars, start)
+    and not leads_to_sign(chars, end)
+    and not parts_a_word(chars, start)
+    and not parts_a_word(chars, end)
+}
+
+// Whether the excerpt is exactly the characters at its place, and those are whole.
 pub spec fn Excerpt.is_faithful_to(self, chars: [Char]) -> Bool {
-  @start < @end <= chars.size
-    and @text.char_list() == chars[@start..@end]
-    and is_letter_or_digit(chars[@start])
-    and not leads_to_sign(chars, @start)
-    and not leads_to_sign(chars, @end)
-    and not parts_a_word(chars, @start)
-    and not parts_a_word(chars, @end)
+  is_whole(chars, @start, @end) and @text.char_list() == chars[@start..@end]
+}
+
+pub fn Passage.excerpt_at(self, start: Size, end: Size) -> Excerpt {
+  proved require is_whole(@chars, start, end)
+  claim result.is_faithful_to(@chars)
+  claim result.start == start and result.end == end
+
+  Excerpt { start, end, text: text_of(@chars[start..end]) }
 }
 
 // Returns the text from the start of word `first` to the end of word `last`.
@@ -217,25 +229,18 @@ pub fn Passage.excerpt(self, first: Size, last: Size) -> Excerpt {
   claim result.is_faithful_to(@chars)
   claim result.start == @words[first].start and result.end == @words[last].end
 
-  (start, end) = (@words[first].start, @words[last].end)
-  Excerpt { start, end, text: text_of(@chars[start..end]) }
+  @excerpt_at(@words[first].start, @words[last].end)
 }
 
-// Whether these characters start at a letter or a digit, and have no word or sign cut at an end.
-fn Passage.can_quote(self, start: Size, end: Size) -> Bool {
+// Checks a place that may not have come from these words. It looks at all of them, so it's too slow
+// for every highlight.
+pub fn Passage.can_quote(self, start: Size, end: Size) -> Bool {
+  claim result == is_whole(@chars, start, end)
+
   start < end <= @chars.size
     and starts_word(@chars[start])
     and not sign_comes_next(@chars, end)
     and not @words.any(word => word.start < start < word.end or word.start < end < word.end)
-}
-
-// The same for a place that was saved.
-pub fn Passage.excerpt_at(self, start: Size, end: Size) -> Excerpt {
-  require @can_quote(start, end)
-  claim result.is_faithful_to(@chars)
-  claim result.start == start and result.end == end
-
-  Excerpt { start, end, text: text_of(@chars[start..end]) }
 }
 
 // A reader rejects a highlight by sending its text back. That has just the words that it had in the
