@@ -16,7 +16,8 @@ pub fn Mention.name_in(self, text: Str) -> List<Text> {
   words.spellings_in(words.text_between(text.char_list(), @start, @end))
 }
 
-// Returns the name as it was written.
+// Returns the name as it was written. Every place that a route saves is proved to pass the check
+// (in rules.stet), so that's only for those from older releases.
 pub fn Mention.excerpt_in(self, passage: Passage) -> Excerpt {
   require passage.can_quote(@start, @end)
   claim result.is_faithful_to(passage.chars)
@@ -98,6 +99,9 @@ spec fn is_name(passage: Passage, first: Int, last: Int) -> Bool {
 }
 
 pub spec fn Mention.is_written_in(self, passage: Passage) -> Bool {
+  // So a new mention cuts no word, whether or not anything goes on to check that.
+  claim if result { words.is_whole(passage.chars, @start, @end) }
+
   any first in 0..passage.words.size {
     passage.words[first].start == @start and any last in first..passage.words.size {
       passage.words[last].end == @end and is_name(passage, first, last)

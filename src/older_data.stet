@@ -2,6 +2,8 @@
 //
 // Rows that are upgraded as they're read:
 // - A post's mentions were saved as word numbers (`PostV1`, `PostV2`), and are now characters.
+//   Nothing proves that those places cut no word, so `Mention.excerpt_in` checks each as it's
+//   shown.
 // - A rejection's spellings could have a keycap or ℹ in them (`RejectionV1`). So once
 //   it's upgraded, its reader may have the same one twice, and has to delete both.
 //

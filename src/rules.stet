@@ -96,6 +96,10 @@ pub fn check_mentions(before: State, after: State, edit tx: Tx) {
     }
 
     proved require every id: Text {
+      if after.posts.row(id) is some(post) { cuts_no_word(before.posts.row(id), post) }
+    }
+
+    proved require every id: Text {
       if after.posts.row(id) is some(post) { notifies_rightly(before, before.posts.row(id), post) }
     }
   }
@@ -110,6 +114,18 @@ fn follows_choice(choices: Choices, id: Str, post: Post, edited: Post) -> Bool {
         and earlier is some(waiting)
         and mention == Mention { ..waiting, addressee: mention.addressee }
         and choices.has(post.writer, id, number, notice))
+  }
+}
+
+// Whether each mention is whole words of the post, unless it was saved in just that place before.
+spec fn cuts_no_word(earlier: Post?, post: Post) -> Bool {
+  every number, mention in post.mentions {
+    words.is_whole(post.text.char_list(), mention.start, mention.end)
+      or (earlier is some(saved)
+        and saved.text == post.text
+        and saved.mentions.get(number) is some(same)
+        and same.start == mention.start
+        and same.end == mention.end)
   }
 }
 
