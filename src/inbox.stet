@@ -4,7 +4,8 @@ import json { Json }
 import server/http { Request, SignedIn }
 import server/verbs { Verbs }
 import ./access { Viewer }
-import ./highlights { Highlight, Interests }
+import ./highlights { Highlight }
+import ./interests { Interests }
 import ./paging { Paging }
 import ./plans { plan_for }
 import ./posts { PostView }

@@ -1,5 +1,5 @@
 // Finds the posts that might be in a reader's inbox, newest first.
-import ./highlights { Interests }
+import ./interests { Interests }
 import ./state { State }
 
 type Source = spelling(Text) | every_post | mentions_of(Text)

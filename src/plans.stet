@@ -5,7 +5,7 @@
 // instead: each page takes the next few posts, and looks the searches up among their words alone.
 import ./access { Viewer }
 import ./budget { Budget, Work }
-import ./highlights { Interests, SavedSearch }
+import ./interests { Interests, SavedSearch }
 import ./leads { Leads }
 import ./older_data
 import ./phrases { Forms, Phrase }
