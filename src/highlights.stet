@@ -1,79 +1,11 @@
 // Decides what to mark in a post for one reader.
 import format
 import json { Json }
-import ./interests { Interests, SavedSearch, some_base_is_first }
+import ./interests { Interests }
 import ./mentions { Mention }
 import ./words { Excerpt, Passage }
 
-// Words `first` to `last` of a post, and the id of the search that they spell. It has a `base` if
-// they don't match as written.
-data Match { first: Size, last: Size, search: Text, base: Text? = none }
-
-spec fn Match.is_of_search(
-  self,
-  spellings: [Text],
-  search: SavedSearch,
-  interests: Interests,
-) -> Bool {
-  @search == search.id
-    and @first <= @last < spellings.size
-    and search.phrase.is_spelled_by(spellings[@first..@last + 1]) == (@base is none)
-    and if @base is some(base) {
-      interests.is_first_base(search, spellings[@first..@last + 1], base)
-    }
-}
-
-fn search_matches(spellings: [Text], interests: Interests) -> List<Match> {
-  claim every found in result {
-    any search in interests.searches { found.is_of_search(spellings, search, interests) }
-  }
-
-  claim every search in interests.searches {
-    every found: Match {
-      if found.is_of_search(spellings, search, interests) { result.has(found) }
-    }
-  }
-
-  var found = List<Match>()
-  for search in interests.searches {
-    for first in 0..spellings.size {
-      invariant every one: Match {
-        if one.first < first and one.is_of_search(spellings, search, interests) { found.has(one) }
-      }
-
-      last = first + search.phrase.words.size - 1
-      if search.phrase.is_at(spellings, first) {
-        found.push(Match { first, last, search: search.id })
-      } else if not search.forms.is_empty()
-          and last < spellings.size
-          and interests.first_base(search, spellings[first..last + 1]) is some(base) {
-        found.push(Match { first, last, search: search.id, base })
-      }
-    }
-  }
-
-  found
-}
-
-// Whether these words are ones that the reader is looking for, and hasn't rejected.
-spec fn Match.is_wanted(self, spellings: [Text], interests: Interests) -> Bool {
-  (any search in interests.searches { @is_of_search(spellings, search, interests) })
-    and @first <= @last + 1 <= spellings.size
-    and not interests.has_rejected_part_of(spellings[@first..@last + 1])
-}
-
-fn matches(spellings: [Text], interests: Interests) -> List<Match> {
-  claim every found in result { found.is_wanted(spellings, interests) }
-  claim every found: Match {
-    if found.is_wanted(spellings, interests) { result.has(found) }
-  }
-
-  search_matches(spellings, interests)
-    .filter(found => not interests.rejects_part_of(spellings[found.first..found.last + 1]))
-}
-
-// It has either a `search` or a `mention`. A search's has a `base` if it doesn't match as written,
-// which is its words' spellings, with the base in place of the last.
+// It has either a `search` or a `mention`. A search's has the `base` of its `Fit`.
 pub data Highlight is Json {
   excerpt: format.Flat<Excerpt>,
   search: Text?,
@@ -118,24 +50,14 @@ spec fn has_every_mention(
   }
 }
 
-// Whether it spells one of the reader's searches. It does so as written, or else through the first
-// base that the reader hasn't rejected, which it shows.
+// Whether its words, which are `spelled` so, spell the search that it names.
 spec fn Highlight.is_of_search(self, spelled: [Text], interests: Interests) -> Bool {
   @mention is none and any search in interests.searches {
-    @search == some(search.id)
-      and if search.phrase.is_spelled_by(spelled) {
-        @base is none
-      } else {
-        any base: Text {
-          interests.is_first_base(search, spelled, base)
-            and if shown_with(spelled, base) returns shown { @base == some(shown) }
-        }
-      }
+    @search == some(search.id) and interests.spells(search, spelled, @base)
   }
 }
 
-// Whether every match of a search is marked, unless it contains one of the reader's rejections.
-// What matches as written is marked whatever forms there are.
+// Whether every run of words that the reader wants is marked, for each search that it matches.
 spec fn has_every_match(
   marked: [Highlight],
   passage: Passage,
@@ -145,10 +67,7 @@ spec fn has_every_match(
   every search in interests.searches {
     every first in 0..spellings.size {
       every last in first..spellings.size {
-        run = spellings[first..last + 1]
-        if (search.phrase.is_spelled_by(run)
-              or any base: Text { interests.counts_base(search, run, base) })
-            and not interests.has_rejected_part_of(run) {
+        if interests.wants(search, spellings[first..last + 1]) {
           any highlight in marked {
             highlight.search == some(search.id) and highlight.covers(passage, first, last)
           }
@@ -196,69 +115,18 @@ fn search_highlights(text: Str, interests: Interests) -> List<Highlight> {
 
   passage = Passage(text)
   spellings = passage.spellings()
-  all = matches(spellings, interests)
-  marked = all.map(found => highlight_of(passage, spellings, found))
-  prove every i, found in all {
-    words.spellings_in(marked[i].excerpt.value.text) == spellings[found.first..found.last + 1]
-  } by {
-    words.excerpt_keeps_its_spellings(text, found.first, found.last)
-  }
+  var marked = List<Highlight>()
+  for search in interests.searches {
+    size = search.phrase.words.size
+    for first in 0..spellings.size - size + 1 {
+      fit = interests.fit(search, spellings[first..first + size]) else continue
+      last = first + size - 1
 
-  prove every i, found in all {
-    if found.base is some(base) {
-      marked[i].base == some(shown_with(spellings[found.first..found.last + 1], base))
-    } else {
-      marked[i].base is none
+      // The claims are about the words of a highlight's own text, and these are the post's.
+      proof words.excerpt_keeps_its_spellings(text, first, last)
+      excerpt = format.Flat(passage.excerpt(first, last))
+      marked.push(Highlight { excerpt, search: search.id, mention: none, base: fit.base })
     }
-  }
-
-  prove every i, found in all {
-    any search in interests.searches {
-      marked[i].search == some(search.id) and found.is_of_search(spellings, search, interests)
-    }
-  }
-
-  prove every i, found in all {
-    marked[i].is_of_search(spellings[found.first..found.last + 1], interests)
-  }
-
-  prove every search in interests.searches {
-    every first in 0..spellings.size {
-      every last in first..spellings.size {
-        run = spellings[first..last + 1]
-        if search.phrase.is_spelled_by(run) and not interests.has_rejected_part_of(run) {
-          all.has(Match { first, last, search: search.id })
-        }
-      }
-    }
-  }
-
-  prove every search in interests.searches {
-    every first in 0..spellings.size {
-      every last in first..spellings.size {
-        run = spellings[first..last + 1]
-        if not search.phrase.is_spelled_by(run) and not interests.has_rejected_part_of(run) {
-          every base: Text {
-            if interests.is_first_base(search, run, base) {
-              all.has(Match { first, last, search: search.id, base })
-            }
-          }
-        }
-      }
-    }
-  }
-
-  prove every search in interests.searches {
-    every first in 0..spellings.size {
-      every last in first..spellings.size {
-        run = spellings[first..last + 1]
-        if any base: Text { interests.counts_base(search, run, base) } {
-          any base: Text { interests.is_first_base(search, run, base) }
-        }
-      }
-    }
-  } by {
-    some_base_is_first(interests, search, spellings[first..last + 1])
   }
 
   marked
@@ -287,21 +155,3 @@ fn mention_highlights(text: Str, written: [Mention], interests: Interests) -> Li
 
   marked
 }
-
-fn highlight_of(passage: Passage, spellings: [Text], found: Match) -> Highlight {
-  claim result.covers(passage, found.first, found.last)
-  claim result.search == some(found.search) and result.mention is none
-  claim result.excerpt.value == passage.excerpt(found.first, found.last)
-  claim if found.base is some(base) {
-    found.first <= found.last < spellings.size
-      and result.base == some(shown_with(spellings[found.first..found.last + 1], base))
-  } else {
-    result.base is none
-  }
-
-  excerpt = format.Flat(passage.excerpt(found.first, found.last))
-  base = found.base.map(it => shown_with(spellings[found.first..found.last + 1], it))
-  Highlight { excerpt, search: found.search, mention: none, base }
-}
-
-fn shown_with(run: [Text], base: Str) -> Text { (run[..run.size - 1] + [base]).join(" ") }

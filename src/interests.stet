@@ -51,7 +51,7 @@ spec fn with_base(run: [Text], base: Text) -> [Text] {
 
 // Whether these words spell the search with that base in place of the last, and then contain none
 // of the reader's rejections.
-pub spec fn Interests.counts_base(self, search: SavedSearch, run: [Text], base: Text) -> Bool {
+spec fn Interests.counts_base(self, search: SavedSearch, run: [Text], base: Text) -> Bool {
   run.size == search.phrase.words.size
     and (every i in 0..run.size - 1 { search.phrase.words[i].has(run[i]) })
     and search.forms.get(run[run.size - 1]) is some(bases)
@@ -59,25 +59,13 @@ pub spec fn Interests.counts_base(self, search: SavedSearch, run: [Text], base: 
     and not @has_rejected_part_of(with_base(run, base))
 }
 
-pub spec fn Interests.is_first_base(self, search: SavedSearch, run: [Text], base: Text) -> Bool {
+spec fn Interests.is_first_base(self, search: SavedSearch, run: [Text], base: Text) -> Bool {
   @counts_base(search, run, base) and every other: Text {
     if @counts_base(search, run, other) { base <= other }
   }
 }
 
-pub proof fn some_base_is_first(interests: Interests, search: SavedSearch, run: [Text]) {
-  claim if any base: Text { interests.counts_base(search, run, base) } {
-    any base: Text { interests.is_first_base(search, run, base) }
-  }
-
-  if run.last() is some(word)
-      and search.forms.get(word) is some(bases)
-      and bases.filter(base => interests.counts_base(search, run, base)).min() is some(least) {
-    prove interests.is_first_base(search, run, least)
-  }
-}
-
-pub fn Interests.first_base(self, search: SavedSearch, run: [Text]) -> Text? {
+fn Interests.first_base(self, search: SavedSearch, run: [Text]) -> Text? {
   require run.size == search.phrase.words.size
   claim if result is some(base) { @is_first_base(search, run, base) }
   claim if result is none {
@@ -88,4 +76,46 @@ pub fn Interests.first_base(self, search: SavedSearch, run: [Text]) -> Text? {
   bases = try search.forms.get(run[last])
   if not every i in 0..last { search.phrase.words[i].has(run[i]) } { return none }
   bases.filter(base => not @rejects_part_of(run[..last] + [base])).min()
+}
+
+fn shown_with(run: [Text], base: Str) -> Text { (run[..run.size - 1] + [base]).join(" ") }
+
+// Whether these words match the search, as written or through a base, and contain none of the
+// reader's rejections. What matches as written does so whatever forms there are.
+pub spec fn Interests.wants(self, search: SavedSearch, run: [Text]) -> Bool {
+  (search.phrase.is_spelled_by(run) or any base: Text { @counts_base(search, run, base) })
+    and not @has_rejected_part_of(run)
+}
+
+// Whether these words spell the search. They do so as written, with no base to show, or else
+// through the first base that the reader hasn't rejected, which is shown.
+pub spec fn Interests.spells(self, search: SavedSearch, run: [Text], shown: Text?) -> Bool {
+  if search.phrase.is_spelled_by(run) {
+    shown is none
+  } else {
+    any base: Text {
+      @is_first_base(search, run, base)
+        and if shown_with(run, base) returns text { shown == some(text) }
+    }
+  }
+}
+
+// It has a `base` if the words don't match as written, which is their spellings, with the base in
+// place of the last.
+pub data Fit { base: Text? }
+
+// Returns how the words match the search, if the reader wants them.
+pub fn Interests.fit(self, search: SavedSearch, run: [Text]) -> Fit? {
+  require run.size == search.phrase.words.size
+  claim (result is not none) == @wants(search, run)
+  claim if result is some(fit) { @spells(search, run, fit.base) }
+
+  var base: Text? = none
+  if not search.phrase.is_at(run, 0) {
+    if search.forms.is_empty() { return none }
+    base = try @first_base(search, run)
+  }
+
+  if @rejects_part_of(run) { return none }
+  Fit { base: base.map(it => shown_with(run, it)) }
 }
