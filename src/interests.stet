@@ -104,8 +104,9 @@ pub spec fn Interests.spells(self, search: SavedSearch, run: [Text], shown: Text
 // place of the last.
 pub data Fit { base: Text? }
 
-// Returns how the words match the search, if the reader wants them.
-pub fn Interests.fit(self, search: SavedSearch, run: [Text]) -> Fit? {
+// Returns how the words match the search, if the reader wants them. Every search tries every word
+// of a post, and nearly all of those miss, so a call would take a good part of the time.
+pub inline fn Interests.fit(self, search: SavedSearch, run: [Text]) -> Fit? {
   require run.size == search.phrase.words.size
   claim (result is not none) == @wants(search, run)
   claim if result is some(fit) { @spells(search, run, fit.base) }
