@@ -51,4 +51,4 @@ These are the ones that neither SPEC.md nor README.md gives. A *sign* is any of 
 
 ### Data from older releases
 - A saved post keeps the mentions that it was given, each in its place and with any emoji in it, even if the same text would now get others. Its writer may choose someone for any that's waiting, even a bare number such as `@10`.
-- Everything else is split into words as new text is. So an older rejection of `1️⃣Rampur` is one of `rampur`, even if its reader has that already. A search, a rejection or an exception that's left with no word matches nothing, and can still be deleted.
+- Everything else is split into words as new text is. So an older rejection of `1️⃣Rampur` is one of `rampur`, even if its reader has that already. One that the first release parted at a zero-width space stays two words. A search, a rejection or an exception that's left with no word matches nothing, and can still be deleted.

@@ -2,8 +2,8 @@ import json
 import server/scenarios { TestClient, anonymous, kill, start }
 import server/store
 import ./helpers {
-  log_in, publish, put_two_ending_lists, reader_of, reject, save_search, with_two_ending_lists,
-  with_sample_sounds,
+  log_in, publish, put_two_ending_lists, reader_of, reject, save_search, with_all_samples,
+  with_two_ending_lists, with_sample_sounds,
 }
 import ./plans
 import ./tables { EndingList }
@@ -142,6 +142,17 @@ test "a highlight shows the first base that isn't rejected" with scenarios {
     _ = reject(reader, "राम")
     expect marks(reader) == ["रामात 0-5 रामा"]
     _ = reject(reader, "रामा")
+    expect marks(reader).is_empty()
+  })
+}
+
+test "a word comes back through another base, as README.md shows" with scenarios {
+  with_all_samples(() => {
+    (reader, _) = reader_of(["रामपुर रामपुरात"], ["रामपुर"])
+    expect marks(reader) == ["रामपुर 0-6, रामपुरात 7-15 रामपुर"]
+    _ = reject(reader, "रामपुर")
+    expect marks(reader) == ["रामपुरात 7-15 रामपुरा"]
+    _ = reject(reader, "रामपुरा")
     expect marks(reader).is_empty()
   })
 }

@@ -30,6 +30,10 @@ test "whatever fails, an acknowledged post is kept and a retry doesn't save it t
   })
 }
 
+test "anyone can ask whether the board is ready" with scenarios {
+  with_empty_board(() => { expect anonymous().get("/healthz").status() == 200 })
+}
+
 // The tests below find each route by themselves. If one can't make a request work, send that route
 // one here.
 fn set_up_customer(name: Str) -> Customer {
