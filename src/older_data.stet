@@ -4,11 +4,12 @@
 // - A post's mentions were saved as word numbers (`PostV1`, `PostV2`), and are now characters.
 //   Nothing proves that those places cut no word, so `Mention.excerpt_in` checks each as it's
 //   shown.
-// - A rejection's spellings could have a keycap or ℹ in them (`RejectionV1`). So once
-//   it's upgraded, its reader may have the same one twice, and has to delete both.
+// - A rejection's spellings could have a keycap or ℹ in them (`RejectionV1`). So once it's
+//   upgraded, its reader may have the same one twice, and has to delete both.
 //
 // Rows that stay as they were saved, and that a route has to allow for:
-// - A search may be all emoji, and so have no word (`words_of_search`).
+// - A search may be all emoji, and so have no word (`words_of_search`). A scan is still
+//   charged for it, as for any search.
 // - An exception may have an emoji in it, and so not be a word (`exception_saved_as`).
 //
 // Rows that stay as they were saved, and need no code:
